@@ -1,0 +1,19 @@
+# Notes
+
+## Open questions
+SPEC.md is a short brief, so these were decided here. The owner may want another answer.
+
+1. **Do sleeping drivers roll forward when the truck ahead leaves?** Assumed not. The room that it leaves is *stranded*, and isn't offered again until the lane is empty or a gate records that the drivers have pulled up.
+2. **How does wasted room weigh against wasted flexibility?** They're multiplied: the feet left behind the truck, times how much later the lane's last departure becomes. That much room is closed for that long to trucks that leave earlier.
+3. **What if lanes have room, but none is suitable?** The truck is let in, to the lane where the fewest drivers must be woken for it. It isn't turned away.
+4. **When has an expired hold's space been "given to someone else"?** As soon as any other truck is given a place in that lane, even if both would fit. Until then, a late driver can still be confirmed.
+5. **What if a driver parks in the wrong lane?** It can't be confirmed. The truck has to move to a lane that's held for it.
+
+## Rules that must always hold
+1. No lane is promised more length than it has. Trucks that are still on their way count.
+2. A truck is never knowingly put behind one that leaves later while a suitable lane exists. A lane is suitable if it has room, and nobody in it or on the way to it leaves later.
+3. An expired hold can't be confirmed into space since given to someone else.
+4. No truck is turned away while a lane has room for it.
+5. Every driver who is in the way of a departure is on the wake list, and nobody else is.
+6. Gates that work at the same moment act as if they took turns, and no truck has two places.
+7. What a gate was told is saved. A crash or a power cut leaves all of a change or none of it.
