@@ -1,0 +1,60 @@
+// One single-file lane. Trucks drive in at the back, and leave from the front.
+import ./names { Name }
+
+pub type Feet = Int where it > 0
+
+pub data Truck { name: Name, length: Feet, departs: Moment }
+
+// A place that's kept for a driver who is on the way to it.
+pub data Hold { truck: Truck, expires: Moment }
+
+pub fn Hold.is_live(self, now: Moment) -> Bool {
+  claim result == (now < @expires)
+
+  now < @expires
+}
+
+pub type Lane {
+  pub readonly name: Name,
+  pub readonly length: Feet,
+  pub readonly parked: List<Truck> = [],  // The front one is first.
+  pub readonly holds: List<Hold> = [],    // The oldest is first, and is expected first.
+}
+  // Expired holds count too, for as long as they can be confirmed. So this doesn't depend on the
+  // clock, which may be set back.
+  claim @parked.sum(truck => truck.length) + @holds.sum(hold => hold.truck.length) <= @length
+
+pub fn Lane.new(name: Name, length: Feet) -> Lane { Lane { name, length } }
+
+// The trucks that a newcomer would be behind: those that are parked, and then those on their way.
+pub fn Lane.line(self, now: Moment) -> List<Truck> {
+  @parked + @holds.filter(hold => hold.is_live(now)).map(hold => hold.truck)
+}
+
+// How many feet can still be promised.
+pub fn Lane.room(self, now: Moment) -> Int {
+  claim 0 <= result <= @length
+
+  @length - @line(now).sum(truck => truck.length)
+}
+
+// Holds the next place. That gives away the places of all the expired holds.
+pub fn Lane.promise(edit self, hold: Hold, now: Moment) {
+  require hold.truck.length <= @room(now)
+  claim @parked == old @parked
+  claim @holds == (old @holds).filter(earlier => now < earlier.expires) + [hold]
+
+  @holds.retain(earlier => earlier.is_live(now))
+  @holds.push(hold)
+}
+
+// Records that a truck has parked, behind those that got there before it. Returns false if the lane
+// has no hold for it. An expired hold will do, since it's only here if its place is still free.
+pub fn Lane.confirm(edit self, name: Name) -> Bool {
+  claim result == (old @holds).any(hold => hold.truck.name == name)
+  claim result or self == old self
+
+  at = @holds.find_where(hold => hold.truck.name == name) else return false
+  @parked.push(@holds.remove(at).truck)
+  true
+}
