@@ -1,0 +1,50 @@
+import ./samples { hour, lane_of, rig }
+
+// The lane for a 70 ft truck that leaves at hour 10.
+fn chosen(lanes: [Lane], now: Moment = hour(0)) -> Text? {
+  lanes[try best_lane(lanes, rig("NEW", 70, 10), now)].name.text()
+}
+
+fn lane_with(name: Str, room: Int, last_departure: Int) -> Lane {
+  lane_of(name, 50 + room, parked: [rig("IN{name}", 50, last_departure)])
+}
+
+test "no lane is chosen if none has room" {
+  expect chosen([]) is none
+  expect chosen([lane_of("A", 69), lane_with("B", 69, 5)]) is none
+}
+
+test "with equal room, the closest earlier departure wins, and an empty lane is kept free" {
+  expect chosen([lane_of("A", 150), lane_with("B", 150, 5), lane_with("C", 150, 9)]) == "C"
+}
+
+test "with equal departures, the tightest fit wins" {
+  last = each(9, 10)
+  expect chosen([lane_with("A", 150, last), lane_with("B", 80, last)]) == "B"
+}
+
+test "room is weighed against flexibility" {
+  // 100 ft for one hour, against 10 or 30 ft for five hours.
+  expect chosen([lane_with("A", 170, 9), lane_with("B", 80, 5)]) == "B"
+  expect chosen([lane_with("A", 170, 9), lane_with("B", 100, 5)]) == "A"
+}
+
+test "a tie goes to the closest departure, and then to the first lane" {
+  expect chosen([lane_with("A", 70, 5), lane_with("B", 70, 9), lane_with("C", 70, 9)]) == "B"
+}
+
+test "a driver who is on the way counts until the hold expires" {
+  lanes = [lane_of("A", 140, held: [rig("SLOW", 70, 11)]), lane_of("B", 900)]
+  expect chosen(lanes) == "B"
+  expect chosen(lanes, now: hour(1)) == "A"
+}
+
+test "if no lane is suitable, the fewest drivers are woken" {
+  two_later = lane_of("A", 170, parked: [rig("X", 50, 11), rig("Y", 50, 12)])
+  expect chosen([two_later, lane_with("B", 500, 20), lane_of("C", 69)]) == "B"
+}
+
+test "the longest lane and the latest departure don't overflow" {
+  lanes = [lane_of("A", Int.max_value()), lane_of("B", Int.max_value() - 1)]
+  expect best_lane(lanes, rig("NEW", 1, 100_000_000), hour(0)) == 1
+}
