@@ -1,4 +1,5 @@
 // One single-file lane. Trucks drive in at the back, and leave from the front.
+import json { Json }
 import ./names { Name }
 
 pub type Feet = Int where it > 0
@@ -17,14 +18,16 @@ pub fn Hold.is_live(self, now: Moment) -> Bool {
 pub type Lane {
   pub readonly name: Name,
   pub readonly length: Feet,
-  pub readonly parked: List<Truck> = [],  // The front one is first.
-  pub readonly holds: List<Hold> = [],    // The oldest is first, and is expected first.
+  pub readonly parked: List<Truck>,  // The front one is first.
+  pub readonly holds: List<Hold>,    // The oldest is first, and is expected first.
 }
   // Expired holds count too, for as long as they can be confirmed. So this doesn't depend on the
   // clock, which may be set back.
   claim @parked.sum(truck => truck.length) + @holds.sum(hold => hold.truck.length) <= @length
 
-pub fn Lane.new(name: Name, length: Feet) -> Lane { Lane { name, length } }
+pub Lane is Json { is_saved = true }
+
+pub fn Lane.new(name: Name, length: Feet) -> Lane { Lane { name, length, parked: [], holds: [] } }
 
 // The trucks that a newcomer would be behind: those that are parked, and then those on their way.
 pub fn Lane.line(self, now: Moment) -> List<Truck> {
