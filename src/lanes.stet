@@ -34,6 +34,14 @@ pub fn Lane.line(self, now: Moment) -> List<Truck> {
   @parked + @holds.filter(hold => hold.is_live(now)).map(hold => hold.truck)
 }
 
+pub fn Lane.find_parked(self, name: Name) -> Int? {
+  @parked.find_where(truck => truck.name == name)
+}
+
+pub fn Lane.find_hold(self, name: Name) -> Int? {
+  @holds.find_where(hold => hold.truck.name == name)
+}
+
 // How many feet can still be promised.
 pub fn Lane.room(self, now: Moment) -> Int {
   claim 0 <= result <= @length
@@ -57,7 +65,7 @@ pub fn Lane.confirm(edit self, name: Name) -> Bool {
   claim result == (old @holds).any(hold => hold.truck.name == name)
   claim result or self == old self
 
-  at = @holds.find_where(hold => hold.truck.name == name) else return false
+  at = @find_hold(name) else return false
   @parked.push(@holds.remove(at).truck)
   true
 }

@@ -1,8 +1,20 @@
 // All of a truck stop's lanes, and what a gate can do with them. The time is always passed in.
-import ./lanes { Feet, Lane }
+import ./choice { best_lane }
+import ./lanes { Feet, Hold, Lane }
 import ./names { Name }
 
-pub type Refusal = lane_exists(lane: Name) | no_such_lane(lane: Name) | lane_in_use(lane: Name)
+pub type Refusal =
+  | lane_exists(lane: Name)
+  | no_such_lane(lane: Name)
+  | lane_in_use(lane: Name)
+  | no_room(truck: Name, length: Feet)
+  | already_parked(truck: Name, lane: Name)
+  | already_held(truck: Name, lane: Name)
+  | held_elsewhere(truck: Name, lane: Name)
+  | no_hold(truck: Name)
+
+// Where a truck is, or is going. `lane` is a position in the lot's lanes.
+pub type Place = parked(lane: Int) | held(lane: Int, hold: Hold) | nowhere
 
 pub type Lot { pub readonly lanes: List<Lane> = [] }
 
@@ -14,6 +26,15 @@ pub fn Lot.new(take lanes: List<Lane>) -> Lot {
 
 pub fn Lot.find_lane(self, name: Name) -> Int? { @lanes.find_where(lane => lane.name == name) }
 
+pub fn Lot.place_of(self, name: Name) -> Place {
+  for at, lane in @lanes {
+    if lane.find_parked(name) is not none { return :parked(at) }
+    if lane.find_hold(name) is some(index) { return :held(at, lane.holds[index]) }
+  }
+
+  :nowhere
+}
+
 pub fn Lot.add_lane(edit self, name: Name, length: Feet) {
   if @find_lane(name) is not none { fail Refusal.lane_exists(name) }
   self = Lot(@lanes + [Lane(name, length)])
@@ -23,4 +44,30 @@ pub fn Lot.remove_lane(edit self, name: Name, now: Moment) {
   at = @find_lane(name) else fail Refusal.no_such_lane(name)
   if not @lanes[at].line(now).is_empty() { fail Refusal.lane_in_use(name) }
   _ = @lanes.remove(at)
+}
+
+// Holds a place in the best lane, and returns that lane's position.
+pub fn Lot.hold(edit self, hold: Hold, now: Moment) -> Int {
+  truck = hold.truck
+  match @place_of(truck.name) {
+    :parked(at) => fail Refusal.already_parked(truck.name, @lanes[at].name)
+    :held(at, _) => fail Refusal.already_held(truck.name, @lanes[at].name)
+    :nowhere => {}
+  }
+
+  best = best_lane(@lanes, truck, now) else fail Refusal.no_room(truck.name, truck.length)
+  @lanes[best].promise(hold, now)
+  best
+}
+
+// Confirms that a truck has parked, and returns its lane's position. The gate names the lane, since
+// a driver whose first hold ran out may still have gone there.
+pub fn Lot.park(edit self, name: Name, lane: Name) -> Int {
+  at = @find_lane(lane) else fail Refusal.no_such_lane(lane)
+  if @lanes[at].confirm(name) { return at }
+  match @place_of(name) {
+    :parked(other) => fail Refusal.already_parked(name, @lanes[other].name)
+    :held(other, _) => fail Refusal.held_elsewhere(name, @lanes[other].name)
+    :nowhere => fail Refusal.no_hold(name)
+  }
 }

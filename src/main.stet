@@ -3,10 +3,12 @@ import cli
 import io
 import settings
 import system
-import ./lanes { Feet }
+import zone { Zone }
+import ./lanes { Feet, Hold, Truck }
 import ./lots { Refusal }
 import ./names { Name }
 import ./storage
+import ./times
 import ./wording
 
 // Parks trucks nose to tail, by departure time, in lanes that several gates share.
@@ -16,11 +18,18 @@ data Options {
 }
 
 type Command =
-  | add_lane(lane: Name, feet: Feet)  // add an empty lane
-  | remove_lane(lane: Name)           // remove an empty lane
-  | show                              // list the lanes
+  | hold(truck: Name, feet: Feet, departure: Text, Grace)  // choose a lane, and hold a place in it
+  | park(truck: Name, lane: Name)                          // confirm that a truck has parked
+  | add_lane(lane: Name, feet: Feet)                       // add an empty lane
+  | remove_lane(lane: Name)                                // remove an empty lane
+  | show                                                   // list the lanes and their trucks
+
+data Grace {
+  until: Text = "15m",  // when the hold expires
+}
 
 Options is cli.Cli { lot as "--lot FOLDER", command as "COMMAND" }
+Grace is cli.Cli { until as "--until TIME" }
 
 table Exit    | code: u8 {
   refused     | 1
@@ -30,8 +39,18 @@ table Exit    | code: u8 {
 }
 
 // Carries out the command, and returns what to print.
-fn run(command: Command, folder: Path) -> Text {
+fn run(command: Command, folder: Path, local: Zone) -> Text {
   match command {
+    :hold(name, length, departure, grace) => storage.change(folder, (edit lot, now) => {
+      truck = Truck { name, length, departs: times.departure(departure, now, local) }
+      hold = Hold { truck, expires: times.expiry(grace.until, now, local) }
+      at = lot.hold(hold, now)
+      wording.directions(hold, lot.lanes[at], local)
+    })
+    :park(truck, lane) => storage.change(folder, (edit lot, _) => {
+      _ = lot.park(truck, lane)
+      "{truck} is parked in lane {lane}.\n"
+    })
     :add_lane(lane, feet) => {
       storage.create(folder)
       storage.change(folder, (edit lot, _) => {
@@ -43,7 +62,7 @@ fn run(command: Command, folder: Path) -> Text {
       lot.remove_lane(lane, now)
       "Removed lane {lane}.\n"
     })
-    :show => wording.overview(storage.view(folder), Clock.now())
+    :show => wording.overview(storage.view(folder), Clock.now(), local)
   }
 }
 
@@ -60,10 +79,12 @@ fn main() -> u8 {
   }
 
   folder = chosen else return stop(:bad_usage, "name the lot's folder, by --lot or NOSETAIL_LOT")
+  local = zone.local(system.time_zone()) catch e { return stop(:bad_usage, "{e}") }
 
-  output = run(options.command, folder) catch e {
+  output = run(options.command, folder, local) catch e {
     return match e {
       Refusal(reason) => stop(:refused, wording.refusal(reason))
+      times.Problem(problem) => stop(:bad_usage, problem.message)
       io.Error { reason: :busy, .. } => stop(:bad_files, "the lanes are still locked, so try again")
       io.Error(cause) => stop(:bad_files, "{cause}")
       storage.Damaged(damage) => stop(:bad_files, "{damage.file} is damaged: {damage.why}")

@@ -1,11 +1,15 @@
 // These tests run the real main on a simulated machine.
+import time
 import server/scenarios {
-  CommandResult, check_all_or_nothing, check_concurrent, read_file, run_command, write_file,
+  CommandResult, check_all_or_nothing, check_concurrent, move_clock, read_file, run_command,
+  write_file,
 }
 
-// Runs a scene on a machine whose lot has lanes A and B, of 150 and 220 ft.
+// Runs a scene on a machine whose lot has lanes A and B, of 150 and 220 ft, at 21:00.
 fn with_lot(scene: fn()) {
   scenarios.run(main, autostart: false, settings: ["NOSETAIL_LOT=lot", "TZ=UTC"], () => {
+    evening = time.parse("2027-01-08T21:00:01Z") else panic("that's a time")
+    move_clock(evening - Clock.now())
     expect ok("add-lane a 150") == "Added lane A, of 150 ft.\n"
     _ = ok("add-lane B 220")
     scene()
@@ -47,21 +51,97 @@ test "the lot's folder has to be named, and has to exist" with scenarios {
   })
 }
 
+test "a truck is held, and then parked" with scenarios {
+  with_lot(() => {
+    expect ok("hold ab-123 70 06:30") == """
+      Send AB123 to lane A. It leaves 2027-01-09 06:30 UTC.
+      The place is held until 2027-01-08 21:15 UTC.
+
+      """
+    expect ok("park AB123 a") == "AB123 is parked in lane A.\n"
+    _ = ok("hold C4 8 10h --until 5m")
+    expect ok("show") == """
+      Lane A: 72 of 150 ft free
+        AB123  70 ft  leaves 2027-01-09 06:30 UTC  parked
+        C4      8 ft  leaves 2027-01-09 07:00 UTC  held until 2027-01-08 21:05 UTC
+      Lane B: 220 of 220 ft free
+
+      """
+  })
+}
+
+test "what can't be held or parked is refused" with scenarios {
+  with_lot(() => {
+    _ = ok("hold X 70 06:00")
+    expect run_command("hold X 70 06:00") == failure(1, "X already has a hold in lane A")
+    expect run_command("hold Y 221 06:00") == failure(1, "no lane has 221 ft free for Y")
+    expect run_command("hold Y 70 2027-01-08T20:00") == failure(2, "that departure is in the past")
+    expect run_command("hold Y 70 06:00 --until 9000y")
+      == failure(2, "that time is after the year 9999")
+    expect run_command("hold Y 70 06:00 --until 0s")
+      == failure(2, "the hold would already have expired")
+    expect run_command("park X B") == failure(1, "X's hold is in lane A, so it has to park there")
+    expect run_command("remove-lane A")
+      == failure(1, "lane A has trucks in it or on their way to it")
+    _ = ok("park X A")
+    expect run_command(each("park X A", "hold X 70 06:00"))
+      == failure(1, "X is already parked in lane A")
+  })
+}
+
+test "a late driver can park only if the place is still free" with scenarios {
+  with_lot(() => {
+    _ = ok("hold LOSES 150 06:00") + ok("hold KEEPS 220 06:00")
+    expect run_command("hold NEXT 150 06:00").exit_code == 1
+    move_clock(16m)
+    expect ok("show").count("hold expired 2027-01-08 21:15 UTC") == 2
+    expect ok("hold NEXT 150 06:00").starts_with("Send NEXT to lane A.")
+
+    // Setting the clock back doesn't revive the hold.
+    move_clock(each(0s, -16m))
+    expect run_command("park LOSES A")
+      == failure(1, "LOSES has no hold. If one expired, its place has gone, so it needs a new one")
+    expect ok("park KEEPS B") == "KEEPS is parked in lane B.\n"
+  })
+}
+
+fn lane_file(name: Str, parked_lengths: [Int]) -> Text {
+  trucks = parked_lengths.map(
+    feet => `{"name":"X","length":` + "{feet}" + `,"departs":"2027-01-09T06:00:00Z"}`
+  )
+  `{"name":"` + name + `","length":150,"holds":[],"parked":[` + trucks.join(",") + "]}"
+}
+
 test "a damaged lane file stops every command, and is left alone" with scenarios {
   with_lot(() => {
-    truck = `{"name":"X","length":151,"departs":"2027-01-09T06:00:00Z"}`
-    contents =
-      each("", `{"name":"B","length":150}`, `{"name":"A","length":150,"parked":[` + truck + "]}")
+    write_file("lot/A.lane", lane_file("A", [150]))
+    expect ok("show").starts_with("Lane A: 0 of 150 ft free")
+
+    huge = Int.max_value()
+    contents = each("", lane_file("B", []), lane_file("A", [151]), lane_file("A", [huge, huge]))
     write_file("lot/A.lane", contents)
-    outcome = run_command(each("show", "add-lane A 150"))
+    outcome = run_command(each("show", "add-lane A 150", "hold Y 70 06:00"))
     expect outcome.exit_code == 3 and outcome.stderr.starts_with("nosetail: A.lane is damaged: ")
     expect read_file("lot/A.lane") == contents
   })
 }
 
+// A lot that's in use. LATE's hold in lane A has expired, and its place is still free.
+fn with_busy_lot(scene: fn()) {
+  with_lot(() => {
+    _ = ok("hold LATE 150 06:00 --until 1m") + ok("hold FRONT 70 05:00") + ok("park FRONT B")
+    move_clock(2m)
+    scene()
+  })
+}
+
+// A hold's expiry is fixed here, so that a second try a minute later has the same result.
 table Action  | arguments: Str {
   add_lane    | "add-lane C 90"
-  remove_lane | "remove-lane B"
+  remove_lane | "remove-lane A"
+  hold        | "hold NEW 100 04:00 --until 22:00"
+  hold_rival  | "hold RIVAL 100 04:00 --until 22:00"
+  park_late   | "park LATE A"
   show        | "show"
 }
 
@@ -70,12 +150,12 @@ test "two gates at once act as if they took turns" with scenarios {
   second = each(Action.all)
 
   // If one is paused for longer than the other will wait, the other gives up and is run again.
-  with_lot(() => check_concurrent(first.arguments, second.arguments, reads: ["show"], busy: [
+  with_busy_lot(() => check_concurrent(first.arguments, second.arguments, reads: ["show"], busy: [
     "still locked",
   ]))
 }
 
 test "whatever fails, a command does all of its work or none" with scenarios {
   action = each(Action.all)
-  with_lot(() => check_all_or_nothing(action.arguments, reads: ["show"]))
+  with_busy_lot(() => check_all_or_nothing(action.arguments, reads: ["show"]))
 }

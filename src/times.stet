@@ -2,12 +2,13 @@
 import time
 import zone { LocalResult, LocalTime, Zone }
 
-// A departure as it was typed. What it means depends on the moment at which it's entered.
+// A time as it was typed. What it means depends on the moment at which it's entered.
 type When = after(Duration) | next(time.TimeOfDay) | on(LocalTime) | exactly(Moment)
 
 pub table Problem | message: Str {
-  unreadable      | "a departure looks like 06:30, 10h, 9h30m, now or 2027-01-09T06:30"
+  unreadable      | "a time looks like 06:30, 10h, 9h30m, now or 2027-01-09T06:30"
   past            | "that departure is in the past"
+  expired         | "the hold would already have expired"
   too_far         | "that time is after the year 9999"
   skipped         | "the clocks skip that time, as they go forward"
   ambiguous       | "the clocks show that time twice, so add an offset, as in 2027-11-07T01:30-05:00"
@@ -25,23 +26,29 @@ fn parse(text: Str) -> When? {
   if parsed.moment() is some(moment) { :exactly(moment) } else { :on(parsed.local_time()) }
 }
 
-// Departures are whole minutes, so two that look the same on a screen are the same.
-pub fn departure(text: Str, now: Moment, local: Zone) -> Moment {
-  this_minute = now.round_down(1m)
+fn resolve(text: Str, now: Moment, local: Zone) -> Moment {
   moment = match parse(text) else fail Problem.unreadable {
     :after(stay) => now + stay
-    :next(clock) => next_showing(clock, this_minute, local)
+    :next(clock) => next_showing(clock, now.round_down(1m), local)
     :on(wall) => only_moment(local.to_moment(wall))
     :exactly(given) => given
   }
 
-  if moment < this_minute { fail Problem.past }
-  savable(moment.round_down(1m))
+  // A lane file can't hold a later time.
+  if moment.ms() > time.max_millis { fail Problem.too_far }
+  moment
 }
 
-// A lane file can't hold a later time.
-pub fn savable(moment: Moment) -> Moment {
-  if moment.ms() > time.max_millis { fail Problem.too_far }
+// Departures are whole minutes, so two that look the same on a screen are the same.
+pub fn departure(text: Str, now: Moment, local: Zone) -> Moment {
+  moment = resolve(text, now, local)
+  if moment < now.round_down(1m) { fail Problem.past }
+  moment.round_down(1m)
+}
+
+pub fn expiry(text: Str, now: Moment, local: Zone) -> Moment {
+  moment = resolve(text, now, local)
+  if moment <= now { fail Problem.expired }
   moment
 }
 

@@ -1,20 +1,51 @@
 // What a gate's screen says.
-import ./lanes { Lane }
+import unicode
+import zone { Zone }
+import ./lanes { Hold, Lane, Truck }
 import ./lots { Lot, Refusal }
+import ./times
 
 pub fn refusal(reason: Refusal) -> Text {
   match reason {
     :lane_exists(lane) => "there's already a lane {lane}"
     :no_such_lane(lane) => "there's no lane {lane}"
     :lane_in_use(lane) => "lane {lane} has trucks in it or on their way to it"
+    :no_room(truck, length) => "no lane has {length} ft free for {truck}"
+    :already_parked(truck, lane) => "{truck} is already parked in lane {lane}"
+    :already_held(truck, lane) => "{truck} already has a hold in lane {lane}"
+    :held_elsewhere(truck, lane) => "{truck}'s hold is in lane {lane}, so it has to park there"
+    :no_hold(truck) =>
+      "{truck} has no hold. If one expired, its place has gone, so it needs a new one"
   }
 }
 
-pub fn overview(lot: Lot, now: Moment) -> Text {
+pub fn directions(hold: Hold, lane: Lane, local: Zone) -> Text {
+  truck = hold.truck
+  "Send {truck.name} to lane {lane.name}. It leaves {times.show(truck.departs, local)}.\n"
+    + "The place is held until {times.show(hold.expires, local)}.\n"
+}
+
+pub fn overview(lot: Lot, now: Moment, local: Zone) -> Text {
   if lot.lanes.is_empty() { return "There are no lanes yet.\n" }
-  lot.lanes.map(lane => heading(lane, now)).join("")
+  lot.lanes.map(lane => heading(lane, now) + trucks_in(lane, now, local)).join("")
 }
 
 fn heading(lane: Lane, now: Moment) -> Text {
   "Lane {lane.name}: {lane.room(now)} of {lane.length} ft free\n"
+}
+
+// One line for each truck, from the front.
+fn trucks_in(lane: Lane, now: Moment, local: Zone) -> Text {
+  var rows = lane.parked.map(truck => row(truck, "parked", local))
+  for hold in lane.holds {
+    until = times.show(hold.expires, local)
+    status = if hold.is_live(now) { "held until {until}" } else { "hold expired {until}" }
+    rows.push(row(hold.truck, status, local))
+  }
+
+  unicode.format_table(rows, [:left, :right])
+}
+
+fn row(truck: Truck, status: Str, local: Zone) -> List<Text> {
+  ["  {truck.name}", "{truck.length} ft", "leaves {times.show(truck.departs, local)}", status]
 }
