@@ -19,10 +19,11 @@ data Options {
 
 type Command =
   | hold(truck: Name, feet: Feet, departure: Text, Grace)  // choose a lane, and hold a place in it
-  | park(truck: Name, lane: Name)                          // confirm that a truck has parked
-  | add_lane(lane: Name, feet: Feet)                       // add an empty lane
-  | remove_lane(lane: Name)                                // remove an empty lane
-  | show                                                   // list the lanes and their trucks
+  | park(truck: Name, lane: Name)  // confirm that a truck has parked
+  | wake  // list the drivers who must be woken, and when
+  | add_lane(lane: Name, feet: Feet)  // add an empty lane
+  | remove_lane(lane: Name)  // remove an empty lane
+  | show  // list the lanes and their trucks
 
 data Grace {
   until: Text = "15m",  // when the hold expires
@@ -46,11 +47,16 @@ fn run(command: Command, folder: Path, local: Zone) -> Text {
       hold = Hold { truck, expires: times.expiry(grace.until, now, local) }
       at = lot.hold(hold, now)
       wording.directions(hold, lot.lanes[at], local)
+        + wording.wake_list([lot.lanes[at]], now, local)
     })
-    :park(truck, lane) => storage.change(folder, (edit lot, _) => {
-      _ = lot.park(truck, lane)
-      "{truck} is parked in lane {lane}.\n"
+    :park(truck, lane) => storage.change(folder, (edit lot, now) => {
+      at = lot.park(truck, lane)
+      "{truck} is parked in lane {lane}.\n" + wording.wake_list([lot.lanes[at]], now, local)
     })
+    :wake => {
+      list = wording.wake_list(storage.view(folder).lanes, Clock.now(), local)
+      if list.is_empty() { "Nobody needs to be woken.\n" } else { list }
+    }
     :add_lane(lane, feet) => {
       storage.create(folder)
       storage.change(folder, (edit lot, _) => {

@@ -105,6 +105,25 @@ test "a late driver can park only if the place is still free" with scenarios {
   })
 }
 
+test "trucks that arrive out of order, or have no suitable lane, lead to wake calls"
+    with scenarios {
+  with_lot(() => {
+    _ = ok("hold EARLY 70 05:00") + ok("hold LATER 70 06:00")
+    expect ok("wake") == "Nobody needs to be woken.\n"
+    expect ok("park LATER A")
+      .contains("By 2027-01-09 05:00 UTC, in lane A, wake LATER to let out EARLY (on its way).\n")
+    _ = ok("park EARLY A") + ok("hold LONG 100 09:00") + ok("park LONG B")
+    expect ok("hold SHORT 100 04:00")
+      .contains("in lane B, wake LONG to let out SHORT (on its way).")
+    _ = ok("park SHORT B")
+    expect ok("wake") == """
+      By 2027-01-09 04:00 UTC, in lane B, wake LONG to let out SHORT.
+      By 2027-01-09 05:00 UTC, in lane A, wake LATER to let out EARLY.
+
+      """
+  })
+}
+
 fn lane_file(name: Str, parked_lengths: [Int]) -> Text {
   trucks = parked_lengths.map(
     feet => `{"name":"X","length":` + "{feet}" + `,"departs":"2027-01-09T06:00:00Z"}`

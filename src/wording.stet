@@ -4,6 +4,7 @@ import zone { Zone }
 import ./lanes { Hold, Lane, Truck }
 import ./lots { Lot, Refusal }
 import ./times
+import ./waking { WakeCall }
 
 pub fn refusal(reason: Refusal) -> Text {
   match reason {
@@ -23,6 +24,30 @@ pub fn directions(hold: Hold, lane: Lane, local: Zone) -> Text {
   truck = hold.truck
   "Send {truck.name} to lane {lane.name}. It leaves {times.show(truck.departs, local)}.\n"
     + "The place is held until {times.show(hold.expires, local)}.\n"
+}
+
+// The wake calls for these lanes, one to a line, with the earliest first.
+pub fn wake_list(lanes: [Lane], now: Moment, local: Zone) -> Text {
+  var lines = List<(Moment, Text)>()
+  for lane in lanes {
+    for call in waking.calls(lane, now) {
+      lines.push((call.leaving.departs, wake_line(call, lane, now, local)))
+    }
+  }
+
+  lines.sort_by(line => line.0)
+  lines.map(line => line.1).join("")
+}
+
+fn wake_line(call: WakeCall, lane: Lane, now: Moment, local: Zone) -> Text {
+  due = times.show(call.leaving.departs, local)
+  drivers = call.in_the_way.map(truck => mention(truck, lane, now)).join(", ")
+  "By {due}, in lane {lane.name}, wake {drivers} to let out {mention(call.leaving, lane, now)}.\n"
+}
+
+fn mention(truck: Truck, lane: Lane, now: Moment) -> Text {
+  if lane.find_hold(truck.name) is not none { return "{truck.name} (on its way)" }
+  if truck.departs <= now { "{truck.name} (due out)" } else { "{truck.name}" }
 }
 
 pub fn overview(lot: Lot, now: Moment, local: Zone) -> Text {
