@@ -20,14 +20,21 @@ pub type Lane {
   pub readonly length: Feet,
   pub readonly parked: List<Truck>,  // The front one is first.
   pub readonly holds: List<Hold>,    // The oldest is first, and is expected first.
+  // Feet that trucks have left ahead of others. Sleeping drivers don't roll forward, so a newcomer
+  // can't reach them.
+  pub readonly stranded: Int,
 }
+  claim @stranded >= 0
   // Expired holds count too, for as long as they can be confirmed. So this doesn't depend on the
   // clock, which may be set back.
-  claim @parked.sum(truck => truck.length) + @holds.sum(hold => hold.truck.length) <= @length
+  claim @stranded + @parked.sum(truck => truck.length) + @holds.sum(hold => hold.truck.length)
+    <= @length
 
 pub Lane is Json { is_saved = true }
 
-pub fn Lane.new(name: Name, length: Feet) -> Lane { Lane { name, length, parked: [], holds: [] } }
+pub fn Lane.new(name: Name, length: Feet) -> Lane {
+  Lane { name, length, parked: [], holds: [], stranded: 0 }
+}
 
 // The trucks that a newcomer would be behind: those that are parked, and then those on their way.
 pub fn Lane.line(self, now: Moment) -> List<Truck> {
@@ -46,7 +53,8 @@ pub fn Lane.find_hold(self, name: Name) -> Int? {
 pub fn Lane.room(self, now: Moment) -> Int {
   claim 0 <= result <= @length
 
-  @length - @line(now).sum(truck => truck.length)
+  line = @line(now)
+  if line.is_empty() { @length } else { @length - @stranded - line.sum(truck => truck.length) }
 }
 
 // Holds the next place. That gives away the places of all the expired holds.
@@ -55,6 +63,7 @@ pub fn Lane.promise(edit self, hold: Hold, now: Moment) {
   claim @parked == old @parked
   claim @holds == (old @holds).filter(earlier => now < earlier.expires) + [hold]
 
+  if @line(now).is_empty() { @stranded = 0 }
   @holds.retain(earlier => earlier.is_live(now))
   @holds.push(hold)
 }
@@ -69,3 +78,23 @@ pub fn Lane.confirm(edit self, name: Name) -> Bool {
   @parked.push(@holds.remove(at).truck)
   true
 }
+
+// Gives up a hold, live or expired.
+pub fn Lane.release(edit self, at: Int) {
+  require 0 <= at < @holds.size
+
+  _ = @holds.remove(at)
+}
+
+// Records that a parked truck has left, and that any ahead of it are back where they were.
+pub fn Lane.depart(edit self, at: Int) {
+  require 0 <= at < @parked.size
+
+  // A truck that's only held may have stopped behind this one already, and not been confirmed yet.
+  has_follower = at < @parked.size - 1 or not @holds.is_empty()
+  truck = @parked.remove(at)
+  if has_follower { @stranded += truck.length }
+}
+
+// Records that the drivers have closed up to the front of the lane.
+pub fn Lane.pull_up(edit self) { @stranded = 0 }

@@ -20,3 +20,33 @@ test "an expired hold can be confirmed only until the lane is offered to someone
   given.promise(Hold { truck: rig("NEXT", 70, 9), expires: hour(3) }, hour(2))
   expect not given.confirm(named("LATE"))
 }
+
+test "room that's left ahead of a sleeping driver is stranded until they pull up" {
+  var lane = lane_of("A", 150, parked: [rig("X", 70, 5), rig("Y", 70, 6)])
+  lane.depart(0)
+  expect lane.room(hour(5)) == 10
+  lane.pull_up()
+  expect lane.room(hour(5)) == 80
+}
+
+test "a lane that has emptied is whole again" {
+  var lane = lane_of("A", 150, parked: [rig("X", 70, 5), rig("Y", 70, 6)])
+  lane.depart(0)
+  lane.depart(0)
+  expect lane.room(hour(6)) == 150
+  lane.promise(Hold { truck: rig("Z", 100, 9), expires: hour(7) }, hour(6))
+  expect lane.room(hour(6)) == 50
+}
+
+test "the last truck's room can be used again at once" {
+  var lane = lane_of("A", 150, parked: [rig("X", 70, 5), rig("Y", 70, 6)])
+  lane.depart(1)
+  expect lane.room(hour(0)) == 80
+}
+
+test "a driver who isn't confirmed yet may be behind a truck that leaves" {
+  var lane = lane_of("A", 150, parked: [rig("X", 70, 5)], held: [rig("Y", 70, 6)])
+  lane.depart(0)
+  expect lane.room(hour(0)) == 10
+  expect lane.room(hour(1)) == 150
+}

@@ -12,9 +12,11 @@ pub type Refusal =
   | already_held(truck: Name, lane: Name)
   | held_elsewhere(truck: Name, lane: Name)
   | no_hold(truck: Name)
+  | not_parked(truck: Name)
+  | blocked(truck: Name, ahead: List<Name>)
 
-// Where a truck is, or is going. `lane` is a position in the lot's lanes.
-pub type Place = parked(lane: Int) | held(lane: Int, hold: Hold) | nowhere
+// Where a truck is, or is going: a position in the lot's lanes, and one in that lane's list.
+pub type Place = parked(lane: Int, index: Int) | held(lane: Int, index: Int) | nowhere
 
 pub type Lot { pub readonly lanes: List<Lane> = [] }
 
@@ -28,8 +30,8 @@ pub fn Lot.find_lane(self, name: Name) -> Int? { @lanes.find_where(lane => lane.
 
 pub fn Lot.place_of(self, name: Name) -> Place {
   for at, lane in @lanes {
-    if lane.find_parked(name) is not none { return :parked(at) }
-    if lane.find_hold(name) is some(index) { return :held(at, lane.holds[index]) }
+    if lane.find_parked(name) is some(index) { return :parked(at, index) }
+    if lane.find_hold(name) is some(index) { return :held(at, index) }
   }
 
   :nowhere
@@ -50,7 +52,7 @@ pub fn Lot.remove_lane(edit self, name: Name, now: Moment) {
 pub fn Lot.hold(edit self, hold: Hold, now: Moment) -> Int {
   truck = hold.truck
   match @place_of(truck.name) {
-    :parked(at) => fail Refusal.already_parked(truck.name, @lanes[at].name)
+    :parked(at, _) => fail Refusal.already_parked(truck.name, @lanes[at].name)
     :held(at, _) => fail Refusal.already_held(truck.name, @lanes[at].name)
     :nowhere => {}
   }
@@ -66,8 +68,38 @@ pub fn Lot.park(edit self, name: Name, lane: Name) -> Int {
   at = @find_lane(lane) else fail Refusal.no_such_lane(lane)
   if @lanes[at].confirm(name) { return at }
   match @place_of(name) {
-    :parked(other) => fail Refusal.already_parked(name, @lanes[other].name)
+    :parked(other, _) => fail Refusal.already_parked(name, @lanes[other].name)
     :held(other, _) => fail Refusal.held_elsewhere(name, @lanes[other].name)
     :nowhere => fail Refusal.no_hold(name)
   }
+}
+
+// Gives up a truck's hold, and returns its lane's position.
+pub fn Lot.cancel(edit self, name: Name) -> Int {
+  match @place_of(name) {
+    :parked(at, _) => fail Refusal.already_parked(name, @lanes[at].name)
+    :nowhere => fail Refusal.no_hold(name)
+    :held(at, index) => {
+      @lanes[at].release(index)
+      at
+    }
+  }
+}
+
+// Records that a truck has left, and returns its lane's position. Only the front truck can leave,
+// unless the drivers ahead of it have made way.
+pub fn Lot.leave(edit self, name: Name, others_made_way: Bool) -> Int {
+  :parked(at, index) = @place_of(name) else fail Refusal.not_parked(name)
+  if index > 0 and not others_made_way {
+    fail Refusal.blocked(name, @lanes[at].parked[..index].map(truck => truck.name))
+  }
+
+  @lanes[at].depart(index)
+  at
+}
+
+pub fn Lot.pull_up(edit self, lane: Name) -> Int {
+  at = @find_lane(lane) else fail Refusal.no_such_lane(lane)
+  @lanes[at].pull_up()
+  at
 }

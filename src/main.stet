@@ -20,6 +20,9 @@ data Options {
 type Command =
   | hold(truck: Name, feet: Feet, departure: Text, Grace)  // choose a lane, and hold a place in it
   | park(truck: Name, lane: Name)  // confirm that a truck has parked
+  | cancel(truck: Name)  // give up a hold
+  | leave(truck: Name, Leaving)  // record that a truck has left
+  | pull_up(lane: Name)  // record that a lane's drivers have closed up to its front
   | wake  // list the drivers who must be woken, and when
   | add_lane(lane: Name, feet: Feet)  // add an empty lane
   | remove_lane(lane: Name)  // remove an empty lane
@@ -29,8 +32,13 @@ data Grace {
   until: Text = "15m",  // when the hold expires
 }
 
+data Leaving {
+  woken: Bool,  // the drivers ahead have let it out, and are back in their places
+}
+
 Options is cli.Cli { lot as "--lot FOLDER", command as "COMMAND" }
 Grace is cli.Cli { until as "--until TIME" }
+Leaving is cli.Cli
 
 table Exit    | code: u8 {
   refused     | 1
@@ -52,6 +60,18 @@ fn run(command: Command, folder: Path, local: Zone) -> Text {
     :park(truck, lane) => storage.change(folder, (edit lot, now) => {
       at = lot.park(truck, lane)
       "{truck} is parked in lane {lane}.\n" + wording.wake_list([lot.lanes[at]], now, local)
+    })
+    :cancel(truck) => storage.change(folder, (edit lot, _) => {
+      at = lot.cancel(truck)
+      "{truck} no longer has a hold in lane {lot.lanes[at].name}.\n"
+    })
+    :leave(truck, leaving) => storage.change(folder, (edit lot, _) => {
+      at = lot.leave(truck, leaving.woken)
+      "{truck} has left lane {lot.lanes[at].name}.\n"
+    })
+    :pull_up(lane) => storage.change(folder, (edit lot, now) => {
+      at = lot.pull_up(lane)
+      wording.heading(lot.lanes[at], now)
     })
     :wake => {
       list = wording.wake_list(storage.view(folder).lanes, Clock.now(), local)

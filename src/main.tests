@@ -124,11 +124,35 @@ test "trucks that arrive out of order, or have no suitable lane, lead to wake ca
   })
 }
 
+test "a canceled hold frees its room" with scenarios {
+  with_lot(() => {
+    _ = ok("hold X 220 05:00")
+    expect run_command("leave X") == failure(1, "X isn't parked here")
+    expect ok("cancel X") == "X no longer has a hold in lane B.\n"
+    expect run_command(each("cancel X", "park X B")).exit_code == 1
+    _ = ok("hold Y 220 05:00") + ok("park Y B")
+    expect run_command("cancel Y") == failure(1, "Y is already parked in lane B")
+  })
+}
+
+test "trucks leave from the front, or after those ahead are woken" with scenarios {
+  with_lot(() => {
+    for truck in ["W", "X", "Y", "Z"] { _ = ok("hold {truck} 35 05:00") + ok("park {truck} A") }
+    expect run_command("leave Y")
+      == failure(1, "Y isn't at the front. Wake W, X, and add --woken once it's out")
+    expect ok("leave Y --woken") == "Y has left lane A.\n"
+    _ = ok("leave W")
+    expect ok("show")
+      .starts_with("Lane A: 10 of 150 ft free, and 70 ft more if its drivers pull up\n")
+    expect ok("pull-up A") == "Lane A: 80 of 150 ft free\n"
+  })
+}
+
 fn lane_file(name: Str, parked_lengths: [Int]) -> Text {
   trucks = parked_lengths.map(
     feet => `{"name":"X","length":` + "{feet}" + `,"departs":"2027-01-09T06:00:00Z"}`
   )
-  `{"name":"` + name + `","length":150,"holds":[],"parked":[` + trucks.join(",") + "]}"
+  `{"name":"` + name + `","length":150,"stranded":0,"holds":[],"parked":[` + trucks.join(",") + "]}"
 }
 
 test "a damaged lane file stops every command, and is left alone" with scenarios {
@@ -160,6 +184,7 @@ table Action  | arguments: Str {
   remove_lane | "remove-lane A"
   hold        | "hold NEW 100 04:00 --until 22:00"
   hold_rival  | "hold RIVAL 100 04:00 --until 22:00"
+  leave       | "leave FRONT"
   park_late   | "park LATE A"
   show        | "show"
 }

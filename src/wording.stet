@@ -17,6 +17,11 @@ pub fn refusal(reason: Refusal) -> Text {
     :held_elsewhere(truck, lane) => "{truck}'s hold is in lane {lane}, so it has to park there"
     :no_hold(truck) =>
       "{truck} has no hold. If one expired, its place has gone, so it needs a new one"
+    :not_parked(truck) => "{truck} isn't parked here"
+    :blocked(truck, ahead) => {
+      drivers = ahead.map(name => name.text()).join(", ")
+      "{truck} isn't at the front. Wake {drivers}, and add --woken once it's out"
+    }
   }
 }
 
@@ -55,8 +60,13 @@ pub fn overview(lot: Lot, now: Moment, local: Zone) -> Text {
   lot.lanes.map(lane => heading(lane, now) + trucks_in(lane, now, local)).join("")
 }
 
-fn heading(lane: Lane, now: Moment) -> Text {
-  "Lane {lane.name}: {lane.room(now)} of {lane.length} ft free\n"
+pub fn heading(lane: Lane, now: Moment) -> Text {
+  var text = "Lane {lane.name}: {lane.room(now)} of {lane.length} ft free"
+  if lane.stranded > 0 and not lane.line(now).is_empty() {
+    text += ", and {lane.stranded} ft more if its drivers pull up"
+  }
+
+  text + "\n"
 }
 
 // One line for each truck, from the front.
