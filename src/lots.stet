@@ -37,6 +37,19 @@ pub fn Lot.place_of(self, name: Name) -> Place {
   :nowhere
 }
 
+// No command gives a truck two places, but restoring one old lane file could.
+pub fn Lot.truck_in_two_places(self) -> Name? {
+  var seen = Set<Text>()
+  for lane in @lanes {
+    for truck in lane.parked + lane.holds.map(hold => hold.truck) {
+      if seen.has(truck.name.text()) { return truck.name }
+      seen.add(truck.name.text())
+    }
+  }
+
+  none
+}
+
 pub fn Lot.add_lane(edit self, name: Name, length: Feet) {
   if @find_lane(name) is not none { fail Refusal.lane_exists(name) }
   self = Lot(@lanes + [Lane(name, length)])
@@ -48,17 +61,24 @@ pub fn Lot.remove_lane(edit self, name: Name, now: Moment) {
   _ = @lanes.remove(at)
 }
 
-// Holds a place in the best lane, and returns that lane's position.
+// Holds a place in the best lane, and returns that lane's position. It replaces the truck's expired
+// hold, if it has one.
 pub fn Lot.hold(edit self, hold: Hold, now: Moment) -> Int {
   truck = hold.truck
-  match @place_of(truck.name) {
+  place = @place_of(truck.name)
+  match place {
     :parked(at, _) => fail Refusal.already_parked(truck.name, @lanes[at].name)
-    :held(at, _) => fail Refusal.already_held(truck.name, @lanes[at].name)
+    :held(at, index) => if @lanes[at].holds[index].is_live(now) {
+      fail Refusal.already_held(truck.name, @lanes[at].name)
+    }
     :nowhere => {}
   }
 
   best = best_lane(@lanes, truck, now) else fail Refusal.no_room(truck.name, truck.length)
   @lanes[best].promise(hold, now)
+
+  // In the same lane, the promise has already dropped the expired hold.
+  if place is :held(at, index) and at != best { @lanes[at].release(index) }
   best
 }
 

@@ -124,6 +124,18 @@ test "trucks that arrive out of order, or have no suitable lane, lead to wake ca
   })
 }
 
+test "a new hold replaces an expired one, in the same lane or another" with scenarios {
+  with_lot(() => {
+    _ = ok("hold LATE 70 06:00")
+    move_clock(16m)
+    expect ok("hold LATE 70 06:00").starts_with("Send LATE to lane A.")
+    move_clock(16m)
+    expect ok("hold LATE 200 06:00").starts_with("Send LATE to lane B.")
+    expect ok("show").count("LATE") == 1
+    expect run_command("park LATE A").exit_code == 1
+  })
+}
+
 test "a canceled hold frees its room" with scenarios {
   with_lot(() => {
     _ = ok("hold X 220 05:00")
@@ -169,6 +181,26 @@ test "a damaged lane file stops every command, and is left alone" with scenarios
   })
 }
 
+test "a truck that's in two lane files is reported" with scenarios {
+  with_lot(() => {
+    write_file("lot/A.lane", lane_file("A", [70]))
+    write_file("lot/B.lane", lane_file("B", [70]))
+    expect run_command("show") == failure(3, "a lane file is damaged: X has two places")
+  })
+}
+
+test "a change that a dead gate left pending is seen, and is finished before the next"
+    with scenarios {
+  with_lot(() => {
+    lanes = [lane_file("A", [70]), lane_file("B", [])].join(",")
+    write_file("lot/pending.json", `{"lanes":[` + lanes + "]}")
+    expect ok("show").starts_with("Lane A: 80 of 150 ft free")
+    _ = ok("leave X")
+    expect ok("show") == "Lane A: 150 of 150 ft free\nLane B: 150 of 150 ft free\n"
+    expect read_file("lot/pending.json") is none
+  })
+}
+
 // A lot that's in use. LATE's hold in lane A has expired, and its place is still free.
 fn with_busy_lot(scene: fn()) {
   with_lot(() => {
@@ -184,6 +216,7 @@ table Action  | arguments: Str {
   remove_lane | "remove-lane A"
   hold        | "hold NEW 100 04:00 --until 22:00"
   hold_rival  | "hold RIVAL 100 04:00 --until 22:00"
+  move_late   | "hold LATE 150 05:00 --until 22:00"
   leave       | "leave FRONT"
   park_late   | "park LATE A"
   show        | "show"

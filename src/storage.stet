@@ -3,11 +3,18 @@
 // One lock, an flock on the folder, covers every lane file, because choosing a lane compares them
 // all. The kernel releases it if a gate dies.
 import io
-import json
+import json { Json }
 import ./lanes { Lane }
 import ./lots { Lot }
 
 const lock_wait = 10s
+const pending_file = "pending.json"
+
+// A change to several lanes is first saved whole in the pending file, and counts from then on. If
+// its gate dies before the lane files are written, the next gate that makes a change writes them.
+data Pending { lanes: List<Lane> }
+
+Pending is Json { is_saved = true }
 
 pub data Damaged { file: Text, why: Text }
 
@@ -28,6 +35,7 @@ pub fn change<E>(folder: Path, apply: fn(edit Lot, Moment) -> Text fails E) -> T
 
   // A gate that was killed may have left a change that can be seen, but isn't on the disk yet.
   io.sync(folder)
+  if load_pending(folder) is some(pending) { finish(folder, pending) }
   before = load(folder)
   var lot = copy before
 
@@ -40,26 +48,53 @@ pub fn change<E>(folder: Path, apply: fn(edit Lot, Moment) -> Text fails E) -> T
 fn file_of(lane: Lane) -> Text { "{lane.name}.lane" }
 
 fn load(folder: Path) -> Lot {
-  var lanes = List<Lane>()
+  var lanes = load_pending(folder)?.lanes else []
   for file in io.list_names(folder) {
     if file.starts_with(".") or not file.ends_with(".lane") { continue }
-    contents = io.read("{folder}/{file}")
-    lane = json.decode_saved<Lane>(contents) catch e { fail Damaged { file, why: "{e}" } }
+    lane = decode<Lane>(file, io.read("{folder}/{file}"))
     if file_of(lane) != file { fail Damaged { file, why: "it describes lane {lane.name}" } }
-    lanes.push(lane)
+    if not lanes.any(newer => newer.name == lane.name) { lanes.push(lane) }
   }
 
-  Lot(lanes)
+  lot = Lot(lanes)
+  if lot.truck_in_two_places() is some(truck) {
+    fail Damaged { file: "a lane file", why: "{truck} has two places" }
+  }
+
+  lot
+}
+
+fn load_pending(folder: Path) -> Pending? {
+  contents = io.read("{folder}/{pending_file}") catch io.Error { reason: :missing, .. } {
+    return none
+  }
+
+  decode<Pending>(pending_file, contents)
+}
+
+fn decode<T: Json + Owned>(file: Str, contents: [u8]) -> T {
+  json.decode_saved<T>(contents) catch e { fail Damaged { file, why: "{e}" } }
 }
 
 fn save(folder: Path, before: Lot, after: Lot) {
-  for lane in after.lanes {
-    if not before.lanes.has(lane) { save_lane(folder, lane) }
+  changed = after.lanes.filter(lane => not before.lanes.has(lane))
+  if changed.size > 1 {
+    pending = Pending { lanes: changed }
+    io.save("{folder}/{pending_file}", json.encode(pending))
+    finish(folder, pending)
+  } else if changed is [lane] {
+    save_lane(folder, lane)
   }
 
+  // The command that removes a lane changes nothing else, so this needs no pending file.
   for lane in before.lanes {
     if after.find_lane(lane.name) is none { io.remove("{folder}/{file_of(lane)}") }
   }
+}
+
+fn finish(folder: Path, pending: Pending) {
+  for lane in pending.lanes { save_lane(folder, lane) }
+  io.remove("{folder}/{pending_file}")
 }
 
 fn save_lane(folder: Path, lane: Lane) {
