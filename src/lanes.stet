@@ -98,3 +98,9 @@ pub fn Lane.depart(edit self, at: Int) {
 
 // Records that the drivers have closed up to the front of the lane.
 pub fn Lane.pull_up(edit self) { @stranded = 0 }
+
+// Changes a truck's departure, whether it's parked or held.
+pub fn Lane.replan(edit self, name: Name, departs: Moment) {
+  if @find_parked(name) is some(at) { @parked[at].departs = departs }
+  if @find_hold(name) is some(at) { @holds[at].truck.departs = departs }
+}

@@ -1,5 +1,5 @@
 // All of a truck stop's lanes, and what a gate can do with them. The time is always passed in.
-import ./choice { best_lane }
+import ./choice { best_lane, wakings }
 import ./lanes { Feet, Hold, Lane }
 import ./names { Name }
 
@@ -12,6 +12,8 @@ pub type Refusal =
   | already_held(truck: Name, lane: Name)
   | held_elsewhere(truck: Name, lane: Name)
   | no_hold(truck: Name)
+  | unknown_truck(truck: Name)
+  | no_better_lane(truck: Name)
   | not_parked(truck: Name)
   | blocked(truck: Name, ahead: List<Name>)
 
@@ -92,6 +94,39 @@ pub fn Lot.park(edit self, name: Name, lane: Name) -> Int {
     :held(other, _) => fail Refusal.held_elsewhere(name, @lanes[other].name)
     :nowhere => fail Refusal.no_hold(name)
   }
+}
+
+// Changes a truck's departure, and returns its lane's position.
+pub fn Lot.replan(edit self, name: Name, departs: Moment) -> Int {
+  at = match @place_of(name) {
+    :parked(lane, _) | :held(lane, _) => lane
+    :nowhere => fail Refusal.unknown_truck(name)
+  }
+
+  @lanes[at].replan(name, departs)
+  at
+}
+
+// If a truck is on its way to a place behind one that leaves later, and some lane is suitable,
+// returns the best such lane's position.
+pub fn Lot.better_lane(self, name: Name, now: Moment) -> Int? {
+  :held(at, index) = @place_of(name) else return none
+  truck = @lanes[at].holds[index].truck
+  line = @lanes[at].line(now)
+  position = try line.find(truck)  // An expired hold isn't in the line.
+  if line[..position].all(ahead => ahead.departs <= truck.departs) { return none }
+  best = try best_lane(@lanes, truck, now)
+  if wakings(@lanes[best], truck, now) == 0 { best } else { none }
+}
+
+// Moves a truck's hold to its better lane, and returns that lane's position and the new hold.
+pub fn Lot.reroute(edit self, name: Name, expires: Moment, now: Moment) -> (Int, Hold) {
+  :held(at, index) = @place_of(name) else fail Refusal.no_better_lane(name)
+  best = @better_lane(name, now) else fail Refusal.no_better_lane(name)
+  hold = Hold { truck: @lanes[at].holds[index].truck, expires }
+  @lanes[best].promise(hold, now)
+  @lanes[at].release(index)
+  (best, hold)
 }
 
 // Gives up a truck's hold, and returns its lane's position.

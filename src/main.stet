@@ -5,7 +5,7 @@ import settings
 import system
 import zone { Zone }
 import ./lanes { Feet, Hold, Truck }
-import ./lots { Refusal }
+import ./lots { Lot, Refusal }
 import ./names { Name }
 import ./storage
 import ./times
@@ -20,6 +20,8 @@ data Options {
 type Command =
   | hold(truck: Name, feet: Feet, departure: Text, Grace)  // choose a lane, and hold a place in it
   | park(truck: Name, lane: Name)  // confirm that a truck has parked
+  | replan(truck: Name, departure: Text, Grace)  // change a truck's departure
+  | reroute(truck: Name, Grace)  // move a hold from behind a truck that leaves later
   | cancel(truck: Name)  // give up a hold
   | leave(truck: Name, Leaving)  // record that a truck has left
   | pull_up(lane: Name)  // record that a lane's drivers have closed up to its front
@@ -29,7 +31,7 @@ type Command =
   | show  // list the lanes and their trucks
 
 data Grace {
-  until: Text = "15m",  // when the hold expires
+  until: Text = "15m",  // when a new hold expires
 }
 
 data Leaving {
@@ -54,12 +56,26 @@ fn run(command: Command, folder: Path, local: Zone) -> Text {
       truck = Truck { name, length, departs: times.departure(departure, now, local) }
       hold = Hold { truck, expires: times.expiry(grace.until, now, local) }
       at = lot.hold(hold, now)
-      wording.directions(hold, lot.lanes[at], local)
-        + wording.wake_list([lot.lanes[at]], now, local)
+      wording.directions(hold, lot.lanes[at], local) + wording.wake_list(lot, at, now, local)
     })
     :park(truck, lane) => storage.change(folder, (edit lot, now) => {
       at = lot.park(truck, lane)
-      "{truck} is parked in lane {lane}.\n" + wording.wake_list([lot.lanes[at]], now, local)
+      "{truck} is parked in lane {lane}.\n" + wording.wake_list(lot, at, now, local)
+    })
+    :replan(truck, departure, grace) => storage.change(folder, (edit lot, now) => {
+      departs = times.departure(departure, now, local)
+      expires = times.expiry(grace.until, now, local)
+      at = lot.replan(truck, departs)
+
+      // This driver has just been heard from, so they can be sent somewhere else.
+      if lot.better_lane(truck, now) is not none {
+        return "{truck} has to change lanes.\n" + reroute(edit lot, truck, expires, now, local)
+      }
+
+      "{truck} now leaves {times.show(departs, local)}.\n" + wording.wake_list(lot, at, now, local)
+    })
+    :reroute(truck, grace) => storage.change(folder, (edit lot, now) => {
+      reroute(edit lot, truck, times.expiry(grace.until, now, local), now, local)
     })
     :cancel(truck) => storage.change(folder, (edit lot, _) => {
       at = lot.cancel(truck)
@@ -74,7 +90,7 @@ fn run(command: Command, folder: Path, local: Zone) -> Text {
       wording.heading(lot.lanes[at], now)
     })
     :wake => {
-      list = wording.wake_list(storage.view(folder).lanes, Clock.now(), local)
+      list = wording.wake_list(storage.view(folder), none, Clock.now(), local)
       if list.is_empty() { "Nobody needs to be woken.\n" } else { list }
     }
     :add_lane(lane, feet) => {
@@ -90,6 +106,11 @@ fn run(command: Command, folder: Path, local: Zone) -> Text {
     })
     :show => wording.overview(storage.view(folder), Clock.now(), local)
   }
+}
+
+fn reroute(edit lot: Lot, truck: Name, expires: Moment, now: Moment, local: Zone) -> Text {
+  (at, hold) = lot.reroute(truck, expires, now)
+  wording.directions(hold, lot.lanes[at], local) + wording.wake_list(lot, at, now, local)
 }
 
 fn stop(exit: Exit, message: Str) -> u8 {

@@ -136,6 +136,41 @@ test "a new hold replaces an expired one, in the same lane or another" with scen
   })
 }
 
+test "a parked truck's new plan lists who must be woken" with scenarios {
+  with_lot(() => {
+    _ = ok("hold X 70 05:00") + ok("park X A") + ok("hold Y 70 06:00") + ok("park Y A")
+    expect ok("replan X 07:00") == """
+      X now leaves 2027-01-09 07:00 UTC.
+      By 2027-01-09 06:00 UTC, in lane A, wake X to let out Y.
+
+      """
+    expect ok("replan Y 07:00") == "Y now leaves 2027-01-09 07:00 UTC.\n"
+    expect run_command("replan Z 07:00") == failure(1, "Z isn't parked here, and has no hold")
+  })
+}
+
+test "a driver whose own new plan spoils their place is sent to a suitable lane" with scenarios {
+  with_lot(() => {
+    _ = ok("hold X 70 05:00") + ok("hold Y 70 06:00")
+    expect ok("replan Y 05:30") == "Y now leaves 2027-01-09 05:30 UTC.\n"
+    expect ok("replan Y 04:00").starts_with("Y has to change lanes.\nSend Y to lane B.")
+    expect ok("wake") == "Nobody needs to be woken.\n"
+  })
+}
+
+test "a driver who has been overtaken is rerouted only when a gate asks" with scenarios {
+  with_lot(() => {
+    _ = ok("hold X 70 05:00") + ok("hold Y 70 06:00")
+    expect run_command("reroute X")
+      == failure(1, "X isn't on its way to a place that another lane would improve on")
+    expect ok("park Y A")
+      .ends_with("Lane B would suit X. If you can reach the driver, use `reroute X`.\n")
+    expect ok("reroute X").starts_with("Send X to lane B.")
+    expect ok("wake") == "Nobody needs to be woken.\n"
+    expect ok("show").starts_with("Lane A: 80 of 150 ft free")
+  })
+}
+
 test "a canceled hold frees its room" with scenarios {
   with_lot(() => {
     _ = ok("hold X 220 05:00")
@@ -235,4 +270,11 @@ test "two gates at once act as if they took turns" with scenarios {
 test "whatever fails, a command does all of its work or none" with scenarios {
   action = each(Action.all)
   with_busy_lot(() => check_all_or_nothing(action.arguments, reads: ["show"]))
+}
+
+test "whatever fails, a rerouted truck keeps exactly one hold" with scenarios {
+  with_lot(() => {
+    _ = ok("hold X 70 05:00 --until 22:00") + ok("hold Y 70 06:00") + ok("park Y A")
+    check_all_or_nothing("reroute X --until 23:00", reads: ["show"])
+  })
 }

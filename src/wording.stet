@@ -17,6 +17,9 @@ pub fn refusal(reason: Refusal) -> Text {
     :held_elsewhere(truck, lane) => "{truck}'s hold is in lane {lane}, so it has to park there"
     :no_hold(truck) =>
       "{truck} has no hold. If one expired, its place has gone, so it needs a new one"
+    :unknown_truck(truck) => "{truck} isn't parked here, and has no hold"
+    :no_better_lane(truck) =>
+      "{truck} isn't on its way to a place that another lane would improve on"
     :not_parked(truck) => "{truck} isn't parked here"
     :blocked(truck, ahead) => {
       drivers = ahead.map(name => name.text()).join(", ")
@@ -31,8 +34,24 @@ pub fn directions(hold: Hold, lane: Lane, local: Zone) -> Text {
     + "The place is held until {times.show(hold.expires, local)}.\n"
 }
 
-// The wake calls for these lanes, one to a line, with the earliest first.
-pub fn wake_list(lanes: [Lane], now: Moment, local: Zone) -> Text {
+// The wake calls for one lane, or for all of them, and the ones that can still be avoided.
+pub fn wake_list(lot: Lot, only: Int?, now: Moment, local: Zone) -> Text {
+  lanes = if only is some(at) { lot.lanes[at..at + 1] } else { lot.lanes[..] }
+  var text = wake_lines(lanes, now, local)
+  for lane in lanes {
+    for hold in lane.holds {
+      name = hold.truck.name
+      better = lot.better_lane(name, now) else continue
+      text += "Lane {lot.lanes[better].name} would suit {name}. "
+      text += "If you can reach the driver, use `reroute {name}`.\n"
+    }
+  }
+
+  text
+}
+
+// The earliest is first.
+fn wake_lines(lanes: [Lane], now: Moment, local: Zone) -> Text {
   var lines = List<(Moment, Text)>()
   for lane in lanes {
     for call in waking.calls(lane, now) {
