@@ -52,6 +52,16 @@ pub fn Lane.find_hold(self, name: Name) -> Int? {
 // How many feet can still be promised.
 pub fn Lane.room(self, now: Moment) -> Int {
   claim 0 <= result <= @length
+  spec on_the_way = @holds.filter(hold => now < hold.expires)
+  claim if @parked.is_empty() and on_the_way.is_empty() {
+    result == @length
+  } else {
+    result
+        + @stranded
+        + @parked.sum(truck => truck.length)
+        + on_the_way.sum(hold => hold.truck.length)
+      == @length
+  }
 
   line = @line(now)
   if line.is_empty() { @length } else { @length - @stranded - line.sum(truck => truck.length) }
@@ -59,7 +69,7 @@ pub fn Lane.room(self, now: Moment) -> Int {
 
 // Holds the next place. That gives away the places of all the expired holds.
 pub fn Lane.promise(edit self, hold: Hold, now: Moment) {
-  require hold.truck.length <= @room(now)
+  proved require hold.truck.length <= @room(now)
   claim @parked == old @parked
   claim @holds == (old @holds).filter(earlier => now < earlier.expires) + [hold]
 
@@ -103,4 +113,15 @@ pub fn Lane.pull_up(edit self) { @stranded = 0 }
 pub fn Lane.replan(edit self, name: Name, departs: Moment) {
   if @find_parked(name) is some(at) { @parked[at].departs = departs }
   if @find_hold(name) is some(at) { @holds[at].truck.departs = departs }
+}
+
+// Once a lane has been offered to someone else, a driver whose hold had expired can't be confirmed
+// in it. `confirm` isn't given the time, so no setting of the clock can change that.
+pub fn late_driver_is_refused(take lane: Lane, late: Name, newcomer: Hold, now: Moment) -> Bool {
+  require every hold in lane.holds { hold.truck.name != late or hold.expires <= now }
+  require newcomer.truck.name != late and newcomer.truck.length <= lane.room(now)
+  claim result
+
+  lane.promise(newcomer, now)
+  not lane.confirm(late)
 }

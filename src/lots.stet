@@ -1,5 +1,5 @@
 // All of a truck stop's lanes, and what a gate can do with them. The time is always passed in.
-import ./choice { best_lane, wakings }
+import ./choice { best_lane, is_suitable, wakings }
 import ./lanes { Feet, Hold, Lane }
 import ./names { Name }
 
@@ -66,6 +66,20 @@ pub fn Lot.remove_lane(edit self, name: Name, now: Moment) {
 // Holds a place in the best lane, and returns that lane's position. It replaces the truck's expired
 // hold, if it has one.
 pub fn Lot.hold(edit self, hold: Hold, now: Moment) -> Int {
+  claim if succeeds {
+    0 <= result < @lanes.size
+      and @lanes[result].holds
+        == (old @lanes)[result].holds.filter(earlier => now < earlier.expires) + [hold]
+  }
+
+  claim if succeeds and (any lane in old @lanes { is_suitable(lane, hold.truck, now) }) {
+    is_suitable((old @lanes)[result], hold.truck, now)
+  }
+
+  claim if (old self).place_of(hold.truck.name) is :nowhere {
+    fails == every lane in old @lanes { lane.room(now) < hold.truck.length }
+  }
+
   truck = hold.truck
   place = @place_of(truck.name)
   match place {
@@ -87,6 +101,10 @@ pub fn Lot.hold(edit self, hold: Hold, now: Moment) -> Int {
 // Confirms that a truck has parked, and returns its lane's position. The gate names the lane, since
 // a driver whose first hold ran out may still have gone there.
 pub fn Lot.park(edit self, name: Name, lane: Name) -> Int {
+  claim succeeds
+    == ((old self).find_lane(lane) is some(at)
+      and (old @lanes)[at].holds.any(hold => hold.truck.name == name))
+
   at = @find_lane(lane) else fail Refusal.no_such_lane(lane)
   if @lanes[at].confirm(name) { return at }
   match @place_of(name) {
@@ -121,6 +139,8 @@ pub fn Lot.better_lane(self, name: Name, now: Moment) -> Int? {
 
 // Moves a truck's hold to its better lane, and returns that lane's position and the new hold.
 pub fn Lot.reroute(edit self, name: Name, expires: Moment, now: Moment) -> (Int, Hold) {
+  claim if succeeds { is_suitable((old @lanes)[result.0], result.1.truck, now) }
+
   :held(at, index) = @place_of(name) else fail Refusal.no_better_lane(name)
   best = @better_lane(name, now) else fail Refusal.no_better_lane(name)
   hold = Hold { truck: @lanes[at].holds[index].truck, expires }

@@ -11,6 +11,9 @@ import ./storage
 import ./times
 import ./wording
 
+// The lane files are only written by a change that holds the lock.
+claim never uses storage.save_lane except [storage.change]
+
 // Parks trucks nose to tail, by departure time, in lanes that several gates share.
 data Options {
   lot: cli.File?,  // the folder of lane files, if it isn't the one in NOSETAIL_LOT
