@@ -1,0 +1,53 @@
+#!/bin/sh
+# Runs the built program, $PROGRAM, as real processes that share one lot.
+set -eu
+export TZ=UTC
+
+gate() { "$PROGRAM" "$@"; }
+expect() { [ "$2" = "$3" ] || { echo "$1: expected '$3', but got '$2'"; exit 1; }; }
+
+# Holds the lot's lock from outside, as a backup would, until the file `release` appears.
+lock_from_outside() {
+  rm -f locked release
+  flock "$NOSETAIL_LOT" timeout 30 sh -c 'touch locked; until [ -e release ]; do sleep 0.1; done' &
+  until [ -e locked ]; do sleep 0.1; done
+}
+
+# Twenty gates race for twelve places. Each one that's told a lane has a place in that lane.
+export NOSETAIL_LOT=race
+for lane in A B C D; do gate add-lane $lane 220 > /dev/null; done
+for n in $(seq 20); do gate hold "T$n" 70 "${n}h" > "told.$n" 2>&1 & done
+wait
+expect "trucks turned away" "$(cat told.* | grep -c 'no lane has 70 ft free')" 8
+sed -n 's/^Send \(.*\) to lane \(.\)\..*/\1 \2/p' told.* > sent
+while read -r truck lane; do gate park "$truck" "$lane" > /dev/null & done < sent
+wait
+expect "trucks parked" "$(gate show | grep -c parked)" 12
+expect "full lanes" "$(gate show | grep -c ': 10 of 220 ft free')" 4
+
+# A gate waits for the lock, and sees that a hold expired while it waited.
+export NOSETAIL_LOT=waiting
+gate add-lane A 70 > /dev/null
+gate hold LATE 70 8h --until 2s > /dev/null
+lock_from_outside
+gate hold NEXT 70 8h > next &
+sleep 2.5
+expect "output while locked" "$(cat next)" ""
+touch release
+wait
+grep -q 'Send NEXT to lane A' next
+expect "a late driver" "$(gate park LATE A 2> /dev/null || echo "exit $?")" "exit 1"
+
+# A gate gives up if the lock is never released.
+lock_from_outside
+expect "a stuck lock" "$(gate park NEXT A 2>&1 || echo "exit $?")" \
+  "nosetail: the lanes are still locked, so try again
+exit 3"
+touch release
+wait
+
+# A change stands even if the gate's screen is gone, and the exit code says so.
+code=0
+gate park NEXT A > /dev/full 2> /dev/null || code=$?
+expect "lost output" $code 4
+gate show | grep -q 'NEXT .* parked'
