@@ -72,6 +72,7 @@ pub fn Lot.hold(edit self, hold: Hold, now: Moment) -> Int {
         == (old @lanes)[result].holds.filter(earlier => now < earlier.expires) + [hold]
   }
 
+  claim if succeeds { best_lane(old @lanes, hold.truck, now) == result }
   claim if succeeds and (any lane in old @lanes { is_suitable(lane, hold.truck, now) }) {
     is_suitable((old @lanes)[result], hold.truck, now)
   }

@@ -44,6 +44,10 @@ test "a wrong command line is refused" with scenarios {
   })
 }
 
+test "the help lists the commands" with scenarios {
+  with_lot(() => { expect ok("--help").contains("hold TRUCK FEET DEPARTURE") })
+}
+
 test "the lot's folder has to be named, and has to exist" with scenarios {
   scenarios.run(main, autostart: false, () => {
     expect run_command("show") == failure(2, "name the lot's folder, by --lot or NOSETAIL_LOT")
