@@ -17,3 +17,19 @@ SPEC.md is a short brief, so these were decided here. The owner may want another
 5. Every driver who is in the way of a departure is on the wake list, and nobody else is.
 6. Gates that work at the same moment act as if they took turns, and no truck has two places.
 7. What a gate was told is saved. A crash or a power cut leaves all of a change or none of it.
+
+## Other rules
+- Names are ASCII letters and digits. Case, spaces and hyphens are ignored, so ab-123 is AB123.
+- Departures are rounded down to the minute, and can't be before the current one. Trucks that leave in the same minute aren't in each other's way.
+- A time that the clocks skip or show twice is refused, and so is a date with no time.
+- Waste is counted from the present in a lane that's empty, or whose departures have all passed. A tie goes to the tightest fit, then the closest departure, and then the first lane that `show` lists.
+- A truck that's still there at its departure time is on the wake list for every truck behind it, marked "due out". It doesn't make its lane unsuitable.
+- Trucks on their way are expected to park in the order in which they were sent. They stand in the order in which they're confirmed.
+- A hold expires at its exact time, and from then on takes no room and causes no wake calls.
+- A truck with a live hold can't get a second. A new hold replaces an expired one. A rerouted truck's hold starts afresh.
+- A driver who has been told a lane is only moved by their own `replan` or `reroute`, since they may be out of reach.
+- Woken drivers are taken to return to the same places.
+- A departing truck's room is stranded if any truck is behind it, or has a hold in the lane, since that one may have stopped behind it already.
+- A lane with a parked truck or a live hold can't be removed.
+- A gate waits 10 seconds for the lock, and then gives up.
+- One damaged lane file stops every command until it's mended or taken away. It's never overwritten.
