@@ -20,6 +20,9 @@ pub type Refusal =
 // Where a truck is, or is going: a position in the lot's lanes, and one in that lane's list.
 pub type Place = parked(lane: Int, index: Int) | held(lane: Int, index: Int) | nowhere
 
+// Where a truck goes after its departure has changed, by its lane's position.
+pub type Replanned = stays(lane: Int) | moves(lane: Int, hold: Hold)
+
 pub type Lot { pub readonly lanes: List<Lane> = [] }
 
 // Lanes are kept in order of name, with 2 before 10.
@@ -115,15 +118,24 @@ pub fn Lot.park(edit self, name: Name, lane: Name) -> Int {
   }
 }
 
-// Changes a truck's departure, and returns its lane's position.
-pub fn Lot.replan(edit self, name: Name, departs: Moment) -> Int {
+// Changes a truck's departure. Its driver has just been heard from, so if they're on their way and
+// there's now a better lane, they're sent there, with a hold that lasts until `expires`.
+pub fn Lot.replan(
+  edit self,
+  name: Name,
+  departs: Moment,
+  expires: Moment,
+  now: Moment,
+) -> Replanned {
   at = match @place_of(name) {
     :parked(lane, _) | :held(lane, _) => lane
     :nowhere => fail Refusal.unknown_truck(name)
   }
 
   @lanes[at].replan(name, departs)
-  at
+  if @better_lane(name, now) is none { return :stays(at) }
+  (best, hold) = @reroute(name, expires, now)
+  :moves(best, hold)
 }
 
 // If a truck is on its way to a place behind one that leaves later, and some lane is suitable,

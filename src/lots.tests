@@ -100,6 +100,13 @@ fn Model.reroute(edit self, name: Name) -> Bool {
   true
 }
 
+fn Model.replan(edit self, name: Name, leaves: Int) -> Bool {
+  at = @find(name) else return false
+  @rigs[at].leaves = leaves
+  _ = @reroute(name)
+  true
+}
+
 fn Model.leave(edit self, name: Name, woken: Bool) -> Bool {
   at = @find(name) else return false
   rig = @rigs[at]
@@ -152,10 +159,9 @@ fn take_step(edit lot: Lot, edit model: Model, step: Step) {
         == model.park(named(plate.name), lane)
     }
     :replan(plate, stay) => {
-      at = model.find(named(plate.name))
-      expect is_allowed(() => { _ = lot.replan(named(plate.name), now + 1h * stay) })
-        == (at is not none)
-      if at is some(found) { model.rigs[found].leaves = model.now + stay }
+      expect is_allowed(() => {
+        _ = lot.replan(named(plate.name), now + 1h * stay, expires, now)
+      }) == model.replan(named(plate.name), model.now + stay)
     }
     :reroute(plate) => {
       expect is_allowed(() => { _ = lot.reroute(named(plate.name), expires, now) })

@@ -59,7 +59,7 @@ fn run(command: Command, folder: Path, local: Zone) -> Text {
       truck = Truck { name, length, departs: times.departure(departure, now, local) }
       hold = Hold { truck, expires: times.expiry(grace.until, now, local) }
       at = lot.hold(hold, now)
-      wording.directions(hold, lot.lanes[at], local) + wording.wake_list(lot, at, now, local)
+      sent_to(at, hold, lot, now, local)
     })
     :park(truck, lane) => storage.change(folder, (edit lot, now) => {
       at = lot.park(truck, lane)
@@ -68,17 +68,15 @@ fn run(command: Command, folder: Path, local: Zone) -> Text {
     :replan(truck, departure, grace) => storage.change(folder, (edit lot, now) => {
       departs = times.departure(departure, now, local)
       expires = times.expiry(grace.until, now, local)
-      at = lot.replan(truck, departs)
-
-      // This driver has just been heard from, so they can be sent somewhere else.
-      if lot.better_lane(truck, now) is not none {
-        return "{truck} has to change lanes.\n" + reroute(edit lot, truck, expires, now, local)
+      match lot.replan(truck, departs, expires, now) {
+        :stays(at) => "{truck} now leaves {times.show(departs, local)}.\n"
+          + wording.wake_list(lot, at, now, local)
+        :moves(at, hold) => "{truck} has to change lanes.\n" + sent_to(at, hold, lot, now, local)
       }
-
-      "{truck} now leaves {times.show(departs, local)}.\n" + wording.wake_list(lot, at, now, local)
     })
     :reroute(truck, grace) => storage.change(folder, (edit lot, now) => {
-      reroute(edit lot, truck, times.expiry(grace.until, now, local), now, local)
+      (at, hold) = lot.reroute(truck, times.expiry(grace.until, now, local), now)
+      sent_to(at, hold, lot, now, local)
     })
     :cancel(truck) => storage.change(folder, (edit lot, _) => {
       at = lot.cancel(truck)
@@ -111,8 +109,7 @@ fn run(command: Command, folder: Path, local: Zone) -> Text {
   }
 }
 
-fn reroute(edit lot: Lot, truck: Name, expires: Moment, now: Moment, local: Zone) -> Text {
-  (at, hold) = lot.reroute(truck, expires, now)
+fn sent_to(at: Int, hold: Hold, lot: Lot, now: Moment, local: Zone) -> Text {
   wording.directions(hold, lot.lanes[at], local) + wording.wake_list(lot, at, now, local)
 }
 

@@ -162,6 +162,27 @@ test "a driver whose own new plan spoils their place is sent to a suitable lane"
   })
 }
 
+test "a new plan moves nobody else, and no driver who is late or has no suitable lane"
+    with scenarios {
+  with_lot(() => {
+    _ = ok("hold X 70 05:00 --until 1h") + ok("hold Y 70 06:00")
+    expect ok("replan X 07:00") == """
+      X now leaves 2027-01-09 07:00 UTC.
+      By 2027-01-09 06:00 UTC, in lane A, wake X (on its way) to let out Y (on its way).
+      Lane B would suit Y. If you can reach the driver, use `reroute Y`.
+
+      """
+    _ = ok("hold Z 200 09:00")
+    expect ok("replan Y 04:00") == """
+      Y now leaves 2027-01-09 04:00 UTC.
+      By 2027-01-09 04:00 UTC, in lane A, wake X (on its way) to let out Y (on its way).
+
+      """
+    move_clock(16m)
+    expect ok("replan Y 03:00") == "Y now leaves 2027-01-09 03:00 UTC.\n"
+  })
+}
+
 test "a driver who has been overtaken is rerouted only when a gate asks" with scenarios {
   with_lot(() => {
     _ = ok("hold X 70 05:00") + ok("hold Y 70 06:00")
@@ -279,6 +300,7 @@ test "whatever fails, a command does all of its work or none" with scenarios {
 test "whatever fails, a rerouted truck keeps exactly one hold" with scenarios {
   with_lot(() => {
     _ = ok("hold X 70 05:00 --until 22:00") + ok("hold Y 70 06:00") + ok("park Y A")
-    check_all_or_nothing("reroute X --until 23:00", reads: ["show"])
+    arguments = each("reroute X", "replan X 04:00")
+    check_all_or_nothing("{arguments} --until 23:00", reads: ["show"])
   })
 }
