@@ -3,61 +3,146 @@ import ./lanes { Lane, Truck }
 
 // The lane has room, and nobody who is in it or on the way to it leaves after this truck.
 pub spec fn is_suitable(lane: Lane, truck: Truck, now: Moment) -> Bool {
-  truck.length <= lane.room(now)
+  truck.length <= lane.free_feet(now)
     and (every other in lane.parked { other.departs <= truck.departs })
     and (every hold in lane.holds { hold.expires <= now or hold.truck.departs <= truck.departs })
 }
 
 // How many drivers would have to be woken, if the truck joined this lane.
-pub fn wakings(lane: Lane, truck: Truck, now: Moment) -> Int {
-  claim if truck.length <= lane.room(now) { (result == 0) == is_suitable(lane, truck, now) }
+spec fn wakings(lane: Lane, truck: Truck, now: Moment) -> Int {
+  opaque
 
-  lane.line(now).count(other => other.departs > truck.departs)
+  claim result >= 0
+  claim if truck.length <= lane.free_feet(now) { (result == 0) == is_suitable(lane, truck, now) }
+
+  lane.parked.count(other => other.departs > truck.departs)
+    + lane.holds.count(hold => now < hold.expires and hold.truck.departs > truck.departs)
 }
 
 // A lane only suits trucks that leave after its last departure, or any truck if that has passed.
-// This is how much later the truck would make that, in microseconds.
-fn lost_flexibility(lane: Lane, truck: Truck, now: Moment) -> Int {
-  var open_from = now
-  for other in lane.line(now) { open_from = max(open_from, other.departs) }
-  max(truck.departs - open_from, 0s).micros()
+spec fn open_from(lane: Lane, now: Moment) -> Moment {
+  max(lane.expected_order(now).map(truck => truck.departs).max() else now, now)
 }
 
 // The room that's left behind the truck, times how long that room is closed to other trucks.
 // Nothing is wasted if the truck fills the lane, or leaves with the one ahead of it.
-pub fn waste(lane: Lane, truck: Truck, now: Moment) -> i128 {
-  (i128(lane.room(now)) - truck.length) * lost_flexibility(lane, truck, now)
+spec fn waste(lane: Lane, truck: Truck, now: Moment) -> Int {
+  opaque
+
+  (lane.free_feet(now) - truck.length) * max(truck.departs - open_from(lane, now), 0s).micros()
 }
 
-// Returns the position of the best lane, or none if no lane has room.
-pub fn best_lane(lanes: [Lane], truck: Truck, now: Moment) -> Int? {
-  claim (result is none) == every lane in lanes { lane.room(now) < truck.length }
-  claim if result is some(at) { 0 <= at < lanes.size and truck.length <= lanes[at].room(now) }
-  claim if result is some(at) {
-    every lane in lanes {
+// The lane at this position has room. If any lane is suitable then it is, and wastes the least of
+// those. No lane with room wakes fewer drivers.
+pub spec fn is_best(lanes: [Lane], at: Int, truck: Truck, now: Moment) -> Bool {
+  0 <= at < lanes.size
+    and truck.length <= lanes[at].free_feet(now)
+    and (every lane in lanes {
       if is_suitable(lane, truck, now) {
         is_suitable(lanes[at], truck, now)
           and waste(lanes[at], truck, now) <= waste(lane, truck, now)
       }
-    }
-  }
-
-  claim if result is some(at) {
-    every lane in lanes {
-      if truck.length <= lane.room(now) {
+    })
+    and (every lane in lanes {
+      if truck.length <= lane.free_feet(now) {
         wakings(lanes[at], truck, now) <= wakings(lane, truck, now)
       }
+    })
+}
+
+// All that the choice needs to know about one lane.
+data Opening { room: Int, departures: List<Moment>, open_from: Moment }
+
+spec fn Opening.describes(self, lane: Lane, now: Moment) -> Bool {
+  opaque
+
+  @room == lane.free_feet(now)
+    and @departures == lane.expected_order(now).map(truck => truck.departs)
+    and @open_from == open_from(lane, now)
+}
+
+fn Opening.new(lane: Lane, now: Moment) -> Opening {
+  claim result.describes(lane, now)
+
+  departures = lane.line(now).map(truck => truck.departs)
+  last = departures.max() else now
+  Opening { room: lane.room(now), departures, open_from: max(last, now) }
+}
+
+fn Opening.wakings(self, truck: Truck) -> Int { @departures.count(other => other > truck.departs) }
+
+// The lowest rank is the best.
+fn Opening.rank(self, truck: Truck) -> (Bool, Int, i128, Int, Int) {
+  lost_flexibility = max(truck.departs - @open_from, 0s).micros()
+  wasted = (i128(@room) - truck.length) * lost_flexibility
+  (@room < truck.length, @wakings(truck), wasted, @room, lost_flexibility)
+}
+
+proof fn rank_follows_the_rules(opening: Opening, lane: Lane, truck: Truck, now: Moment) {
+  require opening.describes(lane, now)
+  claim opening.room == lane.free_feet(now)
+  claim opening.wakings(truck) == wakings(lane, truck, now)
+  claim opening.rank(truck).0 == (lane.free_feet(now) < truck.length)
+  claim opening.rank(truck).1 == wakings(lane, truck, now)
+  claim opening.rank(truck).2 == waste(lane, truck, now)
+
+  live = lane.on_the_way(now)
+  prove opening.wakings(truck)
+    == lane.expected_order(now).count(other => other.departs > truck.departs)
+  count_join(lane.parked, live.map(hold => hold.truck), other => other.departs > truck.departs)
+  prove live.map(hold => hold.truck).count(other => other.departs > truck.departs)
+    == live.count(hold => hold.truck.departs > truck.departs)
+  prove live.count(hold => hold.truck.departs > truck.departs)
+    == lane.holds.count(hold => now < hold.expires and hold.truck.departs > truck.departs)
+}
+
+// The lanes at one moment. A wake list may choose for thousands of trucks, so each lane is only
+// measured once. A survey borrows its lanes, so it can't go out of date.
+pub type Survey { pub readonly lanes: [Lane], pub readonly now: Moment, openings: List<Opening> }
+  claim @openings.size == @lanes.size
+  claim every at, lane in @lanes { @openings[at].describes(lane, @now) }
+
+pub fn Survey.new(lanes: [Lane], now: Moment) -> Survey {
+  claim result.lanes == lanes and result.now == now
+
+  Survey { lanes, now, openings: lanes.map(lane => Opening(lane, now)) }
+}
+
+// Returns the position of the best lane, or none if no lane has room.
+pub fn Survey.best_lane(self, truck: Truck) -> Int? {
+  claim (result is none) == every lane in @lanes { lane.free_feet(@now) < truck.length }
+  claim if result is some(at) { is_best(@lanes, at, truck, @now) }
+
+  at = try @openings.find_min_by(opening => opening.rank(truck))
+  proof rank_follows_the_rules(@openings[at], @lanes[at], truck, @now)
+  prove every other, lane in @lanes {
+    if truck.length <= lane.free_feet(@now) {
+      truck.length <= @lanes[at].free_feet(@now)
+        and wakings(@lanes[at], truck, @now) <= wakings(lane, truck, @now)
+        and (wakings(@lanes[at], truck, @now) < wakings(lane, truck, @now)
+          or waste(@lanes[at], truck, @now) <= waste(lane, truck, @now))
     }
+  } by {
+    rank_follows_the_rules(@openings[other], lane, truck, @now)
   }
 
-  at = try lanes.find_min_by(
-    lane => (
-      lane.room(now) < truck.length,
-      wakings(lane, truck, now),
-      waste(lane, truck, now),
-      lane.room(now),
-      lost_flexibility(lane, truck, now),
-    )
-  )
-  if truck.length <= lanes[at].room(now) { at } else { none }
+  if truck.length <= @openings[at].room { at } else { none }
+}
+
+// If a lane's hold is live, its place is behind a truck that leaves later, and some lane is
+// suitable, returns the best such lane's position.
+pub fn Survey.better_lane(self, at: Int, index: Int) -> Int? {
+  require 0 <= at < @lanes.size and 0 <= index < @lanes[at].holds.size
+  spec held = @lanes[at].holds[index].truck
+  claim (result is not none)
+    == (@lanes[at].is_spoiled(index, @now) and any lane in @lanes { is_suitable(lane, held, @now) })
+  claim if result is some(best) {
+    is_best(@lanes, best, held, @now) and is_suitable(@lanes[best], held, @now) and best != at
+  }
+
+  if not @lanes[at].is_spoiled(index, @now) { return none }
+  truck = @lanes[at].holds[index].truck
+  best = try @best_lane(truck)
+  proof rank_follows_the_rules(@openings[best], @lanes[best], truck, @now)
+  if @openings[best].wakings(truck) == 0 { best } else { none }
 }

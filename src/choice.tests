@@ -2,7 +2,7 @@ import ./samples { hour, lane_of, rig }
 
 // The lane for a 70 ft truck that leaves at hour 10.
 fn chosen(lanes: [Lane], now: Moment = hour(0)) -> Text? {
-  lanes[try best_lane(lanes, rig("NEW", 70, 10), now)].name.text()
+  lanes[try Survey(lanes, now).best_lane(rig("NEW", 70, 10))].name.text()
 }
 
 fn lane_with(name: Str, room: Int, last_departure: Int) -> Lane {
@@ -46,5 +46,5 @@ test "if no lane is suitable, the fewest drivers are woken" {
 
 test "the longest lane and the latest departure don't overflow" {
   lanes = [lane_of("A", Int.max_value()), lane_of("B", Int.max_value() - 1)]
-  expect best_lane(lanes, rig("NEW", 1, 100_000_000), hour(0)) == 1
+  expect Survey(lanes, hour(0)).best_lane(rig("NEW", 1, 100_000_000)) == 1
 }

@@ -36,8 +36,31 @@ pub fn Lane.new(name: Name, length: Feet) -> Lane {
   Lane { name, length, parked: [], holds: [], stranded: 0 }
 }
 
+// The terms that claims use. They share no code with what they judge.
+pub spec fn Lane.on_the_way(self, now: Moment) -> [Hold] {
+  @holds.filter(hold => now < hold.expires)
+}
+
+pub spec fn Lane.is_unused(self, now: Moment) -> Bool {
+  @parked.is_empty() and @on_the_way(now).is_empty()
+}
+
+pub spec fn Lane.expected_order(self, now: Moment) -> [Truck] {
+  @parked + @on_the_way(now).map(hold => hold.truck)
+}
+
+// How far from the front the last parked truck may end.
+pub spec fn Lane.occupied_feet(self) -> Int { @stranded + @parked.sum(truck => truck.length) }
+
+pub spec fn Lane.free_feet(self, now: Moment) -> Int {
+  if @is_unused(now) { return @length }
+  @length - @occupied_feet() - @on_the_way(now).sum(hold => hold.truck.length)
+}
+
 // The trucks that a newcomer would be behind: those that are parked, and then those on their way.
 pub fn Lane.line(self, now: Moment) -> List<Truck> {
+  claim result == @expected_order(now)
+
   @parked + @holds.filter(hold => hold.is_live(now)).map(hold => hold.truck)
 }
 
@@ -49,19 +72,20 @@ pub fn Lane.find_hold(self, name: Name) -> Int? {
   @holds.find_where(hold => hold.truck.name == name)
 }
 
+// Whether a hold is live, and its driver is on the way to a place behind a truck that leaves later.
+pub fn Lane.is_spoiled(self, index: Int, now: Moment) -> Bool {
+  require 0 <= index < @holds.size
+
+  departs = @holds[index].truck.departs
+  @holds[index].is_live(now)
+    and (@parked.any(ahead => ahead.departs > departs)
+      or @holds[..index].any(ahead => ahead.is_live(now) and ahead.truck.departs > departs))
+}
+
 // How many feet can still be promised.
 pub fn Lane.room(self, now: Moment) -> Int {
   claim 0 <= result <= @length
-  spec on_the_way = @holds.filter(hold => now < hold.expires)
-  claim if @parked.is_empty() and on_the_way.is_empty() {
-    result == @length
-  } else {
-    result
-        + @stranded
-        + @parked.sum(truck => truck.length)
-        + on_the_way.sum(hold => hold.truck.length)
-      == @length
-  }
+  claim result == @free_feet(now)
 
   line = @line(now)
   if line.is_empty() { @length } else { @length - @stranded - line.sum(truck => truck.length) }
@@ -69,7 +93,7 @@ pub fn Lane.room(self, now: Moment) -> Int {
 
 // Holds the next place. That gives away the places of all the expired holds.
 pub fn Lane.promise(edit self, hold: Hold, now: Moment) {
-  proved require hold.truck.length <= @room(now)
+  proved require hold.truck.length <= @free_feet(now)
   claim @parked == old @parked
   claim @holds == (old @holds).filter(earlier => now < earlier.expires) + [hold]
 

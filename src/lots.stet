@@ -1,5 +1,5 @@
 // All of a truck stop's lanes, and what a gate can do with them. The time is always passed in.
-import ./choice { best_lane, is_suitable, wakings }
+import ./choice { Survey, is_best, is_suitable }
 import ./lanes { Feet, Hold, Lane }
 import ./names { Name }
 
@@ -75,13 +75,13 @@ pub fn Lot.hold(edit self, hold: Hold, now: Moment) -> Int {
         == (old @lanes)[result].holds.filter(earlier => now < earlier.expires) + [hold]
   }
 
-  claim if succeeds { best_lane(old @lanes, hold.truck, now) == result }
+  claim if succeeds { is_best(old @lanes, result, hold.truck, now) }
   claim if succeeds and (any lane in old @lanes { is_suitable(lane, hold.truck, now) }) {
     is_suitable((old @lanes)[result], hold.truck, now)
   }
 
   claim if (old self).place_of(hold.truck.name) is :nowhere {
-    fails == every lane in old @lanes { lane.room(now) < hold.truck.length }
+    fails == every lane in old @lanes { lane.free_feet(now) < hold.truck.length }
   }
 
   truck = hold.truck
@@ -94,7 +94,7 @@ pub fn Lot.hold(edit self, hold: Hold, now: Moment) -> Int {
     :nowhere => {}
   }
 
-  best = best_lane(@lanes, truck, now) else fail Refusal.no_room(truck.name, truck.length)
+  best = Survey(@lanes, now).best_lane(truck) else fail Refusal.no_room(truck.name, truck.length)
   @lanes[best].promise(hold, now)
 
   // In the same lane, the promise has already dropped the expired hold.
@@ -140,14 +140,9 @@ pub fn Lot.replan(
 
 // If a truck is on its way to a place behind one that leaves later, and some lane is suitable,
 // returns the best such lane's position.
-pub fn Lot.better_lane(self, name: Name, now: Moment) -> Int? {
+fn Lot.better_lane(self, name: Name, now: Moment) -> Int? {
   :held(at, index) = @place_of(name) else return none
-  truck = @lanes[at].holds[index].truck
-  line = @lanes[at].line(now)
-  position = try line.find(truck)  // An expired hold isn't in the line.
-  if line[..position].all(ahead => ahead.departs <= truck.departs) { return none }
-  best = try best_lane(@lanes, truck, now)
-  if wakings(@lanes[best], truck, now) == 0 { best } else { none }
+  Survey(@lanes, now).better_lane(at, index)
 }
 
 // Moves a truck's hold to its better lane, and returns that lane's position and the new hold.

@@ -90,12 +90,16 @@ fn Model.park(edit self, name: Name, lane: Int) -> Bool {
   true
 }
 
+fn Model.better_lane(self, rig: Rig) -> Int? {
+  if not @coming(rig.lane).has(rig) { return none }
+  is_blocked = @blockers(rig).any(other => other.leaves > rig.leaves)
+  (woken, lane) = try @best(rig.feet, rig.leaves)
+  if is_blocked and woken == 0 { lane } else { none }
+}
+
 fn Model.reroute(edit self, name: Name) -> Bool {
   rig = @rigs[@find(name) else return false]
-  if not @coming(rig.lane).has(rig) { return false }
-  is_blocked = @blockers(rig).any(other => other.leaves > rig.leaves)
-  (woken, lane) = @best(rig.feet, rig.leaves) else return false
-  if not is_blocked or woken > 0 { return false }
+  lane = @better_lane(rig) else return false
   @send(name, lane, rig.feet, rig.leaves)
   true
 }
@@ -187,6 +191,7 @@ fn take_step(edit lot: Lot, edit model: Model, step: Step) {
 fn expect_agreement(lot: Lot, model: Model) {
   now = hour(model.now)
   expect lot.truck_in_two_places() is none
+  survey = Survey(lot.lanes, now)
   for at, lane in lot.lanes {
     queue = model.queue(at)
     expect lane.room(now) == model.free(at)
@@ -195,6 +200,11 @@ fn expect_agreement(lot: Lot, model: Model) {
     expect waking.calls(lane, now)
         .flat_map(call => call.in_the_way.map(truck => (call.leaving.name, truck.name)))
       == queue.flat_map(rig => model.blockers(rig).map(other => (rig.name, other.name)))
+    holders = model.rigs.filter(rig => rig.lane == at and rig.tail is none)
+    expect lane.holds.map(hold => hold.truck.name) == holders.map(rig => rig.name)
+    for index, rig in holders {
+      expect survey.better_lane(at, index) == model.better_lane(rig)
+    }
 
     // If every driver with a hold turned up, even the late ones, nobody would stick out of the
     // lane.

@@ -1,6 +1,7 @@
 // What a gate's screen says.
 import unicode
 import zone { Zone }
+import ./choice { Survey }
 import ./lanes { Hold, Lane, Truck }
 import ./lots { Lot, Refusal }
 import ./times
@@ -36,12 +37,13 @@ pub fn directions(hold: Hold, lane: Lane, local: Zone) -> Text {
 
 // The wake calls for one lane, or for all of them, and the ones that can still be avoided.
 pub fn wake_list(lot: Lot, only: Int?, now: Moment, local: Zone) -> Text {
-  lanes = if only is some(at) { lot.lanes[at..at + 1] } else { lot.lanes[..] }
-  var text = wake_lines(lanes, now, local)
-  for lane in lanes {
-    for hold in lane.holds {
+  (first, end) = if only is some(at) { (at, at + 1) } else { (0, lot.lanes.size) }
+  var text = wake_lines(lot.lanes[first..end], now, local)
+  survey = Survey(lot.lanes, now)
+  for at in first..end {
+    for index, hold in lot.lanes[at].holds {
       name = hold.truck.name
-      better = lot.better_lane(name, now) else continue
+      better = survey.better_lane(at, index) else continue
       text += "Lane {lot.lanes[better].name} would suit {name}. "
       text += "If you can reach the driver, use `reroute {name}`.\n"
     }

@@ -1,23 +1,33 @@
 #!/bin/sh
-# Runs each command on a lot of 1,000 lanes and 10,000 trucks, in the worst order for waking.
+# Runs each command on a lot of 1,000 lanes and 10,000 trucks, in the worst order for waking. Each
+# lane has 7 parked trucks and 3 live holds, so `wake` has to look for a better lane 3,000 times.
 set -eu
 export NOSETAIL_LOT=lot TZ=UTC
 
 mkdir lot
-awk 'BEGIN {
+awk '
+function truck(lane, n) {
+  return sprintf("{\"name\":\"L%dN%d\",\"length\":70,\"departs\":\"2999-01-01T%02d:00:00Z\"}",
+    lane, n, 20 - n)
+}
+BEGIN {
   for (lane = 1; lane <= 1000; lane++) {
     file = "lot/" lane ".lane"
-    printf "{\"name\":\"%d\",\"length\":800,\"stranded\":0,\"holds\":[],\"parked\":[", lane > file
-    for (n = 1; n <= 10; n++) {
-      printf "%s{\"name\":\"L%dN%d\",\"length\":70,", (n > 1 ? "," : ""), lane, n > file
-      printf "\"departs\":\"2999-01-01T%02d:00:00Z\"}", 20 - n > file
+    printf "{\"name\":\"%d\",\"length\":800,\"stranded\":0,\"parked\":[", lane > file
+    for (n = 1; n <= 7; n++) printf "%s%s", (n > 1 ? "," : ""), truck(lane, n) > file
+    printf "],\"holds\":[" > file
+    for (n = 8; n <= 10; n++) {
+      printf "%s{\"truck\":%s,", (n > 8 ? "," : ""), truck(lane, n) > file
+      printf "\"expires\":\"2999-01-01T00:00:00Z\"}" > file
     }
     print "]}" > file
     close(file)
   }
 }'
 
-gate() { timeout 10 "$PROGRAM" "$@" > out; }
+# A command gets 2 seconds of processor time, which a busy machine doesn't use up as it would real
+# time. The slowest needs about a tenth of a second.
+gate() { (ulimit -t 2 && exec timeout 60 "$PROGRAM" "$@" > out); }
 
 gate show
 test "$(wc -l < out)" -eq 11000
@@ -25,6 +35,8 @@ gate wake
 test "$(wc -l < out)" -eq 9000
 gate hold NEW 70 8h
 gate add-lane SPARE 70
+gate wake
+test "$(grep -c '^Lane SPARE would suit' out)" -eq 3001
 gate reroute NEW
 grep -q 'Send NEW to lane SPARE' out
 gate replan NEW 9h
