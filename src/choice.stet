@@ -135,7 +135,8 @@ pub fn Survey.better_lane(self, at: Int, index: Int) -> Int? {
   require 0 <= at < @lanes.size and 0 <= index < @lanes[at].holds.size
   spec held = @lanes[at].holds[index].truck
   claim (result is not none)
-    == (@lanes[at].is_spoiled(index, @now) and any lane in @lanes { is_suitable(lane, held, @now) })
+    == (@lanes[at].has_spoiled_hold(index, @now)
+      and any lane in @lanes { is_suitable(lane, held, @now) })
   claim if result is some(best) {
     is_best(@lanes, best, held, @now) and is_suitable(@lanes[best], held, @now) and best != at
   }

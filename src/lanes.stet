@@ -29,10 +29,25 @@ pub type Lane {
   // clock, which may be set back.
   claim @stranded + @parked.sum(truck => truck.length) + @holds.sum(hold => hold.truck.length)
     <= @length
+  // A lane is never made longer.
+  claim every method { @name == old @name and @length == old @length }
+  // A parked truck isn't forgotten, shortened or overtaken until it leaves.
+  claim every method except [depart] {
+    (old @parked).size <= @parked.size and every at, was in old @parked {
+      @parked[at].name == was.name and @parked[at].length == was.length
+    }
+  }
+  // The ground up to the last parked truck's tail isn't offered again unless some truck has moved.
+  claim every method except [depart, pull_up] {
+    (old @parked).is_empty() or @occupied_feet() >= (old self).occupied_feet()
+  }
 
 pub Lane is Json { is_saved = true }
 
 pub fn Lane.new(name: Name, length: Feet) -> Lane {
+  claim result.name == name and result.length == length
+  claim result.parked.is_empty() and result.holds.is_empty() and result.stranded == 0
+
   Lane { name, length, parked: [], holds: [], stranded: 0 }
 }
 
@@ -47,6 +62,11 @@ pub spec fn Lane.is_unused(self, now: Moment) -> Bool {
 
 pub spec fn Lane.expected_order(self, now: Moment) -> [Truck] {
   @parked + @on_the_way(now).map(hold => hold.truck)
+}
+
+// How many places a truck has here. An expired hold counts, since it may still be confirmed.
+pub spec fn Lane.places(self, name: Name) -> Int {
+  @parked.count(truck => truck.name == name) + @holds.count(hold => hold.truck.name == name)
 }
 
 // How far from the front the last parked truck may end.
@@ -72,9 +92,19 @@ pub fn Lane.find_hold(self, name: Name) -> Int? {
   @holds.find_where(hold => hold.truck.name == name)
 }
 
-// Whether a hold is live, and its driver is on the way to a place behind a truck that leaves later.
+// The hold at this position is live, and is for a place behind a truck that leaves later.
+pub spec fn Lane.has_spoiled_hold(self, at: Int, now: Moment) -> Bool {
+  0 <= at < @holds.size
+    and now < @holds[at].expires
+    and ((any ahead in @parked { ahead.departs > @holds[at].truck.departs })
+      or any earlier in 0..at {
+        now < @holds[earlier].expires and @holds[earlier].truck.departs > @holds[at].truck.departs
+      })
+}
+
 pub fn Lane.is_spoiled(self, index: Int, now: Moment) -> Bool {
   require 0 <= index < @holds.size
+  claim result == @has_spoiled_hold(index, now)
 
   departs = @holds[index].truck.departs
   @holds[index].is_live(now)
@@ -95,11 +125,20 @@ pub fn Lane.room(self, now: Moment) -> Int {
 pub fn Lane.promise(edit self, hold: Hold, now: Moment) {
   proved require hold.truck.length <= @free_feet(now)
   claim @parked == old @parked
-  claim @holds == (old @holds).filter(earlier => now < earlier.expires) + [hold]
+  claim @holds == (old self).on_the_way(now) + [hold]
+  claim @stranded == if (old self).is_unused(now) { 0 } else { old @stranded }
 
   if @line(now).is_empty() { @stranded = 0 }
   @holds.retain(earlier => earlier.is_live(now))
   @holds.push(hold)
+}
+
+// The truck of the hold at this position has parked at the back, and nothing else has changed.
+pub spec fn Lane.is_after_parking(self, was: Lane, at: Int) -> Bool {
+  0 <= at < was.holds.size
+    and @parked == was.parked + [was.holds[at].truck]
+    and @holds == was.holds.without(at)
+    and @stranded == was.stranded
 }
 
 // Records that a truck has parked, behind those that got there before it. Returns false if the lane
@@ -107,6 +146,9 @@ pub fn Lane.promise(edit self, hold: Hold, now: Moment) {
 pub fn Lane.confirm(edit self, name: Name) -> Bool {
   claim result == (old @holds).any(hold => hold.truck.name == name)
   claim result or self == old self
+  claim if result {
+    any at, hold in old @holds { hold.truck.name == name and @is_after_parking(old self, at) }
+  }
 
   at = @find_hold(name) else return false
   @parked.push(@holds.remove(at).truck)
@@ -116,13 +158,30 @@ pub fn Lane.confirm(edit self, name: Name) -> Bool {
 // Gives up a hold, live or expired.
 pub fn Lane.release(edit self, at: Int) {
   require 0 <= at < @holds.size
+  claim @holds == (old @holds).without(at)
+  claim @parked == old @parked and @stranded == old @stranded
 
   _ = @holds.remove(at)
+}
+
+// The parked truck at this position has gone. Its room is stranded, unless it was at the very back.
+pub spec fn Lane.is_after_leaving(self, was: Lane, at: Int) -> Bool {
+  was_last = at == was.parked.size - 1 and was.holds.is_empty()
+  0 <= at < was.parked.size
+    and @parked == was.parked.without(at)
+    and @holds == was.holds
+    and @stranded == was.stranded + if was_last { 0 } else { was.parked[at].length }
 }
 
 // Records that a parked truck has left, and that any ahead of it are back where they were.
 pub fn Lane.depart(edit self, at: Int) {
   require 0 <= at < @parked.size
+  claim @is_after_leaving(old self, at)
+
+  // A driver who is, or may be, behind it hasn't moved, so no more room is offered behind them.
+  claim if @parked.size > at or not @holds.is_empty() {
+    @occupied_feet() == (old self).occupied_feet()
+  }
 
   // A truck that's only held may have stopped behind this one already, and not been confirmed yet.
   has_follower = at < @parked.size - 1 or not @holds.is_empty()
@@ -131,10 +190,32 @@ pub fn Lane.depart(edit self, at: Int) {
 }
 
 // Records that the drivers have closed up to the front of the lane.
-pub fn Lane.pull_up(edit self) { @stranded = 0 }
+pub fn Lane.pull_up(edit self) {
+  claim @stranded == 0 and @parked == old @parked and @holds == old @holds
+
+  @stranded = 0
+}
+
+// The named truck has this departure, if it's here, and nothing else has changed.
+pub spec fn Lane.is_after_replanning(self, was: Lane, name: Name, departs: Moment) -> Bool {
+  @stranded == was.stranded
+    and @parked.size == was.parked.size
+    and @holds.size == was.holds.size
+    and (every at, truck in was.parked { @parked[at] == replanned(truck, name, departs) })
+    and every at, hold in was.holds {
+      @holds[at].expires == hold.expires
+        and @holds[at].truck == replanned(hold.truck, name, departs)
+    }
+}
+
+pub spec fn replanned(truck: Truck, name: Name, departs: Moment) -> Truck {
+  if truck.name == name { Truck { ..truck, departs } } else { truck }
+}
 
 // Changes a truck's departure, whether it's parked or held.
 pub fn Lane.replan(edit self, name: Name, departs: Moment) {
+  claim if (old self).places(name) <= 1 { @is_after_replanning(old self, name, departs) }
+
   if @find_parked(name) is some(at) { @parked[at].departs = departs }
   if @find_hold(name) is some(at) { @holds[at].truck.departs = departs }
 }
