@@ -4,6 +4,12 @@ import ./lanes { Lane, Truck }
 // The drivers who have to make way when one truck leaves, from the front of the lane.
 pub data WakeCall { leaving: Truck, in_the_way: List<Truck> }
 
+// The trucks ahead of this position that leave later, or are due out, from the front.
+pub spec fn blockers(line: [Truck], at: Int, now: Moment) -> [Truck] {
+  if not (0 <= at < line.size) { return [] }
+  line[..at].filter(ahead => not (now < ahead.departs <= line[at].departs))
+}
+
 // A truck that's still here after its departure can't be counted on to go by itself.
 fn is_in_the_way(ahead: Truck, leaving: Truck, now: Moment) -> Bool {
   ahead.departs > leaving.departs or ahead.departs <= now
@@ -11,10 +17,19 @@ fn is_in_the_way(ahead: Truck, leaving: Truck, now: Moment) -> Bool {
 
 // Trucks that are on their way are expected to park in the order in which they were sent.
 pub fn calls(lane: Lane, now: Moment) -> List<WakeCall> {
-  // Nobody is left stuck behind a truck that leaves later.
-  claim every behind, leaving in lane.line(now) {
-    every ahead in lane.line(now)[..behind] {
-      if ahead.departs > leaving.departs {
+  spec order = lane.expected_order(now)
+
+  // There's one call for each truck that has blockers, and it lists exactly those.
+  spec blocked = range_list(0, order.size).filter(at => not blockers(order, at, now).is_empty())
+  claim result.size == blocked.size
+  claim every number, at in blocked {
+    result[number].leaving == order[at] and result[number].in_the_way == blockers(order, at, now)
+  }
+
+  // Nobody is left stuck behind a truck that leaves later, or whose driver has overslept.
+  claim every behind, leaving in order {
+    every ahead in order[..behind] {
+      if ahead.departs > leaving.departs or ahead.departs <= now {
         any call in result { call.leaving == leaving and call.in_the_way.has(ahead) }
       }
     }
@@ -23,6 +38,13 @@ pub fn calls(lane: Lane, now: Moment) -> List<WakeCall> {
   // Nobody is woken who would have left in time anyway.
   claim every call in result {
     every ahead in call.in_the_way { not (now < ahead.departs <= call.leaving.departs) }
+  }
+
+  // Nobody is woken for a truck that's ahead of them, or that isn't in the lane.
+  claim every call in result {
+    any behind, leaving in order {
+      call.leaving == leaving and every ahead in call.in_the_way { order[..behind].has(ahead) }
+    }
   }
 
   line = lane.line(now)
