@@ -84,6 +84,13 @@ pub fn Lane.line(self, now: Moment) -> List<Truck> {
   @parked + @holds.filter(hold => hold.is_live(now)).map(hold => hold.truck)
 }
 
+// Every truck that has a place here.
+pub fn Lane.truck_names(self) -> List<Name> {
+  claim every name: Name { result.count_of(name) == @places(name) }
+
+  @parked.map(truck => truck.name) + @holds.map(hold => hold.truck.name)
+}
+
 pub fn Lane.find_parked(self, name: Name) -> Int? {
   @parked.find_where(truck => truck.name == name)
 }
@@ -127,6 +134,9 @@ pub fn Lane.promise(edit self, hold: Hold, now: Moment) {
   claim @parked == old @parked
   claim @holds == (old self).on_the_way(now) + [hold]
   claim @stranded == if (old self).is_unused(now) { 0 } else { old @stranded }
+  claim every name: Name {
+    @places(name) <= (old self).places(name) + Int(name == hold.truck.name)
+  }
 
   if @line(now).is_empty() { @stranded = 0 }
   @holds.retain(earlier => earlier.is_live(now))

@@ -23,17 +23,81 @@ pub type Place = parked(lane: Int, index: Int) | held(lane: Int, index: Int) | n
 // Where a truck goes after its departure has changed, by its lane's position.
 pub type Replanned = stays(lane: Int) | moves(lane: Int, hold: Hold)
 
-pub type Lot { pub readonly lanes: List<Lane> = [] }
+// No command gives a truck two places, but restoring one old lane file could.
+pub data TwoPlaces { truck: Name }
+
+pub spec fn places(lanes: [Lane], name: Name) -> Int { lanes.sum(lane => lane.places(name)) }
+
+pub type Lot { pub readonly lanes: List<Lane> }
+  // No truck has two places.
+  claim every name: Name { places(@lanes, name) <= 1 }
+
+pub fn Lot.new(take lanes: List<Lane>) -> Lot {
+  claim fails == any name: Name { places(old lanes, name) > 1 }
+  claim if succeeds { is_permutation(result.lanes, old lanes) }
+
+  if truck_in_two_places(lanes) is some(truck) { fail TwoPlaces { truck } }
+  put_in_order(edit lanes)
+  Lot { lanes }
+}
 
 // Lanes are kept in order of name, with 2 before 10.
-pub fn Lot.new(take lanes: List<Lane>) -> Lot {
+fn put_in_order(edit lanes: List<Lane>) {
   lanes.sort_by(lane => (lane.name.text().size, lane.name.text()))
-  Lot { lanes }
+}
+
+fn truck_in_two_places(lanes: [Lane]) -> Name? {
+  claim if result is some(name) {
+    places(lanes, name) > 1
+  } else {
+    every name: Name { places(lanes, name) <= 1 }
+  }
+
+  var seen = Set<Name>()
+  for at, lane in lanes {
+    invariant every name: Name { places(lanes[..at], name) == Int(seen.has(name)) }
+
+    names = lane.truck_names()
+    for index, truck in names {
+      invariant every name: Name {
+        places(lanes[..at], name) + names[..index].count_of(name) == Int(seen.has(name))
+      }
+
+      if seen.has(truck) { return truck }
+      seen.add(truck)
+    }
+  }
+
+  none
 }
 
 pub fn Lot.find_lane(self, name: Name) -> Int? { @lanes.find_where(lane => lane.name == name) }
 
+pub spec fn Lot.is_parked(self, name: Name, at: Int, index: Int) -> Bool {
+  0 <= at < @lanes.size
+    and 0 <= index < @lanes[at].parked.size
+    and @lanes[at].parked[index].name == name
+}
+
+pub spec fn Lot.is_held(self, name: Name, at: Int, index: Int) -> Bool {
+  0 <= at < @lanes.size
+    and 0 <= index < @lanes[at].holds.size
+    and @lanes[at].holds[index].truck.name == name
+}
+
 pub fn Lot.place_of(self, name: Name) -> Place {
+  claim match result {
+    :parked(at, index) => @is_parked(name, at, index)
+    :held(at, index) => @is_held(name, at, index)
+    :nowhere => places(@lanes, name) == 0
+  }
+
+  // There's no other place to find.
+  claim every at, lane in @lanes {
+    (every index, truck in lane.parked { truck.name != name or result == :parked(at, index) })
+      and every index, hold in lane.holds { hold.truck.name != name or result == :held(at, index) }
+  }
+
   for at, lane in @lanes {
     if lane.find_parked(name) is some(index) { return :parked(at, index) }
     if lane.find_hold(name) is some(index) { return :held(at, index) }
@@ -42,22 +106,10 @@ pub fn Lot.place_of(self, name: Name) -> Place {
   :nowhere
 }
 
-// No command gives a truck two places, but restoring one old lane file could.
-pub fn Lot.truck_in_two_places(self) -> Name? {
-  var seen = Set<Text>()
-  for lane in @lanes {
-    for truck in lane.parked + lane.holds.map(hold => hold.truck) {
-      if seen.has(truck.name.text()) { return truck.name }
-      seen.add(truck.name.text())
-    }
-  }
-
-  none
-}
-
 pub fn Lot.add_lane(edit self, name: Name, length: Feet) {
   if @find_lane(name) is not none { fail Refusal.lane_exists(name) }
-  self = Lot(@lanes + [Lane(name, length)])
+  @lanes.push(Lane(name, length))
+  put_in_order(edit @lanes)
 }
 
 pub fn Lot.remove_lane(edit self, name: Name, now: Moment) {
@@ -85,8 +137,7 @@ pub fn Lot.hold(edit self, hold: Hold, now: Moment) -> Int {
   }
 
   truck = hold.truck
-  place = @place_of(truck.name)
-  match place {
+  match @place_of(truck.name) {
     :parked(at, _) => fail Refusal.already_parked(truck.name, @lanes[at].name)
     :held(at, index) => if @lanes[at].holds[index].is_live(now) {
       fail Refusal.already_held(truck.name, @lanes[at].name)
@@ -95,11 +146,23 @@ pub fn Lot.hold(edit self, hold: Hold, now: Moment) -> Int {
   }
 
   best = Survey(@lanes, now).best_lane(truck) else fail Refusal.no_room(truck.name, truck.length)
-  @lanes[best].promise(hold, now)
-
-  // In the same lane, the promise has already dropped the expired hold.
-  if place is :held(at, index) and at != best { @lanes[at].release(index) }
+  @send(hold, best, now)
   best
+}
+
+// Gives a truck a hold in one lane, in place of any that it had.
+fn Lot.send(edit self, hold: Hold, to: Int, now: Moment) {
+  proved require 0 <= to < @lanes.size and hold.truck.length <= @lanes[to].free_feet(now)
+  proved require @place_of(hold.truck.name) is not :parked(..)
+  proved require every other in @lanes[to].on_the_way(now) { other.truck.name != hold.truck.name }
+  claim @lanes.size == (old @lanes).size
+  claim @lanes[to].holds == (old @lanes)[to].on_the_way(now) + [hold]
+
+  spec was = @lanes
+  if @place_of(hold.truck.name) is :held(at, index) { @lanes[at].release(index) }
+  prove places(@lanes, hold.truck.name) == 0
+  prove @lanes[to].on_the_way(now) == was[to].on_the_way(now)
+  @lanes[to].promise(hold, now)
 }
 
 // Confirms that a truck has parked, and returns its lane's position. The gate names the lane, since
@@ -152,8 +215,7 @@ pub fn Lot.reroute(edit self, name: Name, expires: Moment, now: Moment) -> (Int,
   :held(at, index) = @place_of(name) else fail Refusal.no_better_lane(name)
   best = @better_lane(name, now) else fail Refusal.no_better_lane(name)
   hold = Hold { truck: @lanes[at].holds[index].truck, expires }
-  @lanes[best].promise(hold, now)
-  @lanes[at].release(index)
+  @send(hold, best, now)
   (best, hold)
 }
 

@@ -190,7 +190,7 @@ fn take_step(edit lot: Lot, edit model: Model, step: Step) {
 
 fn expect_agreement(lot: Lot, model: Model) {
   now = hour(model.now)
-  expect lot.truck_in_two_places() is none
+  expect truck_in_two_places(lot.lanes) is none
   survey = Survey(lot.lanes, now)
   for at, lane in lot.lanes {
     queue = model.queue(at)

@@ -56,12 +56,9 @@ fn load(folder: Path) -> Lot {
     if not lanes.any(newer => newer.name == lane.name) { lanes.push(lane) }
   }
 
-  lot = Lot(lanes)
-  if lot.truck_in_two_places() is some(truck) {
-    fail Damaged { file: "a lane file", why: "{truck} has two places" }
+  Lot(lanes) catch e {
+    fail Damaged { file: "a lane file", why: "{e.truck} has two places" }
   }
-
-  lot
 }
 
 fn load_pending(folder: Path) -> Pending? {
