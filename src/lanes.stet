@@ -32,11 +32,7 @@ pub type Lane {
   // A lane is never made longer.
   claim every method { @name == old @name and @length == old @length }
   // A parked truck isn't forgotten, shortened or overtaken until it leaves.
-  claim every method except [depart] {
-    (old @parked).size <= @parked.size and every at, was in old @parked {
-      @parked[at].name == was.name and @parked[at].length == was.length
-    }
-  }
+  claim every method except [depart] { @keeps_parked(old self) }
   // The ground up to the last parked truck's tail isn't offered again unless some truck has moved.
   claim every method except [depart, pull_up] {
     (old @parked).is_empty() or @occupied_feet() >= (old self).occupied_feet()
@@ -67,6 +63,12 @@ pub spec fn Lane.expected_order(self, now: Moment) -> [Truck] {
 // How many places a truck has here. An expired hold counts, since it may still be confirmed.
 pub spec fn Lane.places(self, name: Name) -> Int {
   @parked.count(truck => truck.name == name) + @holds.count(hold => hold.truck.name == name)
+}
+
+pub spec fn Lane.keeps_parked(self, was: Lane) -> Bool {
+  was.parked.size <= @parked.size and every at, truck in was.parked {
+    @parked[at].name == truck.name and @parked[at].length == truck.length
+  }
 }
 
 // How far from the front the last parked truck may end.
@@ -165,11 +167,17 @@ pub fn Lane.confirm(edit self, name: Name) -> Bool {
   true
 }
 
+pub spec fn Lane.is_after_releasing(self, was: Lane, at: Int) -> Bool {
+  0 <= at < was.holds.size
+    and @parked == was.parked
+    and @holds == was.holds.without(at)
+    and @stranded == was.stranded
+}
+
 // Gives up a hold, live or expired.
 pub fn Lane.release(edit self, at: Int) {
   require 0 <= at < @holds.size
-  claim @holds == (old @holds).without(at)
-  claim @parked == old @parked and @stranded == old @stranded
+  claim @is_after_releasing(old self, at)
 
   _ = @holds.remove(at)
 }
@@ -199,9 +207,13 @@ pub fn Lane.depart(edit self, at: Int) {
   if has_follower { @stranded += truck.length }
 }
 
+pub spec fn Lane.is_after_pulling_up(self, was: Lane) -> Bool {
+  @parked == was.parked and @holds == was.holds and @stranded == 0
+}
+
 // Records that the drivers have closed up to the front of the lane.
 pub fn Lane.pull_up(edit self) {
-  claim @stranded == 0 and @parked == old @parked and @holds == old @holds
+  claim @is_after_pulling_up(old self)
 
   @stranded = 0
 }

@@ -31,6 +31,13 @@ pub spec fn places(lanes: [Lane], name: Name) -> Int { lanes.sum(lane => lane.pl
 pub type Lot { pub readonly lanes: List<Lane> }
   // No truck has two places.
   claim every name: Name { places(@lanes, name) <= 1 }
+  // Only `leave` takes a parked truck off the record.
+  claim every method except [leave] {
+    every was in old @lanes {
+      was.parked.is_empty()
+        or any lane in @lanes { lane.name == was.name and lane.keeps_parked(was) }
+    }
+  }
 
 pub fn Lot.new(take lanes: List<Lane>) -> Lot {
   claim fails == any name: Name { places(old lanes, name) > 1 }
@@ -71,7 +78,15 @@ fn truck_in_two_places(lanes: [Lane]) -> Name? {
   none
 }
 
-pub fn Lot.find_lane(self, name: Name) -> Int? { @lanes.find_where(lane => lane.name == name) }
+pub fn Lot.find_lane(self, name: Name) -> Int? {
+  claim if result is some(at) {
+    0 <= at < @lanes.size and @lanes[at].name == name
+  } else {
+    every lane in @lanes { lane.name != name }
+  }
+
+  @lanes.find_where(lane => lane.name == name)
+}
 
 pub spec fn Lot.is_parked(self, name: Name, at: Int, index: Int) -> Bool {
   0 <= at < @lanes.size
@@ -83,6 +98,14 @@ pub spec fn Lot.is_held(self, name: Name, at: Int, index: Int) -> Bool {
   0 <= at < @lanes.size
     and 0 <= index < @lanes[at].holds.size
     and @lanes[at].holds[index].truck.name == name
+}
+
+pub spec fn Lot.differs_only_at(self, was: Lot, at: Int) -> Bool {
+  0 <= at < was.lanes.size
+    and @lanes.size == was.lanes.size
+    and @lanes[at].name == was.lanes[at].name
+    and @lanes[at].length == was.lanes[at].length
+    and every other, lane in was.lanes { other == at or @lanes[other] == lane }
 }
 
 pub fn Lot.place_of(self, name: Name) -> Place {
@@ -107,12 +130,22 @@ pub fn Lot.place_of(self, name: Name) -> Place {
 }
 
 pub fn Lot.add_lane(edit self, name: Name, length: Feet) {
+  claim fails == any lane in old @lanes { lane.name == name }
+  claim if fails { self == old self }
+  claim if succeeds { is_permutation(@lanes, old @lanes + [Lane(name, length)]) }
+
   if @find_lane(name) is not none { fail Refusal.lane_exists(name) }
   @lanes.push(Lane(name, length))
   put_in_order(edit @lanes)
 }
 
 pub fn Lot.remove_lane(edit self, name: Name, now: Moment) {
+  claim if (old self).find_lane(name) is some(at) and (old @lanes)[at].is_unused(now) {
+    succeeds and @lanes == (old @lanes).without(at)
+  } else {
+    fails and self == old self
+  }
+
   at = @find_lane(name) else fail Refusal.no_such_lane(name)
   if not @lanes[at].line(now).is_empty() { fail Refusal.lane_in_use(name) }
   _ = @lanes.remove(at)
@@ -171,6 +204,14 @@ pub fn Lot.park(edit self, name: Name, lane: Name) -> Int {
   claim succeeds
     == ((old self).find_lane(lane) is some(at)
       and (old @lanes)[at].holds.any(hold => hold.truck.name == name))
+  claim if fails { self == old self }
+  claim if succeeds {
+    @differs_only_at(old self, result)
+      and @lanes[result].name == lane
+      and (old self).place_of(name) is :held(at, index)
+      and at == result
+      and @lanes[at].is_after_parking((old @lanes)[at], index)
+  }
 
   at = @find_lane(lane) else fail Refusal.no_such_lane(lane)
   if @lanes[at].confirm(name) { return at }
@@ -221,6 +262,15 @@ pub fn Lot.reroute(edit self, name: Name, expires: Moment, now: Moment) -> (Int,
 
 // Gives up a truck's hold, and returns its lane's position.
 pub fn Lot.cancel(edit self, name: Name) -> Int {
+  claim if (old self).place_of(name) is :held(at, index) {
+    succeeds
+      and result == at
+      and @differs_only_at(old self, at)
+      and @lanes[at].is_after_releasing((old @lanes)[at], index)
+  } else {
+    fails and self == old self
+  }
+
   match @place_of(name) {
     :parked(at, _) => fail Refusal.already_parked(name, @lanes[at].name)
     :nowhere => fail Refusal.no_hold(name)
@@ -234,6 +284,15 @@ pub fn Lot.cancel(edit self, name: Name) -> Int {
 // Records that a truck has left, and returns its lane's position. Only the front truck can leave,
 // unless the drivers ahead of it have made way.
 pub fn Lot.leave(edit self, name: Name, others_made_way: Bool) -> Int {
+  claim if (old self).place_of(name) is :parked(at, index) and (index == 0 or others_made_way) {
+    succeeds
+      and result == at
+      and @differs_only_at(old self, at)
+      and @lanes[at].is_after_leaving((old @lanes)[at], index)
+  } else {
+    fails and self == old self
+  }
+
   :parked(at, index) = @place_of(name) else fail Refusal.not_parked(name)
   if index > 0 and not others_made_way {
     fail Refusal.blocked(name, @lanes[at].parked[..index].map(truck => truck.name))
@@ -244,6 +303,15 @@ pub fn Lot.leave(edit self, name: Name, others_made_way: Bool) -> Int {
 }
 
 pub fn Lot.pull_up(edit self, lane: Name) -> Int {
+  claim if (old self).find_lane(lane) is some(at) {
+    succeeds
+      and result == at
+      and @differs_only_at(old self, at)
+      and @lanes[at].is_after_pulling_up((old @lanes)[at])
+  } else {
+    fails and self == old self
+  }
+
   at = @find_lane(lane) else fail Refusal.no_such_lane(lane)
   @lanes[at].pull_up()
   at
