@@ -8,6 +8,13 @@ pub spec fn is_suitable(lane: Lane, truck: Truck, now: Moment) -> Bool {
     and (every hold in lane.holds { hold.expires <= now or hold.truck.departs <= truck.departs })
 }
 
+// With a lane's hold, the truck would end up behind one that leaves later, though a lane suits it.
+pub spec fn should_move(lanes: [Lane], at: Int, index: Int, truck: Truck, now: Moment) -> Bool {
+  0 <= at < lanes.size
+    and lanes[at].is_behind_later(index, truck.departs, now)
+    and any lane in lanes { is_suitable(lane, truck, now) }
+}
+
 // How many drivers would have to be woken, if the truck joined this lane.
 spec fn wakings(lane: Lane, truck: Truck, now: Moment) -> Int {
   opaque
@@ -134,9 +141,7 @@ pub fn Survey.best_lane(self, truck: Truck) -> Int? {
 pub fn Survey.better_lane(self, at: Int, index: Int) -> Int? {
   require 0 <= at < @lanes.size and 0 <= index < @lanes[at].holds.size
   spec held = @lanes[at].holds[index].truck
-  claim (result is not none)
-    == (@lanes[at].has_spoiled_hold(index, @now)
-      and any lane in @lanes { is_suitable(lane, held, @now) })
+  claim (result is not none) == should_move(@lanes, at, index, held, @now)
   claim if result is some(best) {
     is_best(@lanes, best, held, @now) and is_suitable(@lanes[best], held, @now) and best != at
   }

@@ -101,19 +101,18 @@ pub fn Lane.find_hold(self, name: Name) -> Int? {
   @holds.find_where(hold => hold.truck.name == name)
 }
 
-// The hold at this position is live, and is for a place behind a truck that leaves later.
-pub spec fn Lane.has_spoiled_hold(self, at: Int, now: Moment) -> Bool {
+// The hold at this position is live, and is for a place behind a truck that leaves after `departs`.
+pub spec fn Lane.is_behind_later(self, at: Int, departs: Moment, now: Moment) -> Bool {
   0 <= at < @holds.size
     and now < @holds[at].expires
-    and ((any ahead in @parked { ahead.departs > @holds[at].truck.departs })
-      or any earlier in 0..at {
-        now < @holds[earlier].expires and @holds[earlier].truck.departs > @holds[at].truck.departs
-      })
+    and ((any ahead in @parked { ahead.departs > departs }) or any earlier in 0..at {
+      now < @holds[earlier].expires and @holds[earlier].truck.departs > departs
+    })
 }
 
 pub fn Lane.is_spoiled(self, index: Int, now: Moment) -> Bool {
   require 0 <= index < @holds.size
-  claim result == @has_spoiled_hold(index, now)
+  claim result == @is_behind_later(index, @holds[index].truck.departs, now)
 
   departs = @holds[index].truck.departs
   @holds[index].is_live(now)
@@ -130,12 +129,18 @@ pub fn Lane.room(self, now: Moment) -> Int {
   if line.is_empty() { @length } else { @length - @stranded - line.sum(truck => truck.length) }
 }
 
+// The hold is behind the live ones, and the expired ones are gone. Stranded room only comes back if
+// the lane was unused.
+pub spec fn Lane.is_after_promising(self, was: Lane, hold: Hold, now: Moment) -> Bool {
+  @parked == was.parked
+    and @holds == was.on_the_way(now) + [hold]
+    and @stranded == if was.is_unused(now) { 0 } else { was.stranded }
+}
+
 // Holds the next place. That gives away the places of all the expired holds.
 pub fn Lane.promise(edit self, hold: Hold, now: Moment) {
   proved require hold.truck.length <= @free_feet(now)
-  claim @parked == old @parked
-  claim @holds == (old self).on_the_way(now) + [hold]
-  claim @stranded == if (old self).is_unused(now) { 0 } else { old @stranded }
+  claim @is_after_promising(old self, hold, now)
   claim every name: Name {
     @places(name) <= (old self).places(name) + Int(name == hold.truck.name)
   }

@@ -1,5 +1,5 @@
 // All of a truck stop's lanes, and what a gate can do with them. The time is always passed in.
-import ./choice { Survey, is_best, is_suitable }
+import ./choice { Survey, is_best, is_suitable, should_move }
 import ./lanes { Feet, Hold, Lane }
 import ./names { Name }
 
@@ -151,23 +151,53 @@ pub fn Lot.remove_lane(edit self, name: Name, now: Moment) {
   _ = @lanes.remove(at)
 }
 
+// The truck's one place is this hold, at the back of lane `to`. All that any other lane has lost is
+// the truck's earlier hold.
+pub spec fn Lot.is_after_sending(self, was: Lot, hold: Hold, to: Int, now: Moment) -> Bool {
+  0 <= to < was.lanes.size
+    and @lanes.size == was.lanes.size
+    and @lanes[to].is_after_promising(was.lanes[to], hold, now)
+    and (every at, lane in was.lanes {
+      @lanes[at].name == lane.name and @lanes[at].length == lane.length
+    })
+    and every at, lane in was.lanes {
+      if at != to {
+        if lane.holds.find_where(other => other.truck.name == hold.truck.name) is some(index) {
+          @lanes[at].is_after_releasing(lane, index)
+        } else {
+          @lanes[at] == lane
+        }
+      }
+    }
+}
+
+// Every other truck that's parked, or has a live hold, still has that place.
+pub spec fn Lot.keeps_others(self, was: Lot, name: Name, now: Moment) -> Bool {
+  @lanes.size == was.lanes.size and every at, lane in was.lanes {
+    @lanes[at].keeps_parked(lane) and every hold in lane.holds {
+      hold.truck.name == name or hold.expires <= now or @lanes[at].holds.has(hold)
+    }
+  }
+}
+
 // Holds a place in the best lane, and returns that lane's position. It replaces the truck's expired
 // hold, if it has one.
 pub fn Lot.hold(edit self, hold: Hold, now: Moment) -> Int {
-  claim if succeeds {
-    0 <= result < @lanes.size
-      and @lanes[result].holds
-        == (old @lanes)[result].holds.filter(earlier => now < earlier.expires) + [hold]
-  }
-
+  claim if fails { self == old self }
+  claim if succeeds { @is_after_sending(old self, hold, result, now) }
+  claim @keeps_others(old self, hold.truck.name, now)
   claim if succeeds { is_best(old @lanes, result, hold.truck, now) }
   claim if succeeds and (any lane in old @lanes { is_suitable(lane, hold.truck, now) }) {
     is_suitable((old @lanes)[result], hold.truck, now)
   }
 
-  claim if (old self).place_of(hold.truck.name) is :nowhere {
-    fails == every lane in old @lanes { lane.free_feet(now) < hold.truck.length }
-  }
+  claim fails
+    == ((every lane in old @lanes { lane.free_feet(now) < hold.truck.length })
+      or match (old self).place_of(hold.truck.name) {
+        :parked(..) => true
+        :held(at, index) => now < (old @lanes)[at].holds[index].expires
+        :nowhere => false
+      })
 
   truck = hold.truck
   match @place_of(truck.name) {
@@ -188,8 +218,8 @@ fn Lot.send(edit self, hold: Hold, to: Int, now: Moment) {
   proved require 0 <= to < @lanes.size and hold.truck.length <= @lanes[to].free_feet(now)
   proved require @place_of(hold.truck.name) is not :parked(..)
   proved require every other in @lanes[to].on_the_way(now) { other.truck.name != hold.truck.name }
-  claim @lanes.size == (old @lanes).size
-  claim @lanes[to].holds == (old @lanes)[to].on_the_way(now) + [hold]
+  claim @is_after_sending(old self, hold, to, now)
+  claim @keeps_others(old self, hold.truck.name, now)
 
   spec was = @lanes
   if @place_of(hold.truck.name) is :held(at, index) { @lanes[at].release(index) }
@@ -251,7 +281,19 @@ fn Lot.better_lane(self, name: Name, now: Moment) -> Int? {
 
 // Moves a truck's hold to its better lane, and returns that lane's position and the new hold.
 pub fn Lot.reroute(edit self, name: Name, expires: Moment, now: Moment) -> (Int, Hold) {
+  claim if fails { self == old self }
+  claim if (old self).place_of(name) is :held(at, index) {
+    truck = (old @lanes)[at].holds[index].truck
+    succeeds == should_move(old @lanes, at, index, truck, now)
+      and if succeeds { result.1 == Hold { truck, expires } }
+  } else {
+    fails
+  }
+
+  claim if succeeds { @is_after_sending(old self, result.1, result.0, now) }
   claim if succeeds { is_suitable((old @lanes)[result.0], result.1.truck, now) }
+  claim if succeeds { is_best(old @lanes, result.0, result.1.truck, now) }
+  claim @keeps_others(old self, name, now)
 
   :held(at, index) = @place_of(name) else fail Refusal.no_better_lane(name)
   best = @better_lane(name, now) else fail Refusal.no_better_lane(name)
