@@ -27,8 +27,14 @@ spec fn wakings(lane: Lane, truck: Truck, now: Moment) -> Int {
 }
 
 // A lane only suits trucks that leave after its last departure, or any truck if that has passed.
-spec fn open_from(lane: Lane, now: Moment) -> Moment {
-  max(lane.expected_order(now).map(truck => truck.departs).max() else now, now)
+spec fn open_from(lane: Lane, now: Moment) -> Moment { latest(lane.expected_order(now), now) }
+
+spec fn latest(trucks: [Truck], now: Moment) -> Moment {
+  claim result >= now and every truck in trucks { result >= truck.departs }
+  claim result == now or any truck in trucks { result == truck.departs }
+
+  last = trucks.last() else return now
+  max(latest(trucks[..trucks.size - 1], now), last.departs)
 }
 
 // The room that's left behind the truck, times how long that room is closed to other trucks.

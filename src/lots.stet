@@ -1,6 +1,6 @@
 // All of a truck stop's lanes, and what a gate can do with them. The time is always passed in.
 import ./choice { Survey, is_best, is_suitable, should_move }
-import ./lanes { Feet, Hold, Lane }
+import ./lanes { Feet, Hold, Lane, Truck }
 import ./names { Name }
 
 pub type Refusal =
@@ -261,15 +261,78 @@ pub fn Lot.replan(
   expires: Moment,
   now: Moment,
 ) -> Replanned {
+  claim if fails { self == old self }
+  claim match (old self).place_of(name) {
+    :nowhere => fails
+    :parked(at, _) => succeeds and result == :stays(at)
+    :held(at, index) => {
+      truck = Truck { ..(old @lanes)[at].holds[index].truck, departs }
+      if should_move(old @lanes, at, index, truck, now) {
+        succeeds and result is :moves(_, hold) and hold == Hold { truck, expires }
+      } else {
+        succeeds and result == :stays(at)
+      }
+    }
+  }
+
+  claim if succeeds and result is :stays(at) {
+    @differs_only_at(old self, at)
+      and @lanes[at].is_after_replanning((old @lanes)[at], name, departs)
+  }
+
+  claim if succeeds and result is :moves(to, hold) {
+    @is_after_sending(old self, hold, to, now) and is_suitable((old @lanes)[to], hold.truck, now)
+  }
+
+  claim if succeeds and result is :moves(to, hold) { is_best(old @lanes, to, hold.truck, now) }
+  claim @keeps_others(old self, name, now)
+
+  // The driver isn't left heading for a place behind a later truck while a lane would suit them.
+  claim if @place_of(name) is :held(at, index) {
+    not should_move(@lanes, at, index, @lanes[at].holds[index].truck, now)
+  }
+
   at = match @place_of(name) {
     :parked(lane, _) | :held(lane, _) => lane
     :nowhere => fail Refusal.unknown_truck(name)
   }
 
+  spec was = self
   @lanes[at].replan(name, departs)
   if @better_lane(name, now) is none { return :stays(at) }
+  spec replanned = self
   (best, hold) = @reroute(name, expires, now)
+  proof move_erases_replanning(was, replanned, self, hold, at, best, now)
   :moves(best, hold)
+}
+
+// Once a truck has moved, nothing shows that its old hold was replanned first.
+proof fn move_erases_replanning(
+  was: Lot,
+  replanned: Lot,
+  moved: Lot,
+  hold: Hold,
+  from: Int,
+  to: Int,
+  now: Moment,
+) {
+  require replanned.differs_only_at(was, from) and from != to
+  require was.place_of(hold.truck.name) is :held(at, _) and at == from
+  require replanned.lanes[from].is_after_replanning(
+    was.lanes[from],
+    hold.truck.name,
+    hold.truck.departs,
+  )
+  require moved.is_after_sending(replanned, hold, to, now)
+  claim moved.is_after_sending(was, hold, to, now)
+
+  name = hold.truck.name
+  :held(_, index) = was.place_of(name) else return
+  (before, after) = (was.lanes[from], replanned.lanes[from])
+  prove before.parked == after.parked
+  prove before.holds.without(index) == after.holds.without(index)
+  prove before.holds.find_where(other => other.truck.name == name) == index
+  prove after.holds.find_where(other => other.truck.name == name) == index
 }
 
 // If a truck is on its way to a place behind one that leaves later, and some lane is suitable,
