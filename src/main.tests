@@ -261,6 +261,19 @@ test "a change that a dead gate left pending is seen, and is finished before the
   })
 }
 
+test "a pending change isn't finished over a damaged file, or if it gives a truck two places"
+    with scenarios {
+  with_lot(() => {
+    (damaged, contents) = each(("lot/A.lane", "not a lane"), ("lot/B.lane", lane_file("B", [70])))
+    write_file(damaged, contents)
+    write_file("lot/pending.json", `{"lanes":[` + lane_file("A", [70]) + "]}")
+    files = ["lot/A.lane", "lot/B.lane", "lot/pending.json"]
+    before = files.map(file => read_file(file))
+    expect run_command("hold Y 70 06:00").exit_code == 3
+    expect files.map(file => read_file(file)) == before
+  })
+}
+
 // A lot that's in use. LATE's hold in lane A has expired, and its place is still free.
 fn with_busy_lot(scene: fn()) {
   with_lot(() => {

@@ -35,8 +35,10 @@ pub fn change<E>(folder: Path, apply: fn(edit Lot, Moment) -> Text fails E) -> T
 
   // A gate that was killed may have left a change that can be seen, but isn't on the disk yet.
   io.sync(folder)
-  if load_pending(folder) is some(pending) { finish(folder, pending) }
+
+  // Loading comes first, so that nothing is written while any file is damaged.
   before = load(folder)
+  if load_pending(folder) is some(pending) { finish(folder, pending) }
   var lot = copy before
 
   // The clock is read under the lock, since a hold may expire while this gate waits for it.
