@@ -24,6 +24,8 @@ pub data NotSaved { cause: io.Error }
 pub fn create(folder: Path) { io.make_folders(folder) }
 
 pub fn view(folder: Path) -> Lot {
+  claim before load(_) { io.lock returned _ }
+
   _lock = io.lock("{folder}/", lock_wait, shared: true)
   load(folder)
 }
@@ -31,6 +33,11 @@ pub fn view(folder: Path) -> Lot {
 // Every change goes through here. Nothing is saved if `apply` fails. It returns the message for the
 // gate, which is printed once the lock is free, so that a stuck terminal holds up nobody else.
 pub fn change<E>(folder: Path, apply: fn(edit Lot, Moment) -> Text fails E) -> Text {
+  claim before load(_) { io.lock(shared: false) returned _ } except [apply]
+  claim before Clock.now() { io.lock returned _ } except [apply]
+  claim before save_lane(_, _) { load returned _ } except [apply]
+  claim if succeeds { save returned _ }
+
   _lock = io.lock("{folder}/", lock_wait)
 
   // A gate that was killed may have left a change that can be seen, but isn't on the disk yet.
@@ -76,7 +83,15 @@ fn decode<T: Json + Owned>(file: Str, contents: [u8]) -> T {
 }
 
 fn save(folder: Path, before: Lot, after: Lot) {
+  claim if succeeds {
+    every changed in after.lanes {
+      before.lanes.has(changed) or save_lane(lane: changed) returned _
+    }
+  }
+
   changed = after.lanes.filter(lane => not before.lanes.has(lane))
+  spec unsaved = changed
+  prove every lane in after.lanes { before.lanes.has(lane) or changed.has(lane) }
   if changed.size > 1 {
     pending = Pending { lanes: changed }
     io.save("{folder}/{pending_file}", json.encode(pending))
@@ -85,6 +100,8 @@ fn save(folder: Path, before: Lot, after: Lot) {
     save_lane(folder, lane)
   }
 
+  prove every written in unsaved { save_lane(lane: written) returned _ }
+
   // The command that removes a lane changes nothing else, so this needs no pending file.
   for lane in before.lanes {
     if after.find_lane(lane.name) is none { io.remove("{folder}/{file_of(lane)}") }
@@ -92,6 +109,10 @@ fn save(folder: Path, before: Lot, after: Lot) {
 }
 
 fn finish(folder: Path, pending: Pending) {
+  claim before io.remove(_, _) {
+    every changed in pending.lanes { save_lane(lane: changed) returned _ }
+  }
+
   for lane in pending.lanes { save_lane(folder, lane) }
   io.remove("{folder}/{pending_file}")
 }
