@@ -1,0 +1,179 @@
+// A plain model of the asphalt, and the steps of a random night. It shares no code with Lot.
+import ./names { Name }
+import ./samples { named }
+
+pub type Plate = a | b | c | d | e | f
+pub type Tens = Int where 3 <= it <= 8  // a truck's length, in tens of feet
+pub type Stay = Int where 1 <= it <= 6  // hours
+pub type LaneNumber = Int where 0 <= it <= 2
+
+pub type Step =
+  | hold(Plate, Tens, Stay)
+  | park(Plate, LaneNumber)
+  | replan(Plate, Stay)
+  | reroute(Plate)
+  | cancel(Plate)
+  | leave(Plate, Bool)
+  | pull_up(LaneNumber)
+  | wait_an_hour
+
+pub const lane_feet = [100, 150, 220]
+pub const hold_hours = 2
+
+// `tail` is how far from the lane's front the truck really ends, or none until it has parked.
+pub data Rig { name: Name, lane: Int, feet: Int, leaves: Int, expires: Int, tail: Int? = none }
+
+pub data Model {
+  now: Int = 0,
+  rigs: List<Rig> = [],         // in the order in which they were last held or parked
+  used: List<Int> = [0, 0, 0],  // how far back each lane is taken to be occupied
+}
+
+fn Model.find(self, name: Name) -> Int? { @rigs.find_where(rig => rig.name == name) }
+
+pub fn Model.parked(self, lane: Int) -> List<Rig> {
+  @rigs.filter(rig => rig.lane == lane and rig.tail is not none)
+}
+
+fn Model.coming(self, lane: Int) -> List<Rig> {
+  @rigs.filter(rig => rig.lane == lane and rig.tail is none and rig.expires > @now)
+}
+
+pub fn Model.queue(self, lane: Int) -> List<Rig> { @parked(lane) + @coming(lane) }
+
+pub fn Model.free(self, lane: Int) -> Int {
+  if @queue(lane).is_empty() { return lane_feet[lane] }
+  lane_feet[lane] - @used[lane] - @coming(lane).sum(rig => rig.feet)
+}
+
+// Returns how many drivers the best lane would wake, and that lane.
+fn Model.best(self, feet: Int, leaves: Int) -> (Int, Int)? {
+  var ranks = List<(Int, Int, Int, Int, Int)>()
+  for lane in 0..3 {
+    left = @free(lane) - feet
+    departures = @queue(lane).map(rig => rig.leaves)
+    gap = (departures + [@now]).map(other => max(leaves - other, 0)).min() else panic("not empty")
+    if left >= 0 {
+      ranks.push((departures.count(other => other > leaves), left * gap, left, gap, lane))
+    }
+  }
+
+  rank = try ranks.min()
+  (rank.0, rank.4)
+}
+
+fn Model.send(edit self, name: Name, lane: Int, feet: Int, leaves: Int) {
+  if @queue(lane).is_empty() { @used[lane] = 0 }
+  now = @now
+  @rigs.retain(rig => rig.name != name)
+  @rigs.retain(rig => rig.lane != lane or rig.tail is not none or rig.expires > now)
+  @rigs.push(Rig { name, lane, feet, leaves, expires: now + hold_hours })
+}
+
+// Each of these returns whether the step is allowed.
+fn Model.hold(edit self, name: Name, feet: Int, leaves: Int) -> Bool {
+  if any lane in 0..3 { @queue(lane).any(rig => rig.name == name) } { return false }
+  (_, lane) = @best(feet, leaves) else return false
+  @send(name, lane, feet, leaves)
+  true
+}
+
+fn Model.park(edit self, name: Name, lane: Int) -> Bool {
+  at = @find(name) else return false
+  if @rigs[at].lane != lane or @rigs[at].tail is not none { return false }
+  rig = @rigs.remove(at)
+  ahead = @parked(lane).last()?.tail else 0
+  @rigs.push(Rig { ..rig, tail: ahead + rig.feet })
+  @used[lane] += rig.feet
+  true
+}
+
+pub fn Model.better_lane(self, rig: Rig) -> Int? {
+  if not @coming(rig.lane).has(rig) { return none }
+  is_blocked = @blockers(rig).any(other => other.leaves > rig.leaves)
+  (woken, lane) = try @best(rig.feet, rig.leaves)
+  if is_blocked and woken == 0 { lane } else { none }
+}
+
+fn Model.reroute(edit self, name: Name) -> Bool {
+  rig = @rigs[@find(name) else return false]
+  lane = @better_lane(rig) else return false
+  @send(name, lane, rig.feet, rig.leaves)
+  true
+}
+
+fn Model.replan(edit self, name: Name, leaves: Int) -> Bool {
+  at = @find(name) else return false
+  @rigs[at].leaves = leaves
+  _ = @reroute(name)
+  true
+}
+
+fn Model.leave(edit self, name: Name, woken: Bool) -> Bool {
+  at = @find(name) else return false
+  rig = @rigs[at]
+  if rig.tail is none or (@parked(rig.lane).first() != rig and not woken) { return false }
+  has_holds = @rigs.any(other => other.lane == rig.lane and other.tail is none)
+  if @parked(rig.lane).last() == rig and not has_holds { @used[rig.lane] -= rig.feet }
+  _ = @rigs.remove(at)
+  true
+}
+
+fn Model.pull_up(edit self, lane: Int) {
+  var tail = 0
+  for edit rig in @rigs {
+    if rig.lane != lane or rig.tail is none { continue }
+    tail += rig.feet
+    rig.tail = tail
+  }
+
+  @used[lane] = tail
+}
+
+pub fn Model.blockers(self, rig: Rig) -> List<Rig> {
+  queue = @queue(rig.lane)
+  position = queue.find(rig) else panic("it's in the queue")
+  queue[..position].filter(other => not (@now < other.leaves <= rig.leaves))
+}
+
+fn Model.cancel(edit self, name: Name) -> Bool {
+  at = @rigs.find_where(rig => rig.name == name and rig.tail is none) else return false
+  _ = @rigs.remove(at)
+  true
+}
+
+// The trucks with a hold in this lane, live or expired.
+pub fn Model.holders(self, lane: Int) -> List<Rig> {
+  @rigs.filter(rig => rig.lane == lane and rig.tail is none)
+}
+
+// Takes the step if it's allowed, and returns whether it was.
+pub fn Model.apply(edit self, step: Step) -> Bool {
+  match step {
+    :hold(plate, tens, stay) => return @hold(named(plate.name), tens * 10, @now + stay)
+    :park(plate, lane) => return @park(named(plate.name), lane)
+    :replan(plate, stay) => return @replan(named(plate.name), @now + stay)
+    :reroute(plate) => return @reroute(named(plate.name))
+    :cancel(plate) => return @cancel(named(plate.name))
+    :leave(plate, woken) => return @leave(named(plate.name), woken)
+    :pull_up(lane) => @pull_up(lane)
+    :wait_an_hour => @now += 1
+  }
+
+  true
+}
+
+// Steps that are drawn one at a time would seldom park a truck.
+pub type Event = step(Step) | hold_and_park(Plate, Tens, Stay)
+
+pub fn Event.steps(self) -> List<Step> {
+  match self {
+    :step(step) => [step]
+    :hold_and_park(plate, tens, stay) => [
+      :hold(plate, tens, stay),
+      :park(plate, 0),
+      :park(plate, 1),
+      :park(plate, 2),
+    ]
+  }
+}
