@@ -4,6 +4,7 @@ import server/scenarios {
   CommandResult, check_all_or_nothing, check_concurrent, move_clock, read_file, run_command,
   write_file,
 }
+import ./model { Event, Model, Rig, Step, hold_hours, lane_feet }
 
 // Runs a scene on a machine whose lot has lanes A and B, of 150 and 220 ft, at 21:00.
 fn with_lot(scene: fn()) {
@@ -315,5 +316,93 @@ test "whatever fails, a rerouted truck keeps exactly one hold" with scenarios {
     _ = ok("hold X 70 05:00 --until 22:00") + ok("hold Y 70 06:00") + ok("park Y A")
     arguments = each("reroute X", "replan X 04:00")
     check_all_or_nothing("{arguments} --until 23:00", reads: ["show"])
+  })
+}
+
+// A model's hours, counted from the start of a day. A test stays within the month.
+fn clock_at(hour: Int, between: Str = "T") -> Text {
+  "2027-01-{(1 + hour / 24).zero_pad(2)}{between}{(hour % 24).zero_pad(2)}:00"
+}
+
+// What an attendant types for a step, or none if it only lets time pass.
+fn typed(step: Step, now: Int) -> Text? {
+  until = "--until {clock_at(now + hold_hours)}"
+  match step {
+    :hold(plate, tens, stay) => "hold {plate} {tens * 10} {stay}h {until}"
+    :park(plate, lane) => "park {plate} {lane}"
+    :replan(plate, stay) => "replan {plate} {clock_at(now + stay)} {until}"
+    :reroute(plate) => "reroute {plate} {until}"
+    :cancel(plate) => "cancel {plate}"
+    :leave(plate, woken) => if woken { "leave {plate} --woken" } else { "leave {plate}" }
+    :pull_up(lane) => "pull-up {lane}"
+    :wait_an_hour => none
+  }
+}
+
+fn Model.mention(self, rig: Rig) -> Text {
+  if rig.tail is none { return "{rig.name} (on its way)" }
+  if rig.leaves <= @now { "{rig.name} (due out)" } else { "{rig.name}" }
+}
+
+fn Model.wake_list(self, lanes: [Int]) -> Text {
+  var text = ""
+  for rig in lanes.flat_map(lane => @queue(lane)).sorted_by(rig => rig.leaves) {
+    drivers = @blockers(rig).map(other => @mention(other)).join(", ")
+    if drivers.is_empty() { continue }
+    due = clock_at(rig.leaves, " ")
+    text += "By {due} UTC, in lane {rig.lane}, wake {drivers} to let out {@mention(rig)}.\n"
+  }
+
+  for rig in lanes.flat_map(lane => @holders(lane)) {
+    better = @better_lane(rig) else continue
+    text += "Lane {better} would suit {rig.name}. "
+    text += "If you can reach the driver, use `reroute {rig.name}`.\n"
+  }
+
+  text
+}
+
+// A driver is told the lane that's on record, and the gate sees that lane's wake calls.
+fn expect_reply(reply: Str, step: Step, model: Model) {
+  plate = match step {
+    :hold(plate, _, _) | :park(plate, _) | :replan(plate, _) | :reroute(plate) => plate
+    else => return
+  }
+
+  rig = model.rigs.first_where(rig => rig.name == Name.read(plate.name)) else panic("it's here")
+  if step is :hold(..) | :reroute(_) or reply.contains("Send") {
+    expect reply.contains("Send {rig.name} to lane {rig.lane}.")
+  }
+
+  calls = reply.lines().filter(line => line.starts_with("By ") or line.starts_with("Lane "))
+  expect calls == model.wake_list([rig.lane]).lines()
+}
+
+test "the commands and their files agree with the model" (night: [Event; 30]) with scenarios {
+  set_time_limit(120s)
+  scenarios.run(main, autostart: false, settings: ["NOSETAIL_LOT=lot", "TZ=UTC"], () => {
+    midnight = time.parse("{clock_at(0)}:01Z") else panic("that's a time")
+    move_clock(midnight - Clock.now())
+    for lane, feet in lane_feet { _ = ok("add-lane {lane} {feet}") }
+
+    var model = Model {}
+    for step in night.flat_map(event => event.steps()) {
+      is_allowed = model.apply(step)
+      if typed(step, model.now) is some(arguments) {
+        outcome = run_command(arguments)
+        expect outcome.exit_code == if is_allowed { 0 } else { 1 }
+        if not is_allowed { continue }
+        expect_reply(outcome.stdout, step, model)
+      } else {
+        move_clock(midnight + 1h * model.now - Clock.now())
+      }
+
+      calls = model.wake_list([0, 1, 2])
+      expect ok("wake") == if calls.is_empty() { "Nobody needs to be woken.\n" } else { calls }
+      shown = ok("show")
+      for lane, feet in lane_feet {
+        expect shown.contains("Lane {lane}: {model.free(lane)} of {feet} ft free")
+      }
+    }
   })
 }
