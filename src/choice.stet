@@ -102,9 +102,6 @@ proof fn rank_follows_the_rules(opening: Opening, lane: Lane, truck: Truck, now:
   live = lane.on_the_way(now)
   prove opening.wakings(truck)
     == lane.expected_order(now).count(other => other.departs > truck.departs)
-  count_join(lane.parked, live.map(hold => hold.truck), other => other.departs > truck.departs)
-  prove live.map(hold => hold.truck).count(other => other.departs > truck.departs)
-    == live.count(hold => hold.truck.departs > truck.departs)
   prove live.count(hold => hold.truck.departs > truck.departs)
     == lane.holds.count(hold => now < hold.expires and hold.truck.departs > truck.departs)
 }

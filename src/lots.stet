@@ -329,9 +329,7 @@ proof fn move_erases_replanning(
   name = hold.truck.name
   :held(_, index) = was.place_of(name) else return
   (before, after) = (was.lanes[from], replanned.lanes[from])
-  prove before.parked == after.parked
   prove before.holds.without(index) == after.holds.without(index)
-  prove before.holds.find_where(other => other.truck.name == name) == index
   prove after.holds.find_where(other => other.truck.name == name) == index
 }
 

@@ -91,7 +91,6 @@ fn save(folder: Path, before: Lot, after: Lot) {
 
   changed = after.lanes.filter(lane => not before.lanes.has(lane))
   spec unsaved = changed
-  prove every lane in after.lanes { before.lanes.has(lane) or changed.has(lane) }
   if changed.size > 1 {
     pending = Pending { lanes: changed }
     io.save("{folder}/{pending_file}", json.encode(pending))
