@@ -396,6 +396,12 @@ pub fn Lot.leave(edit self, name: Name, others_made_way: Bool) -> Int {
     fails and self == old self
   }
 
+  // The gate is told to wake everyone who's ahead, and nobody else.
+  claim if (old self).place_of(name) is :parked(at, index) and index > 0 and not others_made_way {
+    fails Refusal.blocked(_, ahead)
+      and ahead == (old @lanes)[at].parked[..index].map(truck => truck.name)
+  }
+
   :parked(at, index) = @place_of(name) else fail Refusal.not_parked(name)
   if index > 0 and not others_made_way {
     fail Refusal.blocked(name, @lanes[at].parked[..index].map(truck => truck.name))
