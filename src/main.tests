@@ -39,6 +39,15 @@ test "lanes are added, listed and removed" with scenarios {
   })
 }
 
+test "a lot with no lanes says so, and takes no trucks" with scenarios {
+  with_lot(() => {
+    _ = ok("remove-lane A") + ok("remove-lane B")
+    expect ok("show") == "There are no lanes yet.\n"
+    expect run_command("hold X 70 06:00") == failure(1, "no lane has 70 ft free for X")
+    expect run_command(each("pull-up A", "park X A")) == failure(1, "there's no lane A")
+  })
+}
+
 test "a wrong command line is refused" with scenarios {
   with_lot(() => {
     expect run_command(each("", "add-lane C 0", "add-lane ../C 90", "add-lane C")).exit_code == 2

@@ -13,7 +13,11 @@ pub fn rig(name: Str, length: Feet, departs: Int) -> Truck {
 // A lane in which these trucks are parked, and others are held from hour 0 to hour 1.
 pub fn lane_of(name: Str, length: Feet, parked: [Truck] = [], held: [Truck] = []) -> Lane {
   var lane = Lane(named(name), length)
-  for truck in parked + held { lane.promise(Hold { truck, expires: hour(1) }, hour(0)) }
+  for truck in parked + held {
+    if truck.length > lane.room(hour(0)) { panic("a test's trucks fit in its lane") }
+    lane.promise(Hold { truck, expires: hour(1) }, hour(0))
+  }
+
   for truck in parked { expect lane.confirm(truck.name) }
   lane
 }
