@@ -42,14 +42,25 @@ A time is `06:30` (the next one), `10h`, `9h30m`, `now` or `2027-01-09T06:30`, i
 **Exit codes.** 1: refused, and nothing changed. 2: a wrong command line or setting. 3: the files are locked, damaged or can't be written. 4: done, but the output was lost.
 
 ## What's proved
-- The trucks in a lane, its holds and its stranded room never add up to more than its length. Lane files are checked for that as they're read.
-- `hold` uses a suitable lane whenever there is one, and otherwise one that wakes the fewest drivers. It turns a new truck away only if no lane has room. `reroute` only moves a truck to a suitable lane.
-- No suitable lane wastes less than the one chosen. The formula for waste is only tested.
-- Giving a place in a lane ends that lane's expired holds, and a truck can only be confirmed in a lane that has its hold.
-- Given the order of a lane's trucks, each one that leaves later than a truck behind it is in that truck's wake call, and nobody is in a call who's due to leave in time. Keeping that order, and printing the calls, are only tested.
+These hold for every lot and every reading of the clock. They're about the record: nothing can show that a truck is as long as the gate was told, or stands where it was confirmed.
+
+- **Length.** The trucks in a lane, its holds and its stranded room never add up to more than its length. Only `leave` takes a parked truck off the record, and it strands the truck's room if anyone is or may be behind it. Stranded room only comes back by `pull-up`, or once nobody is in the lane or on the way to it.
+- **One place.** No change can give a truck two places.
+- **The choice.** `hold` uses a suitable lane whenever there is one, and otherwise one that wakes the fewest drivers. No suitable lane wastes less than the one chosen, by the formula above. It refuses a truck only if no lane has room, or the truck is parked or has a live hold.
+- **Changing lanes.** `reroute` and `replan` move a truck exactly when it has a live hold behind a truck that leaves later, and some lane is suitable. It then has its one hold in a suitable lane that wastes the least.
+- **Nothing else changes.** Each command's claims say when the lot refuses it, and all that it changes. `hold`, `reroute` and `replan` leave every other parked truck and live hold in its place. A refusal changes nothing.
+- **Late drivers.** Giving a place in a lane ends that lane's expired holds, and a truck can only be confirmed in a lane that has its hold.
+- **Waking.** A lane's order is its parked trucks as they were confirmed, and then its live holds as they were given. A truck's wake call lists exactly those ahead of it that leave later or are due out, and it has no call if there are none. A blocked `leave` names exactly the trucks ahead.
+- **Saving.** A change takes the exclusive lock before it reads the lanes or the clock, and if it succeeds, it has saved every lane that it altered. The pending file is only removed once all its lanes are saved.
+
+The proofs of the lot's rules start once the command line and the files have been read, and stop before anything is worded. The ones on saving are about the order of calls, and not what reaches the disk. None rules out a panic.
+
+## What's checked at run time
+Files can be edited or restored by hand, so each command checks as it reads them that no lane is overpromised and no truck has two places. If either fails, it stops before it writes anything.
 
 ## What's only tested
-- Random nights of holding, parking, replanning and leaving agree with a plain model, which also tracks where each truck really stands. No truck ever has two places, and that's checked whenever the files are read.
-- Two gates at once act as if they took turns, and a kill, a power cut or a failing disk leaves all of a change or none. Both are simulated at each file operation of a sample of commands. Twenty real processes also race for twelve places.
-- Reading times, including the nights when the clocks change, and all the messages.
-- Each command on a lot of 1,000 lanes and 10,000 trucks.
+- How ties between lanes are broken.
+- That each command passes on what was typed, and prints the right lane and wake list. Random nights are compared with a plain model, both in memory and through the real commands and their files. The model also tracks where each truck really stands.
+- That the lock lasts until the change is saved, and that a lane file reads back as it was written. Two gates at once act as if they took turns, and a kill, a power cut or a failing disk leaves all of a change or none. Both are simulated at each file operation of a sample of commands. Twenty real processes also race for twelve places.
+- Reading names and times, including the nights when the clocks change, and all the messages.
+- Each command takes under 2 seconds of processor time on a lot of 1,000 lanes, with 7,000 parked trucks and 3,000 holds that are all behind later trucks. `wake` is the slowest, at about 0.1 seconds.
