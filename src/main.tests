@@ -206,6 +206,36 @@ test "a driver who has been overtaken is rerouted only when a gate asks" with sc
   })
 }
 
+test "a late driver whose new plan spoils their place is sent to a suitable lane" with scenarios {
+  with_lot(() => {
+    _ = ok("hold X 70 05:00") + ok("park X A") + ok("hold LATE 70 06:00")
+    move_clock(16m)
+    expect ok("replan LATE 05:00") == "LATE now leaves 2027-01-09 05:00 UTC.\n"
+    expect ok("replan LATE 04:00") == """
+      LATE has to change lanes.
+      Send LATE to lane B. It leaves 2027-01-09 04:00 UTC.
+      The place is held until 2027-01-08 21:31 UTC.
+
+      """
+    expect run_command("park LATE A").exit_code == 1
+    expect ok("park LATE B") == "LATE is parked in lane B.\n"
+  })
+}
+
+test "a driver who is reached only after their hold has expired can still be rerouted"
+    with scenarios {
+  with_lot(() => {
+    _ = ok("hold LATE 70 05:00") + ok("hold Y 70 06:00")
+    expect ok("park Y A").ends_with("use `reroute LATE`.\n")
+    move_clock(16m)
+
+    // The driver may never come, so the wake list no longer asks for this.
+    expect ok("wake") == "Nobody needs to be woken.\n"
+    expect ok("reroute LATE").starts_with("Send LATE to lane B.")
+    expect ok("show").count("LATE") == 1
+  })
+}
+
 test "a canceled hold frees its room" with scenarios {
   with_lot(() => {
     _ = ok("hold X 220 05:00")
