@@ -180,6 +180,22 @@ pub spec fn Lot.keeps_others(self, was: Lot, name: Name, now: Moment) -> Bool {
   }
 }
 
+// The harm that rule 2 forbids: `park` would take this truck's hold, and it would then stand behind
+// a truck that leaves later, though some lane suits it.
+pub spec fn Lot.is_misdirected(self, name: Name, now: Moment) -> Bool {
+  any lane in @lanes {
+    any index, hold in lane.holds {
+      hold.truck.name == name
+        and (any other in @lanes { is_suitable(other, hold.truck, now) })
+        and ((any ahead in lane.parked { ahead.departs > hold.truck.departs })
+          or any earlier in 0..index {
+            now < lane.holds[earlier].expires
+              and lane.holds[earlier].truck.departs > hold.truck.departs
+          })
+    }
+  }
+}
+
 // Holds a place in the best lane, and returns that lane's position. It replaces the truck's expired
 // hold, if it has one.
 pub fn Lot.hold(edit self, hold: Hold, now: Moment) -> Int {
@@ -288,9 +304,7 @@ pub fn Lot.replan(
   claim @keeps_others(old self, name, now)
 
   // The driver isn't left heading for a place behind a later truck while a lane would suit them.
-  claim if @place_of(name) is :held(at, index) {
-    not should_move(@lanes, at, index, @lanes[at].holds[index].truck, now)
-  }
+  claim not @is_misdirected(name, now)
 
   at = match @place_of(name) {
     :parked(lane, _) | :held(lane, _) => lane
@@ -355,6 +369,7 @@ pub fn Lot.reroute(edit self, name: Name, expires: Moment, now: Moment) -> (Int,
   claim if succeeds { is_suitable((old @lanes)[result.0], result.1.truck, now) }
   claim if succeeds { is_best(old @lanes, result.0, result.1.truck, now) }
   claim @keeps_others(old self, name, now)
+  claim not @is_misdirected(name, now)
 
   :held(at, index) = @place_of(name) else fail Refusal.no_better_lane(name)
   best = @better_lane(name, now) else fail Refusal.no_better_lane(name)
