@@ -25,7 +25,7 @@ SPEC.md is a short brief, so these were decided here. The owner may want another
 - Waste is counted from the present in a lane that's empty, or whose departures have all passed. A tie goes to the tightest fit, then the closest departure, and then the first lane that `show` lists.
 - A truck that's still there at its departure time is on the wake list for every truck behind it, marked "due out". It doesn't make its lane unsuitable.
 - Trucks on their way are expected to park in the order in which they were sent. They stand in the order in which they're confirmed.
-- A hold expires at its exact time, and from then on takes no room and causes no wake calls.
+- A hold expires at its exact time, and from then on takes no room, and its truck isn't on the wake list. While it can still be confirmed, `replan` and `reroute` move it as they would a live one.
 - A truck with a live hold can't get a second. A new hold replaces an expired one. A rerouted truck's hold starts afresh.
 - A driver who has been told a lane is only moved by their own `replan` or `reroute`, since they may be out of reach.
 - Woken drivers are taken to return to the same places.

@@ -25,7 +25,7 @@ nosetail show
 |-|-|
 | `hold TRUCK FEET DEPARTURE` | Chooses a lane, and holds a place for 15 minutes, or `--until TIME`. Include in FEET any gap that the rig needs. |
 | `park TRUCK LANE` | Confirms that the truck has parked. |
-| `replan TRUCK DEPARTURE` | Changes a departure. If that spoils the place of a truck that's still on its way, it's sent to a suitable lane, if there is one. |
+| `replan TRUCK DEPARTURE` | Changes a departure. If that spoils the place of a truck that's still on its way, even a late one, it's sent to a suitable lane, if there is one. |
 | `reroute TRUCK` | Does the same for a driver whose place was spoiled by someone else. The wake list says when it would help. |
 | `cancel TRUCK` | Gives up a hold. |
 | `leave TRUCK` | Records a departure. If the truck isn't at the front, it lists who to wake, and needs `--woken`. |
@@ -47,7 +47,7 @@ These hold for every lot and every reading of the clock. They're about the recor
 - **Length.** The trucks in a lane, its holds and its stranded room never add up to more than its length. Only `leave` takes a parked truck off the record, and it strands the truck's room if anyone is or may be behind it. Stranded room only comes back by `pull-up`, or once nobody is in the lane or on the way to it.
 - **One place.** No change can give a truck two places.
 - **The choice.** `hold` uses a suitable lane whenever there is one, and otherwise one that wakes the fewest drivers. No suitable lane wastes less than the one chosen, by the formula above. It refuses a truck only if no lane has room, or the truck is parked or has a live hold.
-- **Changing lanes.** `reroute` and `replan` move a truck exactly when it has a live hold behind a truck that leaves later, and some lane is suitable. It then has its one hold in a suitable lane that wastes the least.
+- **Changing lanes.** `reroute` and `replan` move a truck exactly when its hold, live or expired, is behind a truck that leaves later, and some lane is suitable. It then has its one hold in a suitable lane that wastes the least.
 - **Nothing else changes.** Each command's claims say when the lot refuses it, and all that it changes. `hold`, `reroute` and `replan` leave every other parked truck and live hold in its place. A refusal changes nothing.
 - **Late drivers.** Giving a place in a lane ends that lane's expired holds, and a truck can only be confirmed in a lane that has its hold.
 - **Waking.** A lane's order is its parked trucks as they were confirmed, and then its live holds as they were given. A truck's wake call lists exactly those ahead of it that leave later or are due out, and it has no call if there are none. A blocked `leave` names exactly the trucks ahead.

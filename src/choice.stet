@@ -139,8 +139,8 @@ pub fn Survey.best_lane(self, truck: Truck) -> Int? {
   if truck.length <= @openings[at].room { at } else { none }
 }
 
-// If a lane's hold is live, its place is behind a truck that leaves later, and some lane is
-// suitable, returns the best such lane's position.
+// If a lane's hold is for a place behind a truck that leaves later, and some lane is suitable,
+// returns the best such lane's position.
 pub fn Survey.better_lane(self, at: Int, index: Int) -> Int? {
   require 0 <= at < @lanes.size and 0 <= index < @lanes[at].holds.size
   spec held = @lanes[at].holds[index].truck

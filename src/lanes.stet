@@ -101,10 +101,10 @@ pub fn Lane.find_hold(self, name: Name) -> Int? {
   @holds.find_where(hold => hold.truck.name == name)
 }
 
-// The hold at this position is live, and is for a place behind a truck that leaves after `departs`.
+// The hold at this position is for a place behind a truck that leaves after `departs`. That's so
+// even if it has expired, since it can still be confirmed.
 pub spec fn Lane.is_behind_later(self, at: Int, departs: Moment, now: Moment) -> Bool {
   0 <= at < @holds.size
-    and now < @holds[at].expires
     and ((any ahead in @parked { ahead.departs > departs }) or any earlier in 0..at {
       now < @holds[earlier].expires and @holds[earlier].truck.departs > departs
     })
@@ -115,9 +115,8 @@ pub fn Lane.is_spoiled(self, index: Int, now: Moment) -> Bool {
   claim result == @is_behind_later(index, @holds[index].truck.departs, now)
 
   departs = @holds[index].truck.departs
-  @holds[index].is_live(now)
-    and (@parked.any(ahead => ahead.departs > departs)
-      or @holds[..index].any(ahead => ahead.is_live(now) and ahead.truck.departs > departs))
+  @parked.any(ahead => ahead.departs > departs)
+    or @holds[..index].any(ahead => ahead.is_live(now) and ahead.truck.departs > departs)
 }
 
 // How many feet can still be promised.

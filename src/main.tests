@@ -172,8 +172,7 @@ test "a driver whose own new plan spoils their place is sent to a suitable lane"
   })
 }
 
-test "a new plan moves nobody else, and no driver who is late or has no suitable lane"
-    with scenarios {
+test "a new plan moves nobody else, and no driver who has no suitable lane" with scenarios {
   with_lot(() => {
     _ = ok("hold X 70 05:00 --until 1h") + ok("hold Y 70 06:00")
     expect ok("replan X 07:00") == """
@@ -182,7 +181,7 @@ test "a new plan moves nobody else, and no driver who is late or has no suitable
       Lane B would suit Y. If you can reach the driver, use `reroute Y`.
 
       """
-    _ = ok("hold Z 200 09:00")
+    _ = ok("hold Z 200 09:00 --until 20m")
     expect ok("replan Y 04:00") == """
       Y now leaves 2027-01-09 04:00 UTC.
       By 2027-01-09 04:00 UTC, in lane A, wake X (on its way) to let out Y (on its way).
@@ -190,6 +189,10 @@ test "a new plan moves nobody else, and no driver who is late or has no suitable
       """
     move_clock(16m)
     expect ok("replan Y 03:00") == "Y now leaves 2027-01-09 03:00 UTC.\n"
+
+    // Lane B suits Y once Z's hold has expired too.
+    move_clock(5m)
+    expect ok("replan Y 03:00").starts_with("Y has to change lanes.\nSend Y to lane B.")
   })
 }
 
@@ -392,7 +395,7 @@ fn Model.wake_list(self, lanes: [Int]) -> Text {
     text += "By {due} UTC, in lane {rig.lane}, wake {drivers} to let out {@mention(rig)}.\n"
   }
 
-  for rig in lanes.flat_map(lane => @holders(lane)) {
+  for rig in lanes.flat_map(lane => @coming(lane)) {
     better = @better_lane(rig) else continue
     text += "Lane {better} would suit {rig.name}. "
     text += "If you can reach the driver, use `reroute {rig.name}`.\n"

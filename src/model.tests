@@ -35,7 +35,7 @@ pub fn Model.parked(self, lane: Int) -> List<Rig> {
   @rigs.filter(rig => rig.lane == lane and rig.tail is not none)
 }
 
-fn Model.coming(self, lane: Int) -> List<Rig> {
+pub fn Model.coming(self, lane: Int) -> List<Rig> {
   @rigs.filter(rig => rig.lane == lane and rig.tail is none and rig.expires > @now)
 }
 
@@ -89,8 +89,9 @@ fn Model.park(edit self, name: Name, lane: Int) -> Bool {
 }
 
 pub fn Model.better_lane(self, rig: Rig) -> Int? {
-  if not @coming(rig.lane).has(rig) { return none }
-  is_blocked = @blockers(rig).any(other => other.leaves > rig.leaves)
+  holders = @holders(rig.lane)
+  sent_earlier = holders[..try holders.find(rig)].filter(other => other.expires > @now)
+  is_blocked = (@parked(rig.lane) + sent_earlier).any(other => other.leaves > rig.leaves)
   (woken, lane) = try @best(rig.feet, rig.leaves)
   if is_blocked and woken == 0 { lane } else { none }
 }

@@ -42,6 +42,7 @@ pub fn wake_list(lot: Lot, only: Int?, now: Moment, local: Zone) -> Text {
   survey = Survey(lot.lanes, now)
   for at in first..end {
     for index, hold in lot.lanes[at].holds {
+      if not hold.is_live(now) { continue }  // Its driver may never come.
       name = hold.truck.name
       better = survey.better_lane(at, index) else continue
       text += "Lane {lot.lanes[better].name} would suit {name}. "
