@@ -1,8 +1,8 @@
 // These tests run the real main on a simulated machine.
 import time
 import server/scenarios {
-  CommandResult, check_all_or_nothing, check_concurrent, move_clock, read_file, run_command,
-  write_file,
+  CommandResult, check_all_or_nothing, check_concurrent, move_clock, power_loss, read_file,
+  run_command, set_disk_fault, write_file,
 }
 import ./model { Event, Model, Rig, Step, hold_hours, lane_feet }
 
@@ -358,6 +358,17 @@ test "whatever fails, a rerouted truck keeps exactly one hold" with scenarios {
     _ = ok("hold X 70 05:00 --until 22:00") + ok("hold Y 70 06:00") + ok("park Y A")
     arguments = each("reroute X", "replan X 04:00")
     check_all_or_nothing("{arguments} --until 23:00", reads: ["show"])
+  })
+}
+
+test "a hold that `show` lists after a failed save survives a power cut" with scenarios {
+  with_lot(() => {
+    set_disk_fault(:error_after(each(0..12)), optional: true)
+    _ = run_command("hold X 70 05:00 --until 22:00")
+    set_disk_fault(:ok)
+    shown = ok("show")
+    power_loss()
+    expect ok("show") == shown
   })
 }
 
