@@ -14,6 +14,9 @@ import ./wording
 // The lane files are only written by a change that holds the lock.
 claim never uses storage.save_lane except [storage.change]
 
+// Whatever the command, the lot is synced before a gate sees the answer.
+claim before io.write_stdout(_) { io.sync called }
+
 // Parks trucks nose to tail, by departure time, in lanes that several gates share.
 data Options {
   lot: cli.File?,  // the folder of lane files, if it isn't the one in NOSETAIL_LOT

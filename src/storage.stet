@@ -34,6 +34,7 @@ pub fn view(folder: Path) -> Lot {
 // gate, which is printed once the lock is free, so that a stuck terminal holds up nobody else.
 pub fn change<E>(folder: Path, apply: fn(edit Lot, Moment) -> Text fails E) -> Text {
   claim before load(_) { io.lock(shared: false) returned _ } except [apply]
+  claim before load(_) { io.sync returned _ } except [apply]
   claim before Clock.now() { io.lock returned _ } except [apply]
   claim before save_lane(_, _) { load returned _ } except [apply]
   claim if succeeds { save returned _ }
