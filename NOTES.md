@@ -32,4 +32,5 @@ SPEC.md is a short brief, so these were decided here. The owner may want another
 - A departing truck's room is stranded if any truck is behind it, or has a hold in the lane, since that one may have stopped behind it already.
 - A lane with a parked truck or a live hold can't be removed.
 - A gate waits 10 seconds for the lock, and then gives up.
+- If the disk can't be synced, changes fail, but `show` and `wake` still answer, with a warning that a power cut may undo the latest change.
 - One damaged lane file stops every command until it's mended or taken away. It's never overwritten.

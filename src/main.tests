@@ -372,6 +372,18 @@ test "a hold that `show` lists after a failed save survives a power cut" with sc
   })
 }
 
+test "the lanes and the wake list can still be read on a failing disk, with a warning"
+    with scenarios {
+  with_busy_lot(() => {
+    arguments = each("show", "wake")
+    stdout = ok(arguments)
+    set_disk_fault(:error)
+    stderr =
+      "nosetail: \"lot\": the system reported an error. A power cut may undo the latest change\n"
+    expect run_command(arguments) == CommandResult { stdout, stderr }
+  })
+}
+
 // A model's hours, counted from the start of a day. A test stays within the month.
 fn clock_at(hour: Int, between: Str = "T") -> Text {
   "2027-01-{(1 + hour / 24).zero_pad(2)}{between}{(hour % 24).zero_pad(2)}:00"

@@ -25,9 +25,19 @@ pub fn create(folder: Path) { io.make_folders(folder) }
 
 pub fn view(folder: Path) -> Lot {
   claim before load(_) { io.lock returned _ }
+  claim after load(_) returned _ { io.sync called }
 
-  _lock = io.lock("{folder}/", lock_wait, shared: true)
-  load(folder)
+  lock = io.lock("{folder}/", lock_wait, shared: true)
+  lot = load(folder)
+  _ = take lock
+
+  // A save that failed or was killed may have left a change that can be seen, but isn't on the disk
+  // yet. If this fails too, drivers still have to be woken, so it only gets a warning.
+  io.sync(folder) catch e {
+    Log.line("nosetail: {e}. A power cut may undo the latest change")
+  }
+
+  lot
 }
 
 // Every change goes through here. Nothing is saved if `apply` fails. It returns the message for the
