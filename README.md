@@ -35,7 +35,7 @@ nosetail show
 
 A time is `06:30` (the next one), `10h`, `9h30m`, `now` or `2027-01-09T06:30`, in the gate's time zone unless it has an offset.
 
-**The choice.** A lane is *suitable* if it has room, and nobody in it or on the way to it leaves later. Of those, the truck gets the one that wastes least: the feet left behind it, times how much later the lane's last departure becomes. If none is suitable, it gets the lane where the fewest drivers must be woken.
+**The choice.** A lane is *suitable* if it has room, and nobody in it or on the way to it leaves later. Of those, the truck gets the one that wastes least: the feet left behind it, times how much later the lane's last departure becomes. If none is suitable, it gets the lane with the fewest trucks that leave later. Trucks that are already due out don't count in the choice, though they're on the wake list.
 
 **Sharing.** The gates run on one Linux machine, and take turns by an flock on the folder, so `flock lanes cp -r lanes backup` makes a consistent copy. Gates with different accounts all need to be able to write the folder and its files.
 
@@ -46,12 +46,12 @@ These hold for every lot and every reading of the clock. They're about the recor
 
 - **Length.** The trucks in a lane, its holds and its stranded room never add up to more than its length. Only `leave` takes a parked truck off the record, and it strands the truck's room if anyone is or may be behind it. Stranded room only comes back by `pull-up`, or once nobody is in the lane or on the way to it.
 - **One place.** No change can give a truck two places.
-- **The choice.** `hold` uses a suitable lane whenever there is one, and otherwise one that wakes the fewest drivers. No suitable lane wastes less than the one chosen, by the formula above. It refuses a truck only if no lane has room, or the truck is parked or has a live hold.
-- **Changing lanes.** `reroute` and `replan` move a truck exactly when its hold, live or expired, is behind a truck that leaves later, and some lane is suitable. It then has its one hold in a suitable lane that wastes the least.
+- **The choice.** `hold` uses a suitable lane whenever there is one, and otherwise one with the fewest trucks that leave later. No suitable lane wastes less than the one chosen, by the formula above. It refuses a truck only if no lane has room that isn't stranded, or the truck is parked or has a live hold.
+- **Changing lanes.** `reroute` and `replan` move a truck exactly when its hold, live or expired, is behind a truck that leaves later, and some lane is suitable. It then has its one hold in a suitable lane that wastes the least. Neither command leaves the truck that it names with a hold behind a later one while a lane suits it.
 - **Nothing else changes.** Each command's claims say when the lot refuses it, and all that it changes. `hold`, `reroute` and `replan` leave every other parked truck and live hold in its place. A refusal changes nothing.
 - **Late drivers.** Giving a place in a lane ends that lane's expired holds, and a truck can only be confirmed in a lane that has its hold.
 - **Waking.** A lane's order is its parked trucks as they were confirmed, and then its live holds as they were given. A truck's wake call lists exactly those ahead of it that leave later or are due out, and it has no call if there are none. A blocked `leave` names exactly the trucks ahead.
-- **Saving.** A change takes the exclusive lock before it reads the lanes or the clock, and if it succeeds, it has saved every lane that it altered. The pending file is only removed once all its lanes are saved.
+- **Saving.** A change takes the exclusive lock before it reads the lanes or the clock. Given the lot before and after a change, the saving step skips no lane that's new or altered. The pending file is only removed once all its lanes are saved. No command prints its result without asking for a sync first.
 
 The proofs of the lot's rules start once the command line and the files have been read, and stop before anything is worded. The ones on saving are about the order of calls, and not what reaches the disk. None rules out a panic.
 
@@ -61,6 +61,7 @@ Files can be edited or restored by hand, so each command checks as it reads them
 ## What's only tested
 - How ties between lanes are broken.
 - That each command passes on what was typed, and prints the right lane and wake list. Random nights are compared with a plain model, both in memory and through the real commands and their files. The model also tracks where each truck really stands.
-- That the lock lasts until the change is saved, and that a lane file reads back as it was written. Two gates at once act as if they took turns, and a kill, a power cut or a failing disk leaves all of a change or none. Both are simulated at each file operation of a sample of commands. Twenty real processes also race for twelve places.
+- That the lock lasts until the change is saved, that the saving step is given the right lots and writes or removes the right files, and that a lane file reads back as it was written. What `show` lists after a failed save survives a power cut.
+- Two gates at once act as if they took turns, and a kill, a power cut or a failing disk leaves all of a change or none. Both are simulated at each file operation of a sample of commands. Twenty real processes also race for twelve places.
 - Reading names and times, including the nights when the clocks change, and all the messages.
 - Each command takes under 2 seconds of processor time on a lot of 1,000 lanes, with 7,000 parked trucks and 3,000 holds that are all behind later trucks. `wake` is the slowest, at about 0.1 seconds.
