@@ -31,8 +31,9 @@ pub type Lane {
     <= @length
   // A lane is never made longer.
   claim every method { @name == old @name and @length == old @length }
-  // A parked truck isn't forgotten, shortened or overtaken until it leaves.
-  claim every method except [depart] { @keeps_parked(old self) }
+  // A parked truck isn't forgotten, shortened or overtaken, unless it leaves or a gate corrects the
+  // order.
+  claim every method except [depart, reorder] { @keeps_parked(old self) }
   // The ground up to the last parked truck's tail isn't offered again unless some truck has moved.
   claim every method except [depart, pull_up] {
     (old @parked).is_empty() or @occupied_feet() >= (old self).occupied_feet()
@@ -169,6 +170,35 @@ pub fn Lane.confirm(edit self, name: Name) -> Bool {
   at = @find_hold(name) else return false
   @parked.push(@holds.remove(at).truck)
   true
+}
+
+// The truck has parked at the back, and the expired holds are gone. Stranded room only comes back
+// if the lane was unused.
+pub spec fn Lane.is_after_admitting(self, was: Lane, truck: Truck, now: Moment) -> Bool {
+  @parked == was.parked + [truck]
+    and @holds == was.on_the_way(now)
+    and @stranded == if was.is_unused(now) { 0 } else { was.stranded }
+}
+
+// Records a truck that has parked without a hold. It's given a place as any other would be, and
+// takes it at once.
+pub fn Lane.admit(edit self, truck: Truck, now: Moment) {
+  proved require truck.length <= @free_feet(now)
+  claim @is_after_admitting(old self, truck, now)
+
+  @promise(Hold { truck, expires: now }, now)
+  @parked.push(@holds.remove(@holds.size - 1).truck)
+}
+
+// Moves one parked truck to another position in the order.
+pub fn Lane.reorder(edit self, from: Int, to: Int) {
+  require 0 <= from < @parked.size and 0 <= to < @parked.size
+  claim @parked.size == (old @parked).size and @parked[to] == (old @parked)[from]
+  claim @parked.without(to) == (old @parked).without(from)
+  claim @holds == old @holds and @stranded == old @stranded
+
+  truck = @parked.remove(from)
+  @parked.insert(to, truck)
 }
 
 pub spec fn Lane.is_after_releasing(self, was: Lane, at: Int) -> Bool {

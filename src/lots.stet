@@ -16,6 +16,7 @@ pub type Refusal =
   | no_better_lane(truck: Name)
   | not_parked(truck: Name)
   | blocked(truck: Name, ahead: List<Name>)
+  | does_not_fit(truck: Truck, lane: Lane, now: Moment)
 
 // Where a truck is, or is going: a position in the lot's lanes, and one in that lane's list.
 pub type Place = parked(lane: Int, index: Int) | held(lane: Int, index: Int) | nowhere
@@ -31,8 +32,8 @@ pub spec fn places(lanes: [Lane], name: Name) -> Int { lanes.sum(lane => lane.pl
 pub type Lot { pub readonly lanes: List<Lane> }
   // No truck has two places.
   claim every name: Name { places(@lanes, name) <= 1 }
-  // Only `leave` takes a parked truck off the record.
-  claim every method except [leave] {
+  // Only `leave` and `found` take a parked truck from its place.
+  claim every method except [leave, found, bring] {
     every was in old @lanes {
       was.parked.is_empty()
         or any lane in @lanes { lane.name == was.name and lane.keeps_parked(was) }
@@ -266,6 +267,40 @@ pub fn Lot.park(edit self, name: Name, lane: Name) -> Int {
     :held(other, _) => fail Refusal.held_elsewhere(name, @lanes[other].name)
     :nowhere => fail Refusal.no_hold(name)
   }
+}
+
+// Records that a truck is parked in a lane, behind the others there, and returns that lane's
+// position. Nothing is chosen, since the truck is there already.
+pub fn Lot.found(edit self, name: Name, lane: Name, now: Moment) -> Int {
+  to = @find_lane(lane) else fail Refusal.no_such_lane(lane)
+  truck = match @place_of(name) {
+    :parked(at, index) => @lanes[at].parked[index]
+    :held(at, index) => @lanes[at].holds[index].truck
+    :nowhere => fail Refusal.unknown_truck(name)
+  }
+
+  if @lanes[to].find_parked(name) is none and not @lanes[to].confirm(name) {
+    if truck.length > @lanes[to].room(now) { fail Refusal.does_not_fit(truck, @lanes[to], now) }
+    @bring(truck, to, now)
+  }
+
+  from = @lanes[to].find_parked(name) else panic("it's parked there by now")
+  @lanes[to].reorder(from, @lanes[to].parked.size - 1)
+  to
+}
+
+// Parks a truck at the back of a lane that it's new to, and gives up any place that it had.
+fn Lot.bring(edit self, truck: Truck, to: Int, now: Moment) {
+  proved require 0 <= to < @lanes.size and truck.length <= @lanes[to].free_feet(now)
+  proved require @lanes[to].places(truck.name) == 0
+
+  match @place_of(truck.name) {
+    :parked(at, index) => @lanes[at].depart(index)
+    :held(at, index) => @lanes[at].release(index)
+    :nowhere => {}
+  }
+
+  @lanes[to].admit(truck, now)
 }
 
 // Changes a truck's departure. Its driver has just been heard from, so if they're on their way and

@@ -26,6 +26,7 @@ data Options {
 type Command =
   | hold(truck: Name, feet: Feet, departure: Text, Grace)  // choose a lane, and hold a place in it
   | park(truck: Name, lane: Name)  // confirm that a truck has parked
+  | found(truck: Name, lane: Name)  // record a truck where it really stands
   | replan(truck: Name, departure: Text, Grace)  // change a truck's departure
   | reroute(truck: Name, Grace)  // move a hold from behind a truck that leaves later
   | cancel(truck: Name)  // give up a hold
@@ -66,7 +67,11 @@ fn run(command: Command, folder: Path, local: Zone) -> Text {
     })
     :park(truck, lane) => storage.change(folder, (edit lot, now) => {
       at = lot.park(truck, lane)
-      "{truck} is parked in lane {lane}.\n" + wording.wake_list(lot, at, now, local)
+      parked_in(at, truck, lot, now, local)
+    })
+    :found(truck, lane) => storage.change(folder, (edit lot, now) => {
+      at = lot.found(truck, lane, now)
+      parked_in(at, truck, lot, now, local)
     })
     :replan(truck, departure, grace) => storage.change(folder, (edit lot, now) => {
       departs = times.departure(departure, now, local)
@@ -114,6 +119,10 @@ fn run(command: Command, folder: Path, local: Zone) -> Text {
 
 fn sent_to(at: Int, hold: Hold, lot: Lot, now: Moment, local: Zone) -> Text {
   wording.directions(hold, lot.lanes[at], local) + wording.wake_list(lot, at, now, local)
+}
+
+fn parked_in(at: Int, truck: Name, lot: Lot, now: Moment, local: Zone) -> Text {
+  "{truck} is parked in lane {lot.lanes[at].name}.\n" + wording.wake_list(lot, at, now, local)
 }
 
 fn stop(exit: Exit, message: Str) -> u8 {

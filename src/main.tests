@@ -44,7 +44,8 @@ test "a lot with no lanes says so, and takes no trucks" with scenarios {
     _ = ok("remove-lane A") + ok("remove-lane B")
     expect ok("show") == "There are no lanes yet.\n"
     expect run_command("hold X 70 06:00") == failure(1, "no lane has 70 ft free for X")
-    expect run_command(each("pull-up A", "park X A")) == failure(1, "there's no lane A")
+    expect run_command(each("pull-up A", "park X A", "found X A"))
+      == failure(1, "there's no lane A")
   })
 }
 
@@ -55,7 +56,9 @@ test "a wrong command line is refused" with scenarios {
 }
 
 test "the help lists the commands" with scenarios {
-  with_lot(() => { expect ok("--help").contains("hold TRUCK FEET DEPARTURE") })
+  with_lot(() => {
+    expect ok("--help").contains(each("hold TRUCK FEET DEPARTURE", "found TRUCK LANE"))
+  })
 }
 
 test "the lot's folder has to be named, and has to exist" with scenarios {
@@ -263,6 +266,127 @@ test "trucks leave from the front, or after those ahead are woken" with scenario
   })
 }
 
+// These three write a lane file by hand. Its trucks leave at an hour on 2099-01-09.
+fn truck_json(name: Str, feet: Int, hour: Int) -> Text {
+  `{"name": "`
+    + name
+    + `", "length": `
+    + "{feet}"
+    + `, "departs": "2099-01-09T`
+    + hour.zero_pad(2)
+    + `:00:00.000Z"}`
+}
+
+fn hold_json(truck: Str, expiry_year: Int = 2099) -> Text {
+  `{"truck": ` + truck + `, "expires": "` + "{expiry_year}" + `-01-08T22:00:00.000Z"}`
+}
+
+fn write_lane(name: Str, feet: Int, parked: [Text] = [], holds: [Text] = [], stranded: Int = 0) {
+  contents = `{"name": "`
+    + name
+    + `", "length": `
+    + "{feet}"
+    + `, "parked": [`
+    + parked.join(", ")
+    + `], "holds": [`
+    + holds.join(", ")
+    + `], "stranded": `
+    + "{stranded}"
+    + "}\n"
+  write_file("lot/{name}.lane", contents)
+}
+
+// Runs a command that has to fail with this message, and leave the lane files as they were.
+fn expect_failure(arguments: Str, exit_code: Int, message: Str) {
+  files = ["lot/A.lane", "lot/B.lane", "lot/pending.json"]
+  before = files.map(file => read_file(file))
+  expect run_command(arguments) == failure(exit_code, message)
+  expect files.map(file => read_file(file)) == before
+}
+
+test "a truck that pulled into the wrong lane is recorded there, and gives up its hold"
+    with scenarios {
+  with_lot(() => {
+    write_lane("A", 150, holds: [hold_json(truck_json("X", 70, 5), each(2099, 2026))])
+    write_lane("B", 150, parked: [truck_json("P", 70, 7)])
+    expect ok("--lot lot found X B") == """
+      X is parked in lane B.
+      By 2099-01-09 05:00 UTC, in lane B, wake P to let out X.
+
+      """
+    expect ok("--lot lot show") == """
+      Lane A: 150 of 150 ft free
+      Lane B: 10 of 150 ft free
+        P  70 ft  leaves 2099-01-09 07:00 UTC  parked
+        X  70 ft  leaves 2099-01-09 05:00 UTC  parked
+
+      """
+  })
+}
+
+test "a found truck keeps an overdue departure" with scenarios {
+  with_lot(() => {
+    _ = ok("hold X 70 22:00") + ok("park X A")
+    move_clock(2h)
+    expect ok("found X B") == "X is parked in lane B.\n"
+    expect ok("show") == """
+      Lane A: 150 of 150 ft free
+      Lane B: 150 of 220 ft free
+        X  70 ft  leaves 2027-01-08 22:00 UTC  parked
+
+      """
+  })
+}
+
+test "a truck that's found in its own lane needs no room, and ends nobody's hold" with scenarios {
+  with_lot(() => {
+    holds = [
+      hold_json(truck_json("X", 40, 6), each(2099, 2026)),
+      hold_json(truck_json("LATE", 30, 9), 2026),
+    ]
+    write_lane("A", 150, [truck_json("P", 40, 7), truck_json("Q", 30, 5)], holds, stranded: 10)
+    _ = ok("found X A") + ok("found P A")
+    expect ok("show") == """
+      Lane A: 30 of 150 ft free, and 10 ft more if its drivers pull up
+        Q     30 ft  leaves 2099-01-09 05:00 UTC  parked
+        X     40 ft  leaves 2099-01-09 06:00 UTC  parked
+        P     40 ft  leaves 2099-01-09 07:00 UTC  parked
+        LATE  30 ft  leaves 2099-01-09 09:00 UTC  hold expired 2026-01-08 22:00 UTC
+      Lane B: 220 of 220 ft free
+
+      """
+  })
+}
+
+test "a found truck that doesn't fit is refused, with what takes up the room" with scenarios {
+  with_lot(() => {
+    write_lane("A", 150, parked: [truck_json("X", 70, 5)])
+    holds = [("H1", 2099), ("LATE", 2026), ("H2", 2099)].map(
+      ((name, year)) => hold_json(truck_json(name, 40, 8), year)
+    )
+    write_lane("B", 220, [truck_json("P", 60, 4)], holds, stranded: 20)
+    expect_failure(
+      "found X B",
+      1,
+      "X needs 70 ft, but lane B has 60 ft free, and 20 ft more if its drivers pull up. "
+        + "Room there is held for H1, H2",
+    )
+    _ = ok(each("cancel H1", "pull-up B"))
+    expect ok("found X B").starts_with("X is parked in lane B.\n")
+    expect run_command("park LATE B").exit_code == 1
+  })
+}
+
+test "stranded room doesn't count against a found truck once the lane is unused" with scenarios {
+  with_lot(() => {
+    write_lane("A", 150, holds: [hold_json(truck_json("LATE", 70, 8), 2026)], stranded: 70)
+    write_lane("B", 400, parked: [truck_json("LONG", 151, 5), truck_json("X", 150, 6)])
+    expect_failure("found LONG A", 1, "LONG needs 151 ft, but lane A has 150 ft free")
+    _ = ok("found X A")
+    expect ok("show").starts_with("Lane A: 0 of 150 ft free\n")
+  })
+}
+
 fn lane_file(name: Str, parked_lengths: [Int]) -> Text {
   trucks = parked_lengths.map(
     feet => `{"name":"X","length":` + "{feet}" + `,"departs":"2027-01-09T06:00:00Z"}`
@@ -395,6 +519,7 @@ fn typed(step: Step, now: Int) -> Text? {
   match step {
     :hold(plate, tens, stay) => "hold {plate} {tens * 10} {stay}h {until}"
     :park(plate, lane) => "park {plate} {lane}"
+    :found(plate, lane) => "found {plate} {lane}"
     :replan(plate, stay) => "replan {plate} {clock_at(now + stay)} {until}"
     :reroute(plate) => "reroute {plate} {until}"
     :cancel(plate) => "cancel {plate}"
@@ -431,12 +556,17 @@ fn Model.wake_list(self, lanes: [Int]) -> Text {
 fn expect_reply(reply: Str, step: Step, model: Model) {
   plate = match step {
     :hold(plate, _, _) | :park(plate, _) | :replan(plate, _) | :reroute(plate) => plate
+    :found(plate, _) => plate
     else => return
   }
 
   rig = model.rigs.first_where(rig => rig.name == Name.read(plate.name)) else panic("it's here")
   if step is :hold(..) | :reroute(_) or reply.contains("Send") {
     expect reply.contains("Send {rig.name} to lane {rig.lane}.")
+  }
+
+  if step is :park(..) | :found(..) {
+    expect reply.starts_with("{rig.name} is parked in lane {rig.lane}.\n")
   }
 
   calls = reply.lines().filter(line => line.starts_with("By ") or line.starts_with("Lane "))

@@ -10,6 +10,7 @@ pub type LaneNumber = Int where 0 <= it <= 2
 pub type Step =
   | hold(Plate, Tens, Stay)
   | park(Plate, LaneNumber)
+  | found(Plate, LaneNumber)
   | replan(Plate, Stay)
   | reroute(Plate)
   | cancel(Plate)
@@ -88,6 +89,35 @@ fn Model.park(edit self, name: Name, lane: Int) -> Bool {
   true
 }
 
+fn Model.found(edit self, name: Name, lane: Int) -> Bool {
+  rig = @rigs[@find(name) else return false]
+  if rig.lane != lane {
+    if rig.feet > @free(lane) { return false }
+    _ = @leave(name, woken: true)
+    @send(name, lane, rig.feet, rig.leaves)
+  }
+
+  _ = @park(name, lane)
+  @restand(name)
+  true
+}
+
+// The record had a parked truck in the wrong spot, so those behind it were further forward.
+fn Model.restand(edit self, name: Name) {
+  at = @find(name) else panic("it's parked")
+  rig = @rigs.remove(at)
+  @shift(at, rig.lane, -rig.feet)
+  ahead = @parked(rig.lane).last()?.tail else 0
+  @rigs.push(Rig { ..rig, tail: ahead + rig.feet })
+}
+
+// Moves a lane's parked trucks back, from this position in `rigs` on.
+fn Model.shift(edit self, from: Int, lane: Int, feet: Int) {
+  for edit rig in @rigs[from..] {
+    if rig.lane == lane and rig.tail is some(tail) { rig.tail = tail + feet }
+  }
+}
+
 pub fn Model.better_lane(self, rig: Rig) -> Int? {
   holders = @holders(rig.lane)
   sent_earlier = holders[..try holders.find(rig)].filter(other => other.expires > @now)
@@ -153,6 +183,7 @@ pub fn Model.apply(edit self, step: Step) -> Bool {
   match step {
     :hold(plate, tens, stay) => return @hold(named(plate.name), tens * 10, @now + stay)
     :park(plate, lane) => return @park(named(plate.name), lane)
+    :found(plate, lane) => return @found(named(plate.name), lane)
     :replan(plate, stay) => return @replan(named(plate.name), @now + stay)
     :reroute(plate) => return @reroute(named(plate.name))
     :cancel(plate) => return @cancel(named(plate.name))

@@ -26,7 +26,18 @@ pub fn refusal(reason: Refusal) -> Text {
       drivers = ahead.map(name => name.text()).join(", ")
       "{truck} isn't at the front. Wake {drivers}, and add --woken once it's out"
     }
+    :does_not_fit(truck, lane, now) => shortage(truck, lane, now)
   }
+}
+
+// Says what takes up the lane's room, so that the gate can free some.
+fn shortage(truck: Truck, lane: Lane, now: Moment) -> Text {
+  var text =
+    "{truck.name} needs {truck.length} ft, but lane {lane.name} has {lane.room(now)} ft free"
+  text += stranded_room(lane, now)
+  holders = lane.holds.filter(hold => hold.is_live(now)).map(hold => hold.truck.name.text())
+  if not holders.is_empty() { text += ". Room there is held for {holders.join(", ")}" }
+  text
 }
 
 pub fn directions(hold: Hold, lane: Lane, local: Zone) -> Text {
@@ -83,12 +94,12 @@ pub fn overview(lot: Lot, now: Moment, local: Zone) -> Text {
 }
 
 pub fn heading(lane: Lane, now: Moment) -> Text {
-  var text = "Lane {lane.name}: {lane.room(now)} of {lane.length} ft free"
-  if lane.stranded > 0 and not lane.line(now).is_empty() {
-    text += ", and {lane.stranded} ft more if its drivers pull up"
-  }
+  "Lane {lane.name}: {lane.room(now)} of {lane.length} ft free{stranded_room(lane, now)}\n"
+}
 
-  text + "\n"
+fn stranded_room(lane: Lane, now: Moment) -> Text {
+  if lane.stranded == 0 or lane.line(now).is_empty() { return "" }
+  ", and {lane.stranded} ft more if its drivers pull up"
 }
 
 // One line for each truck, from the front.
