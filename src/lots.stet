@@ -16,6 +16,8 @@ pub type Refusal =
   | no_better_lane(truck: Name)
   | not_parked(truck: Name)
   | blocked(truck: Name, ahead: List<Name>)
+  | needs_details(truck: Name)
+  | on_record(truck: Name)
   | does_not_fit(truck: Truck, lane: Lane, now: Moment)
 
 // Where a truck is, or is going: a position in the lot's lanes, and one in that lane's list.
@@ -23,6 +25,9 @@ pub type Place = parked(lane: Int, index: Int) | held(lane: Int, index: Int) | n
 
 // Where a truck goes after its departure has changed, by its lane's position.
 pub type Replanned = stays(lane: Int) | moves(lane: Int, hold: Hold)
+
+// What a gate has to say about a truck that isn't on record.
+pub data Details { length: Feet, departs: Moment }
 
 // No command gives a truck two places, but restoring one old lane file could.
 pub data TwoPlaces { truck: Name }
@@ -271,14 +276,9 @@ pub fn Lot.park(edit self, name: Name, lane: Name) -> Int {
 
 // Records that a truck is parked in a lane, behind the others there, and returns that lane's
 // position. Nothing is chosen, since the truck is there already.
-pub fn Lot.found(edit self, name: Name, lane: Name, now: Moment) -> Int {
+pub fn Lot.found(edit self, name: Name, lane: Name, details: Details?, now: Moment) -> Int {
   to = @find_lane(lane) else fail Refusal.no_such_lane(lane)
-  truck = match @place_of(name) {
-    :parked(at, index) => @lanes[at].parked[index]
-    :held(at, index) => @lanes[at].holds[index].truck
-    :nowhere => fail Refusal.unknown_truck(name)
-  }
-
+  truck = @identify(name, details)
   if @lanes[to].find_parked(name) is none and not @lanes[to].confirm(name) {
     if truck.length > @lanes[to].room(now) { fail Refusal.does_not_fit(truck, @lanes[to], now) }
     @bring(truck, to, now)
@@ -287,6 +287,17 @@ pub fn Lot.found(edit self, name: Name, lane: Name, now: Moment) -> Int {
   from = @lanes[to].find_parked(name) else panic("it's parked there by now")
   @lanes[to].reorder(from, @lanes[to].parked.size - 1)
   to
+}
+
+// A found truck's length and departure come from the record or from the gate, and never both.
+fn Lot.identify(self, name: Name, details: Details?) -> Truck {
+  match (@place_of(name), details) {
+    (:parked(at, index), none) => @lanes[at].parked[index]
+    (:held(at, index), none) => @lanes[at].holds[index].truck
+    (:nowhere, some(given)) => Truck { name, length: given.length, departs: given.departs }
+    (:nowhere, none) => fail Refusal.needs_details(name)
+    else => fail Refusal.on_record(name)
+  }
 }
 
 // Parks a truck at the back of a lane that it's new to, and gives up any place that it had.

@@ -16,7 +16,10 @@ fn take_step(edit lot: Lot, step: Step, now: Moment) {
       _ = lot.hold(Hold { truck, expires }, now)
     }
     :park(plate, lane) => _ = lot.park(named(plate.name), named("{lane}"))
-    :found(plate, lane) => _ = lot.found(named(plate.name), named("{lane}"), now)
+    :found(plate, lane, given) => {
+      details = given.map(((tens, stay)) => Details { length: tens * 10, departs: now + 1h * stay })
+      _ = lot.found(named(plate.name), named("{lane}"), details, now)
+    }
     :replan(plate, stay) => _ = lot.replan(named(plate.name), now + 1h * stay, expires, now)
     :reroute(plate) => _ = lot.reroute(named(plate.name), expires, now)
     :cancel(plate) => _ = lot.cancel(named(plate.name))

@@ -5,7 +5,7 @@ import settings
 import system
 import zone { Zone }
 import ./lanes { Feet, Hold, Truck }
-import ./lots { Lot, Refusal }
+import ./lots { Details, Lot, Refusal }
 import ./names { Name }
 import ./storage
 import ./times
@@ -26,7 +26,7 @@ data Options {
 type Command =
   | hold(truck: Name, feet: Feet, departure: Text, Grace)  // choose a lane, and hold a place in it
   | park(truck: Name, lane: Name)  // confirm that a truck has parked
-  | found(truck: Name, lane: Name)  // record a truck where it really stands
+  | found(truck: Name, lane: Name, Sighting)  // record a truck where it really stands
   | replan(truck: Name, departure: Text, Grace)  // change a truck's departure
   | reroute(truck: Name, Grace)  // move a hold from behind a truck that leaves later
   | cancel(truck: Name)  // give up a hold
@@ -41,12 +41,18 @@ data Grace {
   until: Text = "15m",  // when a new hold expires
 }
 
+data Sighting {
+  feet: Feet?,    // its length, if it isn't on record
+  leaves: Text?,  // its departure, if it isn't on record
+} where (feet is none) == (leaves is none), "--feet and --leaves have to be given together"
+
 data Leaving {
   woken: Bool,  // the drivers ahead have let it out, and are back in their places
 }
 
 Options is cli.Cli { lot as "--lot FOLDER", command as "COMMAND" }
 Grace is cli.Cli { until as "--until TIME" }
+Sighting is cli.Cli { feet as "--feet FEET", leaves as "--leaves TIME" }
 Leaving is cli.Cli
 
 table Exit    | code: u8 {
@@ -69,8 +75,8 @@ fn run(command: Command, folder: Path, local: Zone) -> Text {
       at = lot.park(truck, lane)
       parked_in(at, truck, lot, now, local)
     })
-    :found(truck, lane) => storage.change(folder, (edit lot, now) => {
-      at = lot.found(truck, lane, now)
+    :found(truck, lane, sighting) => storage.change(folder, (edit lot, now) => {
+      at = lot.found(truck, lane, sighting.details(now, local), now)
       parked_in(at, truck, lot, now, local)
     })
     :replan(truck, departure, grace) => storage.change(folder, (edit lot, now) => {
@@ -115,6 +121,10 @@ fn run(command: Command, folder: Path, local: Zone) -> Text {
     })
     :show => wording.overview(storage.view(folder), Clock.now(), local)
   }
+}
+
+fn Sighting.details(self, now: Moment, local: Zone) -> Details? {
+  Details { length: try @feet, departs: times.departure(try @leaves, now, local) }
 }
 
 fn sent_to(at: Int, hold: Hold, lot: Lot, now: Moment, local: Zone) -> Text {

@@ -387,6 +387,68 @@ test "stranded room doesn't count against a found truck once the lane is unused"
   })
 }
 
+test "a late driver who stands in a lane after their hold has gone can be recorded" with scenarios {
+  with_lot(() => {
+    _ = ok("hold LATE 70 06:00")
+    move_clock(16m)
+    _ = ok("hold NEXT 70 07:00")
+    expect_failure("found LATE A", 1, "LATE isn't on record, so give its --feet and --leaves")
+    expect ok("found la-te a --feet 70 --leaves 06:00") == "LATE is parked in lane A.\n"
+    expect ok("show") == """
+      Lane A: 10 of 150 ft free
+        LATE  70 ft  leaves 2027-01-09 06:00 UTC  parked
+        NEXT  70 ft  leaves 2027-01-09 07:00 UTC  held until 2027-01-08 21:31 UTC
+      Lane B: 220 of 220 ft free
+
+      """
+  })
+}
+
+test "a length and a departure are refused for a truck that's on record" with scenarios {
+  with_lot(() => {
+    write_lane(
+      "A",
+      150,
+      [truck_json("P", 40, 5)],
+      [hold_json(truck_json("LIVE", 40, 6)), hold_json(truck_json("LATE", 40, 7), 2026)],
+    )
+    truck = each("P", "LIVE", "LATE")
+    expect_failure(
+      "found {truck} {each("A", "B")} --feet 40 --leaves 06:00",
+      1,
+      "{truck} is on record already, so leave out --feet and --leaves",
+    )
+  })
+}
+
+test "a found truck's length and departure come together, and are read as `hold` reads them"
+    with scenarios {
+  with_lot(() => {
+    options = each("--feet 70", "--leaves 06:00", "--feet 0 --leaves 06:00", "--feet 70 --leaves x")
+    expect run_command("found N A {options}").exit_code == 2
+    expect_failure(
+      "found N A --feet 70 --leaves 2027-01-08T20:00",
+      2,
+      "that departure is in the past",
+    )
+    expect_failure("found N C --feet 70 --leaves 06:00", 1, "there's no lane C")
+    _ = ok("found N A --feet 70 --leaves now")
+    expect ok("show").contains("N  70 ft  leaves 2027-01-08 21:00 UTC  parked")
+  })
+}
+
+test "a stranger can't take the room of a driver who is on the way" with scenarios {
+  with_lot(() => {
+    write_lane("A", 220, [truck_json("P", 70, 6)], [hold_json(truck_json("COMING1", 100, 8))])
+    expect_failure(
+      "--lot lot found N A --feet 51 --leaves 2099-01-09T07:00Z",
+      1,
+      "N needs 51 ft, but lane A has 50 ft free. Room there is held for COMING1",
+    )
+    expect ok("found N A --feet 50 --leaves 2099-01-09T07:00Z") == "N is parked in lane A.\n"
+  })
+}
+
 fn lane_file(name: Str, parked_lengths: [Int]) -> Text {
   trucks = parked_lengths.map(
     feet => `{"name":"X","length":` + "{feet}" + `,"departs":"2027-01-09T06:00:00Z"}`
@@ -519,7 +581,11 @@ fn typed(step: Step, now: Int) -> Text? {
   match step {
     :hold(plate, tens, stay) => "hold {plate} {tens * 10} {stay}h {until}"
     :park(plate, lane) => "park {plate} {lane}"
-    :found(plate, lane) => "found {plate} {lane}"
+    :found(plate, lane, given) => {
+      var arguments = "found {plate} {lane}"
+      if given is some((tens, stay)) { arguments += " --feet {tens * 10} --leaves {stay}h" }
+      arguments
+    }
     :replan(plate, stay) => "replan {plate} {clock_at(now + stay)} {until}"
     :reroute(plate) => "reroute {plate} {until}"
     :cancel(plate) => "cancel {plate}"
@@ -556,7 +622,7 @@ fn Model.wake_list(self, lanes: [Int]) -> Text {
 fn expect_reply(reply: Str, step: Step, model: Model) {
   plate = match step {
     :hold(plate, _, _) | :park(plate, _) | :replan(plate, _) | :reroute(plate) => plate
-    :found(plate, _) => plate
+    :found(plate, _, _) => plate
     else => return
   }
 

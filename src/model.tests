@@ -10,7 +10,7 @@ pub type LaneNumber = Int where 0 <= it <= 2
 pub type Step =
   | hold(Plate, Tens, Stay)
   | park(Plate, LaneNumber)
-  | found(Plate, LaneNumber)
+  | found(Plate, LaneNumber, (Tens, Stay)?)
   | replan(Plate, Stay)
   | reroute(Plate)
   | cancel(Plate)
@@ -89,12 +89,18 @@ fn Model.park(edit self, name: Name, lane: Int) -> Bool {
   true
 }
 
-fn Model.found(edit self, name: Name, lane: Int) -> Bool {
-  rig = @rigs[@find(name) else return false]
-  if rig.lane != lane {
-    if rig.feet > @free(lane) { return false }
+fn Model.found(edit self, name: Name, lane: Int, given: (Tens, Stay)?) -> Bool {
+  known = @rigs.first_where(rig => rig.name == name)
+  (feet, leaves) = match (known, given) {
+    (some(rig), none) => (rig.feet, rig.leaves)
+    (none, some((tens, stay))) => (tens * 10, @now + stay)
+    else => return false
+  }
+
+  if known?.lane != lane {
+    if feet > @free(lane) { return false }
     _ = @leave(name, woken: true)
-    @send(name, lane, rig.feet, rig.leaves)
+    @send(name, lane, feet, leaves)
   }
 
   _ = @park(name, lane)
@@ -183,7 +189,7 @@ pub fn Model.apply(edit self, step: Step) -> Bool {
   match step {
     :hold(plate, tens, stay) => return @hold(named(plate.name), tens * 10, @now + stay)
     :park(plate, lane) => return @park(named(plate.name), lane)
-    :found(plate, lane) => return @found(named(plate.name), lane)
+    :found(plate, lane, given) => return @found(named(plate.name), lane, given)
     :replan(plate, stay) => return @replan(named(plate.name), @now + stay)
     :reroute(plate) => return @reroute(named(plate.name))
     :cancel(plate) => return @cancel(named(plate.name))

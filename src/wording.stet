@@ -26,6 +26,8 @@ pub fn refusal(reason: Refusal) -> Text {
       drivers = ahead.map(name => name.text()).join(", ")
       "{truck} isn't at the front. Wake {drivers}, and add --woken once it's out"
     }
+    :needs_details(truck) => "{truck} isn't on record, so give its --feet and --leaves"
+    :on_record(truck) => "{truck} is on record already, so leave out --feet and --leaves"
     :does_not_fit(truck, lane, now) => shortage(truck, lane, now)
   }
 }
