@@ -18,6 +18,7 @@ pub type Refusal =
   | blocked(truck: Name, ahead: List<Name>)
   | needs_details(truck: Name)
   | on_record(truck: Name)
+  | not_a_neighbor(other: Name, lane: Name)
   | does_not_fit(truck: Truck, lane: Lane, now: Moment)
 
 // Where a truck is, or is going: a position in the lot's lanes, and one in that lane's list.
@@ -274,18 +275,32 @@ pub fn Lot.park(edit self, name: Name, lane: Name) -> Int {
   }
 }
 
-// Records that a truck is parked in a lane, behind the others there, and returns that lane's
-// position. Nothing is chosen, since the truck is there already.
-pub fn Lot.found(edit self, name: Name, lane: Name, details: Details?, now: Moment) -> Int {
+// Records that a truck is parked in a lane, directly ahead of another or else behind them all, and
+// returns that lane's position. Nothing is chosen, since the truck is there already.
+pub fn Lot.found(
+  edit self,
+  name: Name,
+  lane: Name,
+  details: Details?,
+  ahead_of: Name?,
+  now: Moment,
+) -> Int {
   to = @find_lane(lane) else fail Refusal.no_such_lane(lane)
   truck = @identify(name, details)
+  others = @lanes[to].parked.filter(other => other.name != name)
+  spot = if ahead_of is some(next) {
+    others.find_where(other => other.name == next) else fail Refusal.not_a_neighbor(next, lane)
+  } else {
+    others.size
+  }
+
   if @lanes[to].find_parked(name) is none and not @lanes[to].confirm(name) {
     if truck.length > @lanes[to].room(now) { fail Refusal.does_not_fit(truck, @lanes[to], now) }
     @bring(truck, to, now)
   }
 
   from = @lanes[to].find_parked(name) else panic("it's parked there by now")
-  @lanes[to].reorder(from, @lanes[to].parked.size - 1)
+  @lanes[to].reorder(from, spot)
   to
 }
 

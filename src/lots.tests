@@ -16,9 +16,10 @@ fn take_step(edit lot: Lot, step: Step, now: Moment) {
       _ = lot.hold(Hold { truck, expires }, now)
     }
     :park(plate, lane) => _ = lot.park(named(plate.name), named("{lane}"))
-    :found(plate, lane, given) => {
+    :found(plate, lane, given, ahead_of) => {
       details = given.map(((tens, stay)) => Details { length: tens * 10, departs: now + 1h * stay })
-      _ = lot.found(named(plate.name), named("{lane}"), details, now)
+      next = ahead_of.map(other => named(other.name))
+      _ = lot.found(named(plate.name), named("{lane}"), details, next, now)
     }
     :replan(plate, stay) => _ = lot.replan(named(plate.name), now + 1h * stay, expires, now)
     :reroute(plate) => _ = lot.reroute(named(plate.name), expires, now)

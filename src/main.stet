@@ -42,8 +42,9 @@ data Grace {
 }
 
 data Sighting {
-  feet: Feet?,    // its length, if it isn't on record
-  leaves: Text?,  // its departure, if it isn't on record
+  ahead_of: Name?,  // the parked truck that's directly behind it, if there is one
+  feet: Feet?,      // its length, if it isn't on record
+  leaves: Text?,    // its departure, if it isn't on record
 } where (feet is none) == (leaves is none), "--feet and --leaves have to be given together"
 
 data Leaving {
@@ -52,7 +53,11 @@ data Leaving {
 
 Options is cli.Cli { lot as "--lot FOLDER", command as "COMMAND" }
 Grace is cli.Cli { until as "--until TIME" }
-Sighting is cli.Cli { feet as "--feet FEET", leaves as "--leaves TIME" }
+
+Sighting is cli.Cli {
+  ahead_of as "--ahead-of OTHER", feet as "--feet FEET", leaves as "--leaves TIME"
+}
+
 Leaving is cli.Cli
 
 table Exit    | code: u8 {
@@ -76,7 +81,7 @@ fn run(command: Command, folder: Path, local: Zone) -> Text {
       parked_in(at, truck, lot, now, local)
     })
     :found(truck, lane, sighting) => storage.change(folder, (edit lot, now) => {
-      at = lot.found(truck, lane, sighting.details(now, local), now)
+      at = lot.found(truck, lane, sighting.details(now, local), sighting.ahead_of, now)
       parked_in(at, truck, lot, now, local)
     })
     :replan(truck, departure, grace) => storage.change(folder, (edit lot, now) => {

@@ -449,6 +449,73 @@ test "a stranger can't take the room of a driver who is on the way" with scenari
   })
 }
 
+test "a truck is recorded between two others, and a late driver's place goes" with scenarios {
+  with_lot(() => {
+    parked = [truck_json("P", 70, 6), truck_json("Q", 70, 8)]
+    write_lane("A", 220, parked, [hold_json(truck_json("LATE", 70, 9), 2026)])
+    expect ok("--lot lot found N A --feet 80 --leaves 2099-01-09T07:00Z --ahead-of Q")
+      == "N is parked in lane A.\n"
+
+    // Setting the clock back doesn't revive the hold.
+    move_clock(each(0s, -24h * 400))
+    expect run_command("--lot lot park LATE A").exit_code == 1
+  })
+}
+
+test "a lane's order is corrected, and a parked truck that's found elsewhere strands its room"
+    with scenarios {
+  with_lot(() => {
+    write_lane("A", 220, [truck_json("P", 70, 8), truck_json("Q", 70, 6), truck_json("R", 70, 9)])
+    write_lane("B", 150, holds: [hold_json(truck_json("H", 70, 7))])
+    write_lane("C", 75)
+    expect ok("--lot lot found Q A --ahead-of P") == "Q is parked in lane A.\n"
+    expect ok("--lot lot found P B") == """
+      P is parked in lane B.
+      By 2099-01-09 07:00 UTC, in lane B, wake P to let out H (on its way).
+      Lane C would suit H. If you can reach the driver, use `reroute H`.
+
+      """
+    expect ok("--lot lot show") == """
+      Lane A: 10 of 220 ft free, and 70 ft more if its drivers pull up
+        Q  70 ft  leaves 2099-01-09 06:00 UTC  parked
+        R  70 ft  leaves 2099-01-09 09:00 UTC  parked
+      Lane B: 10 of 150 ft free
+        P  70 ft  leaves 2099-01-09 08:00 UTC  parked
+        H  70 ft  leaves 2099-01-09 07:00 UTC  held until 2099-01-08 22:00 UTC
+      Lane C: 75 of 75 ft free
+
+      """
+  })
+}
+
+test "a truck goes directly ahead of the one that's named, wherever it was" with scenarios {
+  with_lot(() => {
+    parked = ["P", "Q", "R"].map(name => truck_json(name, 20, 6))
+    write_lane("A", 150, parked, [hold_json(truck_json("H", 20, 6))])
+    write_lane("B", 150, [truck_json("X", 20, 6)])
+    (truck, other, order) = each(
+      ("P", "R", "QPRH"),
+      ("P", "Q", "PQRH"),
+      ("R", "P", "RPQH"),
+      ("H", "Q", "PHQR"),
+      ("X", "P", "XPQRH"),
+    )
+    _ = ok("found {truck} A --ahead-of {other}")
+    rows = ok("show").cut_text("Lane B").0.lines()[1..].map(row => "{row.trim().cut(' ').0}")
+    expect rows.join("") == order
+  })
+}
+
+test "--ahead-of has to name another truck that's parked in that lane" with scenarios {
+  with_lot(() => {
+    write_lane("A", 150, [truck_json("P", 20, 6)], [hold_json(truck_json("H", 20, 6))])
+    write_lane("B", 150, [truck_json("X", 20, 6)])
+    (truck, other) = each(("P", "P"), ("H", "H"), ("X", "X"), ("X", "H"), ("H", "X"), ("H", "Z"))
+    message = "{other} isn't another truck that's parked in lane A"
+    expect_failure("found {truck} A --ahead-of {other}", 1, message)
+  })
+}
+
 fn lane_file(name: Str, parked_lengths: [Int]) -> Text {
   trucks = parked_lengths.map(
     feet => `{"name":"X","length":` + "{feet}" + `,"departs":"2027-01-09T06:00:00Z"}`
@@ -581,9 +648,10 @@ fn typed(step: Step, now: Int) -> Text? {
   match step {
     :hold(plate, tens, stay) => "hold {plate} {tens * 10} {stay}h {until}"
     :park(plate, lane) => "park {plate} {lane}"
-    :found(plate, lane, given) => {
+    :found(plate, lane, given, ahead_of) => {
       var arguments = "found {plate} {lane}"
       if given is some((tens, stay)) { arguments += " --feet {tens * 10} --leaves {stay}h" }
+      if ahead_of is some(other) { arguments += " --ahead-of {other}" }
       arguments
     }
     :replan(plate, stay) => "replan {plate} {clock_at(now + stay)} {until}"
@@ -622,7 +690,7 @@ fn Model.wake_list(self, lanes: [Int]) -> Text {
 fn expect_reply(reply: Str, step: Step, model: Model) {
   plate = match step {
     :hold(plate, _, _) | :park(plate, _) | :replan(plate, _) | :reroute(plate) => plate
-    :found(plate, _, _) => plate
+    :found(plate, _, _, _) => plate
     else => return
   }
 

@@ -10,7 +10,7 @@ pub type LaneNumber = Int where 0 <= it <= 2
 pub type Step =
   | hold(Plate, Tens, Stay)
   | park(Plate, LaneNumber)
-  | found(Plate, LaneNumber, (Tens, Stay)?)
+  | found(Plate, LaneNumber, (Tens, Stay)?, ahead_of: Plate?)
   | replan(Plate, Stay)
   | reroute(Plate)
   | cancel(Plate)
@@ -26,7 +26,7 @@ pub data Rig { name: Name, lane: Int, feet: Int, leaves: Int, expires: Int, tail
 
 pub data Model {
   now: Int = 0,
-  rigs: List<Rig> = [],         // in the order in which they were last held or parked
+  rigs: List<Rig> = [],         // a lane's parked ones from the front, and its held ones by age
   used: List<Int> = [0, 0, 0],  // how far back each lane is taken to be occupied
 }
 
@@ -89,7 +89,11 @@ fn Model.park(edit self, name: Name, lane: Int) -> Bool {
   true
 }
 
-fn Model.found(edit self, name: Name, lane: Int, given: (Tens, Stay)?) -> Bool {
+fn Model.found(edit self, name: Name, lane: Int, given: (Tens, Stay)?, next: Name?) -> Bool {
+  if next is some(other) and (other == name or @parked(lane).all(rig => rig.name != other)) {
+    return false
+  }
+
   known = @rigs.first_where(rig => rig.name == name)
   (feet, leaves) = match (known, given) {
     (some(rig), none) => (rig.feet, rig.leaves)
@@ -104,17 +108,20 @@ fn Model.found(edit self, name: Name, lane: Int, given: (Tens, Stay)?) -> Bool {
   }
 
   _ = @park(name, lane)
-  @restand(name)
+  @restand(name, next)
   true
 }
 
-// The record had a parked truck in the wrong spot, so those behind it were further forward.
-fn Model.restand(edit self, name: Name) {
+// The record had a parked truck in the wrong spot, so those around it were misplaced by its length.
+fn Model.restand(edit self, name: Name, next: Name?) {
   at = @find(name) else panic("it's parked")
   rig = @rigs.remove(at)
   @shift(at, rig.lane, -rig.feet)
-  ahead = @parked(rig.lane).last()?.tail else 0
-  @rigs.push(Rig { ..rig, tail: ahead + rig.feet })
+  to = @rigs.find_where(other => other.name == next) else @rigs.size
+  ahead = @rigs[..to].last_where(other => other.lane == rig.lane and other.tail is not none)
+  tail = (ahead?.tail else 0) + rig.feet
+  @shift(to, rig.lane, rig.feet)
+  @rigs.insert(to, Rig { ..rig, tail })
 }
 
 // Moves a lane's parked trucks back, from this position in `rigs` on.
@@ -189,7 +196,8 @@ pub fn Model.apply(edit self, step: Step) -> Bool {
   match step {
     :hold(plate, tens, stay) => return @hold(named(plate.name), tens * 10, @now + stay)
     :park(plate, lane) => return @park(named(plate.name), lane)
-    :found(plate, lane, given) => return @found(named(plate.name), lane, given)
+    :found(plate, lane, given, ahead_of) =>
+      return @found(named(plate.name), lane, given, ahead_of.map(other => named(other.name)))
     :replan(plate, stay) => return @replan(named(plate.name), @now + stay)
     :reroute(plate) => return @reroute(named(plate.name))
     :cancel(plate) => return @cancel(named(plate.name))
@@ -201,8 +209,11 @@ pub fn Model.apply(edit self, step: Step) -> Bool {
   true
 }
 
-// Steps that are drawn one at a time would seldom park a truck.
-pub type Event = step(Step) | hold_and_park(Plate, Tens, Stay)
+// Steps that are drawn one at a time would seldom park a truck, or find one ahead of another.
+pub type Event =
+  | step(Step)
+  | hold_and_park(Plate, Tens, Stay)
+  | find_ahead(Plate, (Tens, Stay)?, Plate)
 
 pub fn Event.steps(self) -> List<Step> {
   match self {
@@ -212,6 +223,11 @@ pub fn Event.steps(self) -> List<Step> {
       :park(plate, 0),
       :park(plate, 1),
       :park(plate, 2),
+    ]
+    :find_ahead(plate, given, other) => [
+      :found(plate, 0, given, other),
+      :found(plate, 1, given, other),
+      :found(plate, 2, given, other),
     ]
   }
 }

@@ -28,6 +28,7 @@ pub fn refusal(reason: Refusal) -> Text {
     }
     :needs_details(truck) => "{truck} isn't on record, so give its --feet and --leaves"
     :on_record(truck) => "{truck} is on record already, so leave out --feet and --leaves"
+    :not_a_neighbor(other, lane) => "{other} isn't another truck that's parked in lane {lane}"
     :does_not_fit(truck, lane, now) => shortage(truck, lane, now)
   }
 }
