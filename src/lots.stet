@@ -10,7 +10,9 @@ pub type Refusal =
   | no_room(truck: Name, length: Feet)
   | already_parked(truck: Name, lane: Name)
   | already_held(truck: Name, lane: Name)
-  | held_elsewhere(truck: Name, lane: Name)
+  | held_elsewhere(truck: Name, lane: Name, asked: Name)
+  | parked_elsewhere(truck: Name, lane: Name, asked: Name)
+  | nothing_to_confirm(truck: Name, asked: Name)
   | no_hold(truck: Name)
   | unknown_truck(truck: Name)
   | no_better_lane(truck: Name)
@@ -269,9 +271,10 @@ pub fn Lot.park(edit self, name: Name, lane: Name) -> Int {
   at = @find_lane(lane) else fail Refusal.no_such_lane(lane)
   if @lanes[at].confirm(name) { return at }
   match @place_of(name) {
-    :parked(other, _) => fail Refusal.already_parked(name, @lanes[other].name)
-    :held(other, _) => fail Refusal.held_elsewhere(name, @lanes[other].name)
-    :nowhere => fail Refusal.no_hold(name)
+    :parked(same, _) if same == at => fail Refusal.already_parked(name, lane)
+    :parked(other, _) => fail Refusal.parked_elsewhere(name, @lanes[other].name, lane)
+    :held(other, _) => fail Refusal.held_elsewhere(name, @lanes[other].name, lane)
+    :nowhere => fail Refusal.nothing_to_confirm(name, lane)
   }
 }
 

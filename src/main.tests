@@ -97,12 +97,18 @@ test "what can't be held or parked is refused" with scenarios {
       == failure(2, "that time is after the year 9999")
     expect run_command("hold Y 70 06:00 --until 0s")
       == failure(2, "the hold would already have expired")
-    expect run_command("park X B") == failure(1, "X's hold is in lane A, so it has to park there")
+    expect run_command("park X B") == failure(
+      1,
+      "X's hold is in lane A, so it has to park there. "
+        + "If it's standing in lane B, use `found X B`",
+    )
     expect run_command("remove-lane A")
       == failure(1, "lane A has trucks in it or on their way to it")
     _ = ok("park X A")
     expect run_command(each("park X A", "hold X 70 06:00"))
       == failure(1, "X is already parked in lane A")
+    expect run_command("park X B")
+      == failure(1, "X is already parked in lane A. If it's standing in lane B, use `found X B`")
   })
 }
 
@@ -116,8 +122,10 @@ test "a late driver can park only if the place is still free" with scenarios {
 
     // Setting the clock back doesn't revive the hold.
     move_clock(each(0s, -16m))
-    expect run_command("park LOSES A")
-      == failure(1, "LOSES has no hold. If one expired, its place has gone, so it needs a new one")
+    no_hold = "LOSES has no hold. If one expired, its place has gone, so it needs a new one"
+    advice = "If it's standing in lane A, use `found LOSES A` with --feet and --leaves"
+    expect run_command("park LOSES A") == failure(1, "{no_hold}. {advice}")
+    expect run_command("cancel LOSES") == failure(1, no_hold)
     expect ok("park KEEPS B") == "KEEPS is parked in lane B.\n"
   })
 }
@@ -458,7 +466,8 @@ test "a truck is recorded between two others, and a late driver's place goes" wi
 
     // Setting the clock back doesn't revive the hold.
     move_clock(each(0s, -24h * 400))
-    expect run_command("--lot lot park LATE A").exit_code == 1
+    outcome = run_command("--lot lot park LATE A")
+    expect (outcome.exit_code, outcome.stdout) == (1, "") and outcome.stderr.contains("found")
   })
 }
 

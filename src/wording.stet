@@ -4,6 +4,7 @@ import zone { Zone }
 import ./choice { Survey }
 import ./lanes { Hold, Lane, Truck }
 import ./lots { Lot, Refusal }
+import ./names { Name }
 import ./times
 import ./waking { WakeCall }
 
@@ -15,7 +16,12 @@ pub fn refusal(reason: Refusal) -> Text {
     :no_room(truck, length) => "no lane has {length} ft free for {truck}"
     :already_parked(truck, lane) => "{truck} is already parked in lane {lane}"
     :already_held(truck, lane) => "{truck} already has a hold in lane {lane}"
-    :held_elsewhere(truck, lane) => "{truck}'s hold is in lane {lane}, so it has to park there"
+    :held_elsewhere(truck, lane, asked) =>
+      "{truck}'s hold is in lane {lane}, so it has to park there. {suggest_found(truck, asked)}"
+    :parked_elsewhere(truck, lane, asked) =>
+      "{refusal(:already_parked(truck, lane))}. {suggest_found(truck, asked)}"
+    :nothing_to_confirm(truck, asked) =>
+      "{refusal(:no_hold(truck))}. {suggest_found(truck, asked)} with --feet and --leaves"
     :no_hold(truck) =>
       "{truck} has no hold. If one expired, its place has gone, so it needs a new one"
     :unknown_truck(truck) => "{truck} isn't parked here, and has no hold"
@@ -31,6 +37,10 @@ pub fn refusal(reason: Refusal) -> Text {
     :not_a_neighbor(other, lane) => "{other} isn't another truck that's parked in lane {lane}"
     :does_not_fit(truck, lane, now) => shortage(truck, lane, now)
   }
+}
+
+fn suggest_found(truck: Name, lane: Name) -> Text {
+  "If it's standing in lane {lane}, use `found {truck} {lane}`"
 }
 
 // Says what takes up the lane's room, so that the gate can free some.
