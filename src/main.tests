@@ -623,6 +623,35 @@ test "whatever fails, a rerouted truck keeps exactly one hold" with scenarios {
   })
 }
 
+// P is parked in lane A, and X is held there. Lane B has room for one more, and LATE's expired
+// hold.
+fn with_mixed_up_lot(scene: fn()) {
+  with_lot(() => {
+    _ = ok("hold P 70 05:00") + ok("park P A") + ok("hold X 70 06:00 --until 22:00")
+    _ = ok("hold Q 140 05:00") + ok("park Q B") + ok("hold LATE 70 07:00 --until 1m")
+    move_clock(2m)
+    scene()
+  })
+}
+
+table Finding | arguments: Str {
+  held        | "found X B"
+  parked      | "found P B --ahead-of Q"
+  stranger    | "found N B --feet 70 --leaves 08:00"
+}
+
+test "a truck is found while another gate wants that truck or its room" with scenarios {
+  finding = each(Finding.all).arguments
+  rival = each("found X A", "found X B", "park LATE B", "hold N 70 08:00 --until 22:00")
+  (first, second) = each((finding, rival), (rival, finding))
+  with_mixed_up_lot(() => check_concurrent(first, second, reads: ["show"], busy: ["still locked"]))
+}
+
+test "whatever fails, a found truck has its old place or its new one" with scenarios {
+  finding = each(Finding.all)
+  with_mixed_up_lot(() => check_all_or_nothing(finding.arguments, reads: ["show"]))
+}
+
 test "a hold that `show` lists after a failed save survives a power cut" with scenarios {
   with_lot(() => {
     set_disk_fault(:error_after(each(0..12)), optional: true)

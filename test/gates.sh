@@ -25,6 +25,18 @@ wait
 expect "trucks parked" "$(gate show | grep -c parked)" 12
 expect "full lanes" "$(gate show | grep -c ': 10 of 220 ft free')" 4
 
+# Gates disagree about where four trucks stand. Each truck ends up with one place.
+export NOSETAIL_LOT=sightings
+for lane in A B C D; do gate add-lane $lane 2000 > /dev/null; done
+for n in 1 2 3 4; do gate hold "T$n" 70 8h > /dev/null; done
+for n in 1 2 3 4; do
+  for lane in A B C D; do gate found "T$n" $lane > "seen.$n$lane" & done
+done
+wait
+expect "sightings recorded" "$(cat seen.* | grep -c 'is parked in lane')" 16
+expect "places" "$(gate show | awk '/leaves/ { print $1, $NF }' | sort | paste -sd " ")" \
+  "T1 parked T2 parked T3 parked T4 parked"
+
 # A gate waits for the lock, and sees that a hold expired while it waited.
 export NOSETAIL_LOT=waiting
 gate add-lane A 70 > /dev/null

@@ -48,3 +48,10 @@ gate pull-up 7
 grep -q 'Lane 7: 170 of 800 ft free' out
 gate hold OTHER 70 8h
 gate cancel OTHER
+gate found L1N1 2 --ahead-of L2N4
+grep -q 'L1N1 is parked in lane 2' out
+gate found L3N10 4
+gate found L5N7 5 --ahead-of L5N1
+gate found STRANGER 6 --feet 100 --leaves 8h
+gate show
+test "$(grep -c 'parked$' out)" -eq 7001
