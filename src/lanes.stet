@@ -72,6 +72,14 @@ pub spec fn Lane.keeps_parked(self, was: Lane) -> Bool {
   }
 }
 
+pub spec fn Lane.parked_besides(self, name: Name) -> [Truck] {
+  @parked.filter(truck => truck.name != name)
+}
+
+pub spec fn Lane.coming_besides(self, name: Name, now: Moment) -> [Hold] {
+  @on_the_way(now).filter(hold => hold.truck.name != name)
+}
+
 // How far from the front the last parked truck may end.
 pub spec fn Lane.occupied_feet(self) -> Int { @stranded + @parked.sum(truck => truck.length) }
 
@@ -163,6 +171,11 @@ pub spec fn Lane.is_after_parking(self, was: Lane, at: Int) -> Bool {
 pub fn Lane.confirm(edit self, name: Name) -> Bool {
   claim result == (old @holds).any(hold => hold.truck.name == name)
   claim result or self == old self
+  claim @parked_besides(name) == (old self).parked_besides(name)
+  claim every now: Moment {
+    @coming_besides(name, now) == (old self).coming_besides(name, now)
+  }
+
   claim if result {
     any at, hold in old @holds { hold.truck.name == name and @is_after_parking(old self, at) }
   }
@@ -185,20 +198,62 @@ pub spec fn Lane.is_after_admitting(self, was: Lane, truck: Truck, now: Moment) 
 pub fn Lane.admit(edit self, truck: Truck, now: Moment) {
   proved require truck.length <= @free_feet(now)
   claim @is_after_admitting(old self, truck, now)
+  claim @parked_besides(truck.name) == (old self).parked_besides(truck.name)
+  claim @coming_besides(truck.name, now) == (old self).coming_besides(truck.name, now)
+  claim every name: Name {
+    @places(name) <= (old self).places(name) + Int(name == truck.name)
+  }
 
+  spec was = self
   @promise(Hold { truck, expires: now }, now)
   @parked.push(@holds.remove(@holds.size - 1).truck)
+  prove @holds == was.on_the_way(now)
 }
 
-// Moves one parked truck to another position in the order.
-pub fn Lane.reorder(edit self, from: Int, to: Int) {
-  require 0 <= from < @parked.size and 0 <= to < @parked.size
-  claim @parked.size == (old @parked).size and @parked[to] == (old @parked)[from]
-  claim @parked.without(to) == (old @parked).without(from)
-  claim @holds == old @holds and @stranded == old @stranded
+// The truck is parked directly ahead of the named one, or else behind all the others.
+pub spec fn Lane.has_standing(self, truck: Truck, ahead_of: Name?) -> Bool {
+  any at, parked in @parked {
+    parked == truck
+      and if ahead_of is some(next) {
+        at + 1 < @parked.size and @parked[at + 1].name == next
+      } else {
+        at + 1 == @parked.size
+      }
+  }
+}
 
-  truck = @parked.remove(from)
+// Puts a parked truck directly ahead of another, or else behind them all.
+pub fn Lane.reorder(edit self, truck: Truck, ahead_of: Name?) {
+  proved require @parked.has(truck)
+  proved require if ahead_of is some(next) {
+    next != truck.name and @parked.any(other => other.name == next)
+  }
+
+  claim @has_standing(truck, ahead_of)
+  claim @parked_besides(truck.name) == (old self).parked_besides(truck.name)
+  claim @holds == old @holds and @stranded == old @stranded
+  claim every name: Name { @places(name) == (old self).places(name) }
+
+  spec was = self
+  from = @parked.find(truck) else panic("it's parked here")
+  _ = @parked.remove(from)
+  spec others = @parked
+  to = if ahead_of is some(next) {
+    @find_parked(next) else panic("the truck behind is parked here")
+  } else {
+    @parked.size
+  }
+
   @parked.insert(to, truck)
+  prove @parked[to] == truck
+  prove @parked.without(to) == others
+  proof filter_skips(was.parked, from, other => other.name != truck.name)
+  proof filter_skips(@parked, to, other => other.name != truck.name)
+}
+
+proof fn filter_skips<T: Exact>(items: [T], at: Int, keeps: fn(T) -> Bool) {
+  require 0 <= at < items.size and not keeps(items[at])
+  claim items.without(at).filter(keeps) == items.filter(keeps)
 }
 
 pub spec fn Lane.is_after_releasing(self, was: Lane, at: Int) -> Bool {
@@ -212,6 +267,10 @@ pub spec fn Lane.is_after_releasing(self, was: Lane, at: Int) -> Bool {
 pub fn Lane.release(edit self, at: Int) {
   require 0 <= at < @holds.size
   claim @is_after_releasing(old self, at)
+  spec name = (old @holds)[at].truck.name
+  claim every now: Moment {
+    @coming_besides(name, now) == (old self).coming_besides(name, now)
+  }
 
   _ = @holds.remove(at)
 }
@@ -229,6 +288,8 @@ pub spec fn Lane.is_after_leaving(self, was: Lane, at: Int) -> Bool {
 pub fn Lane.depart(edit self, at: Int) {
   require 0 <= at < @parked.size
   claim @is_after_leaving(old self, at)
+  spec name = (old @parked)[at].name
+  claim @parked_besides(name) == (old self).parked_besides(name)
 
   // A driver who is, or may be, behind it hasn't moved, so no more room is offered behind them.
   claim if @parked.size > at or not @holds.is_empty() {
@@ -239,6 +300,26 @@ pub fn Lane.depart(edit self, at: Int) {
   has_follower = at < @parked.size - 1 or not @holds.is_empty()
   truck = @parked.remove(at)
   if has_follower { @stranded += truck.length }
+}
+
+// What a truck that's found here does to the holds and the stranded room.
+pub spec fn Lane.is_after_finding(self, was: Lane, name: Name, now: Moment) -> Bool {
+  if was.places(name) == 0 {
+    @holds == was.on_the_way(now) and @stranded == if was.is_unused(now) { 0 } else { was.stranded }
+  } else {
+    @holds == was.holds.filter(hold => hold.truck.name != name) and @stranded == was.stranded
+  }
+}
+
+// The truck has left, or given up its hold. If it had no place here, nothing has changed.
+pub spec fn Lane.is_after_losing(self, was: Lane, name: Name) -> Bool {
+  if was.parked.find_where(truck => truck.name == name) is some(at) {
+    @is_after_leaving(was, at)
+  } else if was.holds.find_where(hold => hold.truck.name == name) is some(at) {
+    @is_after_releasing(was, at)
+  } else {
+    self == was
+  }
 }
 
 pub spec fn Lane.is_after_pulling_up(self, was: Lane) -> Bool {

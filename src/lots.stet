@@ -278,6 +278,37 @@ pub fn Lot.park(edit self, name: Name, lane: Name) -> Int {
   }
 }
 
+// The truck that a gate means, or none if it said too much or too little.
+pub spec fn Lot.truck_meant(self, name: Name, details: Details?) -> Truck? {
+  if details is some(given) {
+    if places(@lanes, name) > 0 { return none }
+    return Truck { name, length: given.length, departs: given.departs }
+  }
+
+  match @place_of(name) {
+    :parked(at, index) => @lanes[at].parked[index]
+    :held(at, index) => @lanes[at].holds[index].truck
+    :nowhere => none
+  }
+}
+
+// All that any lane but `to` has lost is the truck's place.
+pub spec fn Lot.is_after_moving(self, was: Lot, name: Name, to: Int) -> Bool {
+  @lanes.size == was.lanes.size and every at, lane in was.lanes {
+    @lanes[at].name == lane.name
+      and @lanes[at].length == lane.length
+      and (at == to or @lanes[at].is_after_losing(lane, name))
+  }
+}
+
+// Every other parked truck and live hold is as it was, and in the same order.
+pub spec fn Lot.keeps_order_of_others(self, was: Lot, name: Name, now: Moment) -> Bool {
+  @lanes.size == was.lanes.size and every at, lane in was.lanes {
+    @lanes[at].parked_besides(name) == lane.parked_besides(name)
+      and @lanes[at].coming_besides(name, now) == lane.coming_besides(name, now)
+  }
+}
+
 // Records that a truck is parked in a lane, directly ahead of another or else behind them all, and
 // returns that lane's position. Nothing is chosen, since the truck is there already.
 pub fn Lot.found(
@@ -288,13 +319,40 @@ pub fn Lot.found(
   ahead_of: Name?,
   now: Moment,
 ) -> Int {
+  claim succeeds
+    == ((old self).find_lane(lane) is some(at)
+      and (old self).truck_meant(name, details) is some(meant)
+      and ((old @lanes)[at].places(name) > 0 or meant.length <= (old @lanes)[at].free_feet(now))
+      and if ahead_of is some(next) {
+        next != name and (old @lanes)[at].parked.any(other => other.name == next)
+      })
+
+  claim if fails { self == old self }
+  claim if succeeds {
+    (old self).find_lane(lane) == result
+      and @is_after_moving(old self, name, result)
+      and @lanes[result].is_after_finding((old @lanes)[result], name, now)
+  }
+
+  // The truck has one place, where the gate said.
+  claim if succeeds {
+    places(@lanes, name) == 1
+      and (old self).truck_meant(name, details) is some(meant)
+      and @lanes[result].has_standing(meant, ahead_of)
+  }
+
+  // Nobody else loses their place or their turn.
+  claim @keeps_order_of_others(old self, name, now)
+
+  // If it took room, no late driver is left with a hold to confirm there.
+  claim if succeeds and (old @lanes)[result].places(name) == 0 {
+    every hold in @lanes[result].holds { now < hold.expires }
+  }
+
   to = @find_lane(lane) else fail Refusal.no_such_lane(lane)
   truck = @identify(name, details)
-  others = @lanes[to].parked.filter(other => other.name != name)
-  spot = if ahead_of is some(next) {
-    others.find_where(other => other.name == next) else fail Refusal.not_a_neighbor(next, lane)
-  } else {
-    others.size
+  if ahead_of is some(next) and (next == name or @lanes[to].find_parked(next) is none) {
+    fail Refusal.not_a_neighbor(next, lane)
   }
 
   if @lanes[to].find_parked(name) is none and not @lanes[to].confirm(name) {
@@ -302,13 +360,18 @@ pub fn Lot.found(
     @bring(truck, to, now)
   }
 
-  from = @lanes[to].find_parked(name) else panic("it's parked there by now")
-  @lanes[to].reorder(from, spot)
+  @lanes[to].reorder(truck, ahead_of)
   to
 }
 
 // A found truck's length and departure come from the record or from the gate, and never both.
 fn Lot.identify(self, name: Name, details: Details?) -> Truck {
+  claim if succeeds {
+    @truck_meant(name, details) == result and result.name == name
+  } else {
+    @truck_meant(name, details) is none
+  }
+
   match (@place_of(name), details) {
     (:parked(at, index), none) => @lanes[at].parked[index]
     (:held(at, index), none) => @lanes[at].holds[index].truck
@@ -322,6 +385,9 @@ fn Lot.identify(self, name: Name, details: Details?) -> Truck {
 fn Lot.bring(edit self, truck: Truck, to: Int, now: Moment) {
   proved require 0 <= to < @lanes.size and truck.length <= @lanes[to].free_feet(now)
   proved require @lanes[to].places(truck.name) == 0
+  claim @is_after_moving(old self, truck.name, to)
+  claim @lanes[to].is_after_admitting((old @lanes)[to], truck, now)
+  claim @keeps_order_of_others(old self, truck.name, now)
 
   match @place_of(truck.name) {
     :parked(at, index) => @lanes[at].depart(index)
