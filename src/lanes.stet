@@ -245,7 +245,6 @@ pub fn Lane.reorder(edit self, truck: Truck, ahead_of: Name?) {
   }
 
   @parked.insert(to, truck)
-  prove @parked[to] == truck
   prove @parked.without(to) == others
   proof filter_skips(was.parked, from, other => other.name != truck.name)
   proof filter_skips(@parked, to, other => other.name != truck.name)

@@ -395,6 +395,8 @@ fn Lot.bring(edit self, truck: Truck, to: Int, now: Moment) {
     :nowhere => {}
   }
 
+  // It has no place now, so the next is its only one.
+  prove places(@lanes, truck.name) == 0
   @lanes[to].admit(truck, now)
 }
 
