@@ -6,8 +6,11 @@ pub type Feet = Int where it > 0
 
 pub data Truck { name: Name, length: Feet, departs: Moment }
 
-// A place that's kept for a driver who is on the way to it.
-pub data Hold { truck: Truck, expires: Moment }
+// A place that's kept for a driver who is on the way to it. If it's waiting, the truck stays at the
+// gate until the lane's next pull-up.
+pub data Hold { truck: Truck, expires: Moment, waiting: Bool = false }
+
+pub Hold is Json { omits_defaults = true }
 
 pub fn Hold.is_live(self, now: Moment) -> Bool {
   claim result == (now < @expires)
@@ -27,7 +30,11 @@ pub type Lane {
   claim @stranded >= 0
   // Expired holds count too, for as long as they can be confirmed. So this doesn't depend on the
   // clock, which may be set back.
-  claim @stranded + @parked.sum(truck => truck.length) + @holds.sum(hold => hold.truck.length)
+  claim @parked.sum(truck => truck.length) + @holds.sum(hold => hold.truck.length) <= @length
+  // Only a waiting hold can count on stranded room.
+  claim @stranded
+      + @parked.sum(truck => truck.length)
+      + @holds.sum(hold => if hold.waiting { 0 } else { hold.truck.length })
     <= @length
   // A lane is never made longer.
   claim every method { @name == old @name and @length == old @length }
@@ -55,6 +62,10 @@ pub spec fn Lane.on_the_way(self, now: Moment) -> [Hold] {
 
 pub spec fn Lane.is_unused(self, now: Moment) -> Bool {
   @parked.is_empty() and @on_the_way(now).is_empty()
+}
+
+pub spec fn Lane.is_awaited(self, now: Moment) -> Bool {
+  any hold in @holds { hold.waiting and now < hold.expires }
 }
 
 pub spec fn Lane.expected_order(self, now: Moment) -> [Truck] {
@@ -85,7 +96,12 @@ pub spec fn Lane.occupied_feet(self) -> Int { @stranded + @parked.sum(truck => t
 
 pub spec fn Lane.free_feet(self, now: Moment) -> Int {
   if @is_unused(now) { return @length }
+  if @is_awaited(now) { return 0 }
   @length - @occupied_feet() - @on_the_way(now).sum(hold => hold.truck.length)
+}
+
+pub spec fn Lane.feet_after_pull_up(self, now: Moment) -> Int {
+  @length - @parked.sum(truck => truck.length) - @on_the_way(now).sum(hold => hold.truck.length)
 }
 
 // The trucks that a newcomer would be behind: those that are parked, and then those on their way.
@@ -110,6 +126,17 @@ pub fn Lane.find_hold(self, name: Name) -> Int? {
   @holds.find_where(hold => hold.truck.name == name)
 }
 
+// The truck has a waiting hold here, live or expired.
+pub fn Lane.keeps_waiting(self, name: Name) -> Bool {
+  @holds.any(hold => hold.truck.name == name and hold.waiting)
+}
+
+pub fn Lane.needs_pull_up(self, now: Moment) -> Bool {
+  claim result == @is_awaited(now)
+
+  @holds.any(hold => hold.waiting and hold.is_live(now))
+}
+
 // The hold at this position is for a place behind a truck that leaves after `departs`. That's so
 // even if it has expired, since it can still be confirmed.
 pub spec fn Lane.is_behind_later(self, at: Int, departs: Moment, now: Moment) -> Bool {
@@ -128,13 +155,21 @@ pub fn Lane.is_spoiled(self, index: Int, now: Moment) -> Bool {
     or @holds[..index].any(ahead => ahead.is_live(now) and ahead.truck.departs > departs)
 }
 
-// How many feet can still be promised.
+// How many feet can still be promised without a pull-up.
 pub fn Lane.room(self, now: Moment) -> Int {
   claim 0 <= result <= @length
   claim result == @free_feet(now)
 
+  if @needs_pull_up(now) { return 0 }
   line = @line(now)
   if line.is_empty() { @length } else { @length - @stranded - line.sum(truck => truck.length) }
+}
+
+pub fn Lane.room_after_pull_up(self, now: Moment) -> Int {
+  claim @free_feet(now) <= result <= @length
+  claim result == @feet_after_pull_up(now)
+
+  @length - @line(now).sum(truck => truck.length)
 }
 
 // The hold is behind the live ones, and the expired ones are gone. Stranded room only comes back if
@@ -167,9 +202,10 @@ pub spec fn Lane.is_after_parking(self, was: Lane, at: Int) -> Bool {
 }
 
 // Records that a truck has parked, behind those that got there before it. Returns false if the lane
-// has no hold for it. An expired hold will do, since it's only here if its place is still free.
+// has no ordinary hold for it. An expired one will do, since it's only here if its place is still
+// free.
 pub fn Lane.confirm(edit self, name: Name) -> Bool {
-  claim result == (old @holds).any(hold => hold.truck.name == name)
+  claim result == (old @holds).any(hold => hold.truck.name == name and not hold.waiting)
   claim result or self == old self
   claim @parked_besides(name) == (old self).parked_besides(name)
   claim every now: Moment {
@@ -180,7 +216,7 @@ pub fn Lane.confirm(edit self, name: Name) -> Bool {
     any at, hold in old @holds { hold.truck.name == name and @is_after_parking(old self, at) }
   }
 
-  at = @find_hold(name) else return false
+  at = @holds.find_where(hold => hold.truck.name == name and not hold.waiting) else return false
   @parked.push(@holds.remove(at).truck)
   true
 }
@@ -340,6 +376,7 @@ pub spec fn Lane.is_after_replanning(self, was: Lane, name: Name, departs: Momen
     and (every at, truck in was.parked { @parked[at] == replanned(truck, name, departs) })
     and every at, hold in was.holds {
       @holds[at].expires == hold.expires
+        and @holds[at].waiting == hold.waiting
         and @holds[at].truck == replanned(hold.truck, name, departs)
     }
 }

@@ -13,6 +13,7 @@ pub type Refusal =
   | held_elsewhere(truck: Name, lane: Name, asked: Name)
   | parked_elsewhere(truck: Name, lane: Name, asked: Name)
   | nothing_to_confirm(truck: Name, asked: Name)
+  | still_waiting(truck: Name, lane: Name)
   | no_hold(truck: Name)
   | unknown_truck(truck: Name)
   | no_better_lane(truck: Name)
@@ -258,7 +259,7 @@ fn Lot.send(edit self, hold: Hold, to: Int, now: Moment) {
 pub fn Lot.park(edit self, name: Name, lane: Name) -> Int {
   claim succeeds
     == ((old self).find_lane(lane) is some(at)
-      and (old @lanes)[at].holds.any(hold => hold.truck.name == name))
+      and (old @lanes)[at].holds.any(hold => hold.truck.name == name and not hold.waiting))
   claim if fails { self == old self }
   claim if succeeds {
     @differs_only_at(old self, result)
@@ -273,6 +274,7 @@ pub fn Lot.park(edit self, name: Name, lane: Name) -> Int {
   match @place_of(name) {
     :parked(same, _) if same == at => fail Refusal.already_parked(name, lane)
     :parked(other, _) => fail Refusal.parked_elsewhere(name, @lanes[other].name, lane)
+    :held(same, _) if same == at => fail Refusal.still_waiting(name, lane)
     :held(other, _) => fail Refusal.held_elsewhere(name, @lanes[other].name, lane)
     :nowhere => fail Refusal.nothing_to_confirm(name, lane)
   }
@@ -323,6 +325,7 @@ pub fn Lot.found(
     == ((old self).find_lane(lane) is some(at)
       and (old self).truck_meant(name, details) is some(meant)
       and ((old @lanes)[at].places(name) > 0 or meant.length <= (old @lanes)[at].free_feet(now))
+      and (every hold in (old @lanes)[at].holds { hold.truck.name != name or not hold.waiting })
       and if ahead_of is some(next) {
         next != name and (old @lanes)[at].parked.any(other => other.name == next)
       })
@@ -351,6 +354,7 @@ pub fn Lot.found(
 
   to = @find_lane(lane) else fail Refusal.no_such_lane(lane)
   truck = @identify(name, details)
+  if @lanes[to].keeps_waiting(name) { fail Refusal.still_waiting(name, lane) }
   if ahead_of is some(next) and (next == name or @lanes[to].find_parked(next) is none) {
     fail Refusal.not_a_neighbor(next, lane)
   }
@@ -505,7 +509,7 @@ pub fn Lot.reroute(edit self, name: Name, expires: Moment, now: Moment) -> (Int,
 
   :held(at, index) = @place_of(name) else fail Refusal.no_better_lane(name)
   best = @better_lane(name, now) else fail Refusal.no_better_lane(name)
-  hold = Hold { truck: @lanes[at].holds[index].truck, expires }
+  hold = Hold { truck: @lanes[at].holds[index].truck, expires, waiting: false }
   @send(hold, best, now)
   (best, hold)
 }

@@ -274,7 +274,7 @@ test "trucks leave from the front, or after those ahead are woken" with scenario
   })
 }
 
-// These three write a lane file by hand. Its trucks leave at an hour on 2099-01-09.
+// These four write a lane file by hand. Its trucks leave at an hour on 2099-01-09.
 fn truck_json(name: Str, feet: Int, hour: Int) -> Text {
   `{"name": "`
     + name
@@ -287,6 +287,10 @@ fn truck_json(name: Str, feet: Int, hour: Int) -> Text {
 
 fn hold_json(truck: Str, expiry_year: Int = 2099) -> Text {
   `{"truck": ` + truck + `, "expires": "` + "{expiry_year}" + `-01-08T22:00:00.000Z"}`
+}
+
+fn waiting_json(truck: Str, expiry_year: Int = 2099) -> Text {
+  `{"waiting": true, ` + hold_json(truck, expiry_year).trim_prefix(`{`)
 }
 
 fn write_lane(name: Str, feet: Int, parked: [Text] = [], holds: [Text] = [], stranded: Int = 0) {
@@ -522,6 +526,79 @@ test "--ahead-of has to name another truck that's parked in that lane" with scen
     (truck, other) = each(("P", "P"), ("H", "H"), ("X", "X"), ("X", "H"), ("H", "X"), ("H", "Z"))
     message = "{other} isn't another truck that's parked in lane A"
     expect_failure("found {truck} A --ahead-of {other}", 1, message)
+  })
+}
+
+test "a lane that a live hold waits for has no free feet" with scenarios {
+  with_lot(() => {
+    write_lane("A", 150, [truck_json("P", 40, 5)], [waiting_json(truck_json("X", 70, 6))], 60)
+    write_lane("B", 110, [truck_json("Q", 40, 5)], [waiting_json(truck_json("Y", 70, 6))], 60)
+    write_lane("C", 150, [truck_json("R", 40, 5)], [waiting_json(truck_json("Z", 70, 6), 2026)], 60)
+    expect ok("show") == """
+      Lane A: 0 of 150 ft free, and 40 ft more if its drivers pull up
+        P  40 ft  leaves 2099-01-09 05:00 UTC  parked
+        X  70 ft  leaves 2099-01-09 06:00 UTC  waiting until 2099-01-08 22:00 UTC
+      Lane B: 0 of 110 ft free
+        Q  40 ft  leaves 2099-01-09 05:00 UTC  parked
+        Y  70 ft  leaves 2099-01-09 06:00 UTC  waiting until 2099-01-08 22:00 UTC
+      Lane C: 50 of 150 ft free, and 60 ft more if its drivers pull up
+        R  40 ft  leaves 2099-01-09 05:00 UTC  parked
+        Z  70 ft  leaves 2099-01-09 06:00 UTC  hold expired 2026-01-08 22:00 UTC
+
+      """
+    expect_failure(
+      "found N A --feet 10 --leaves 06:00",
+      1,
+      "N needs 10 ft, but lane A has 0 ft free, and 40 ft more if its drivers pull up. "
+        + "Room there is held for X",
+    )
+    expect ok("hold N 10 06:00").starts_with("Send N to lane C.")
+  })
+}
+
+test "a waiting hold isn't confirmed in its lane, even once those ahead have gone" with scenarios {
+  with_lot(() => {
+    holds = [
+      hold_json(truck_json("H", 20, 5)),
+      waiting_json(truck_json("X", 70, 6), each(2099, 2026)),
+    ]
+    write_lane("A", 150, [truck_json("P", 40, 5)], holds, stranded: 60)
+    if each(false, true) { _ = ok("cancel H") + ok("leave P") }
+    expect_failure(
+      each("park X A", "found X A", "found X A --ahead-of P"),
+      1,
+      "X has to wait for room in lane A. Once its drivers have closed up to the front, "
+        + "use `pull-up A`",
+    )
+  })
+}
+
+test "a waiting hold is given up by `cancel`, or when its truck is found elsewhere" with scenarios {
+  with_lot(() => {
+    write_lane("A", 150, [truck_json("P", 40, 5)], [waiting_json(truck_json("X", 70, 6))], 60)
+    _ = ok(each("cancel X", "found X B"))
+    expect ok("show").cut_text("Lane B").0 == """
+      Lane A: 50 of 150 ft free, and 60 ft more if its drivers pull up
+        P  40 ft  leaves 2099-01-09 05:00 UTC  parked
+
+      """
+  })
+}
+
+test "a lane file can't promise stranded room to an ordinary hold, or too much to a waiting one"
+    with scenarios {
+  with_lot(() => {
+    hold = each(hold_json(truck_json("X", 51, 6)), waiting_json(truck_json("X", 111, 6)))
+    write_lane("A", 150, [truck_json("P", 40, 5)], [hold], stranded: 60)
+    outcome = run_command("show")
+    expect outcome.exit_code == 3 and outcome.stderr.starts_with("nosetail: A.lane is damaged: ")
+  })
+}
+
+test "an ordinary hold is saved as it was before holds could wait" with scenarios {
+  with_lot(() => {
+    _ = ok("hold X 70 06:00")
+    expect read_file("lot/A.lane") is some(saved) and not saved.contains("waiting")
   })
 }
 

@@ -22,6 +22,9 @@ pub fn refusal(reason: Refusal) -> Text {
       "{refusal(:already_parked(truck, lane))}. {suggest_found(truck, asked)}"
     :nothing_to_confirm(truck, asked) =>
       "{refusal(:no_hold(truck))}. {suggest_found(truck, asked)} with --feet and --leaves"
+    :still_waiting(truck, lane) =>
+      "{truck} has to wait for room in lane {lane}. Once its drivers have closed up to the front, "
+        + "use `pull-up {lane}`"
     :no_hold(truck) =>
       "{truck} has no hold. If one expired, its place has gone, so it needs a new one"
     :unknown_truck(truck) => "{truck} isn't parked here, and has no hold"
@@ -111,8 +114,8 @@ pub fn heading(lane: Lane, now: Moment) -> Text {
 }
 
 fn stranded_room(lane: Lane, now: Moment) -> Text {
-  if lane.stranded == 0 or lane.line(now).is_empty() { return "" }
-  ", and {lane.stranded} ft more if its drivers pull up"
+  more = lane.room_after_pull_up(now) - lane.room(now)
+  if more == 0 { "" } else { ", and {more} ft more if its drivers pull up" }
 }
 
 // One line for each truck, from the front.
@@ -120,7 +123,8 @@ fn trucks_in(lane: Lane, now: Moment, local: Zone) -> Text {
   var rows = lane.parked.map(truck => row(truck, "parked", local))
   for hold in lane.holds {
     until = times.show(hold.expires, local)
-    status = if hold.is_live(now) { "held until {until}" } else { "hold expired {until}" }
+    kept = if hold.waiting { "waiting" } else { "held" }
+    status = if hold.is_live(now) { "{kept} until {until}" } else { "hold expired {until}" }
     rows.push(row(hold.truck, status, local))
   }
 
