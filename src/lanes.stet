@@ -68,6 +68,10 @@ pub spec fn Lane.is_awaited(self, now: Moment) -> Bool {
   any hold in @holds { hold.waiting and now < hold.expires }
 }
 
+pub spec fn Lane.waiting_holds(self, now: Moment) -> [Hold] {
+  @holds.filter(hold => hold.waiting and now < hold.expires)
+}
+
 pub spec fn Lane.expected_order(self, now: Moment) -> [Truck] {
   @parked + @on_the_way(now).map(hold => hold.truck)
 }
@@ -357,15 +361,40 @@ pub spec fn Lane.is_after_losing(self, was: Lane, name: Name) -> Bool {
   }
 }
 
-pub spec fn Lane.is_after_pulling_up(self, was: Lane) -> Bool {
-  @parked == was.parked and @holds == was.holds and @stranded == 0
+// The hold is ordinary now. If it was waiting and live, it lasts at least until `expires`.
+pub spec fn pulled_up(hold: Hold, expires: Moment, now: Moment) -> Hold {
+  is_extended = hold.waiting and now < hold.expires < expires
+  Hold {
+    truck: hold.truck,
+    expires: if is_extended { expires } else { hold.expires },
+    waiting: false,
+  }
 }
 
-// Records that the drivers have closed up to the front of the lane.
-pub fn Lane.pull_up(edit self) {
-  claim @is_after_pulling_up(old self)
+pub spec fn Lane.is_after_pulling_up(self, was: Lane, expires: Moment, now: Moment) -> Bool {
+  @parked == was.parked
+    and @holds == was.holds.map(hold => pulled_up(hold, expires, now))
+    and @stranded == 0
+}
+
+// Records that the drivers have closed up to the front of the lane, which ends all waiting. Returns
+// the live holds that were waiting, which now last at least until `expires`.
+pub fn Lane.pull_up(edit self, expires: Moment, now: Moment) -> List<Hold> {
+  claim @is_after_pulling_up(old self, expires, now)
+  claim result == (old self).waiting_holds(now).map(hold => pulled_up(hold, expires, now))
+
+  var let_in = List<Hold>()
+  for edit hold in @holds {
+    if not hold.waiting { continue }
+    hold.waiting = false
+    if hold.is_live(now) {
+      hold.expires = max(hold.expires, expires)
+      let_in.push(hold)
+    }
+  }
 
   @stranded = 0
+  let_in
 }
 
 // The named truck has this departure, if it's here, and nothing else has changed.

@@ -25,7 +25,7 @@ test "room that's left ahead of a sleeping driver is stranded until they pull up
   var lane = lane_of("A", 150, parked: [rig("X", 70, 5), rig("Y", 70, 6)])
   lane.depart(0)
   expect lane.room(hour(5)) == 10
-  lane.pull_up()
+  _ = lane.pull_up(hour(6), hour(5))
   expect lane.room(hour(5)) == 80
 }
 

@@ -1,6 +1,6 @@
 // All of a truck stop's lanes, and what a gate can do with them. The time is always passed in.
 import ./choice { Survey, is_best, is_suitable, should_move }
-import ./lanes { Feet, Hold, Lane, Truck }
+import ./lanes { Feet, Hold, Lane, Truck, pulled_up }
 import ./names { Name }
 
 pub type Refusal =
@@ -562,17 +562,20 @@ pub fn Lot.leave(edit self, name: Name, others_made_way: Bool) -> Int {
   at
 }
 
-pub fn Lot.pull_up(edit self, lane: Name) -> Int {
+// Records a pull-up. Returns the lane's position, and the holds of the trucks that it lets in,
+// which last at least until `expires`.
+pub fn Lot.pull_up(edit self, lane: Name, expires: Moment, now: Moment) -> (Int, List<Hold>) {
   claim if (old self).find_lane(lane) is some(at) {
     succeeds
-      and result == at
+      and result.0 == at
+      and result.1 == (old @lanes)[at].waiting_holds(now).map(hold => pulled_up(hold, expires, now))
       and @differs_only_at(old self, at)
-      and @lanes[at].is_after_pulling_up((old @lanes)[at])
+      and @lanes[at].is_after_pulling_up((old @lanes)[at], expires, now)
   } else {
     fails and self == old self
   }
 
   at = @find_lane(lane) else fail Refusal.no_such_lane(lane)
-  @lanes[at].pull_up()
-  at
+  let_in = @lanes[at].pull_up(expires, now)
+  (at, let_in)
 }

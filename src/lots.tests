@@ -25,7 +25,7 @@ fn take_step(edit lot: Lot, step: Step, now: Moment) {
     :reroute(plate) => _ = lot.reroute(named(plate.name), expires, now)
     :cancel(plate) => _ = lot.cancel(named(plate.name))
     :leave(plate, woken) => _ = lot.leave(named(plate.name), woken)
-    :pull_up(lane) => _ = lot.pull_up(named("{lane}"))
+    :pull_up(lane) => _ = lot.pull_up(named("{lane}"), now + 15m, now)
     :wait_an_hour => {}
   }
 }

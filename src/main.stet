@@ -17,6 +17,8 @@ claim never uses storage.save_lane except [storage.change]
 // Whatever the command, the lot is synced before a gate sees the answer.
 claim before io.write_stdout(_) { io.sync called }
 
+const hold_time = "15m"
+
 // Parks trucks nose to tail, by departure time, in lanes that several gates share.
 data Options {
   lot: cli.File?,  // the folder of lane files, if it isn't the one in NOSETAIL_LOT
@@ -31,14 +33,14 @@ type Command =
   | reroute(truck: Name, Grace)  // move a hold from behind a truck that leaves later
   | cancel(truck: Name)  // give up a hold
   | leave(truck: Name, Leaving)  // record that a truck has left
-  | pull_up(lane: Name)  // record that a lane's drivers have closed up to its front
+  | pull_up(lane: Name)  // record that a lane's drivers have closed up, and let waiting trucks in
   | wake  // list the drivers who must be woken, and when
   | add_lane(lane: Name, feet: Feet)  // add an empty lane
   | remove_lane(lane: Name)  // remove an empty lane
   | show  // list the lanes and their trucks
 
 data Grace {
-  until: Text = "15m",  // when a new hold expires
+  until: Text = hold_time,  // when a new hold expires
 }
 
 data Sighting {
@@ -106,8 +108,9 @@ fn run(command: Command, folder: Path, local: Zone) -> Text {
       "{truck} has left lane {lot.lanes[at].name}.\n"
     })
     :pull_up(lane) => storage.change(folder, (edit lot, now) => {
-      at = lot.pull_up(lane)
+      (at, let_in) = lot.pull_up(lane, times.expiry(hold_time, now, local), now)
       wording.heading(lot.lanes[at], now)
+        + let_in.map(hold => wording.directions(hold, lot.lanes[at], local)).join("")
     })
     :wake => {
       list = wording.wake_list(storage.view(folder), none, Clock.now(), local)

@@ -573,6 +573,37 @@ test "a waiting hold isn't confirmed in its lane, even once those ahead have gon
   })
 }
 
+test "a pull-up lets in the trucks that wait, and gives each at least 15 minutes" with scenarios {
+  with_lot(() => {
+    holds = [
+      hold_json(truck_json("H", 20, 9), 2027).replace("22:00", "21:05"),
+      waiting_json(truck_json("X", 20, 6)),
+      waiting_json(truck_json("LATE", 20, 6), 2026),
+      waiting_json(truck_json("Y", 20, 7), 2027).replace("22:00", "21:05"),
+    ]
+    write_lane("A", 150, [truck_json("P", 40, 5)], holds, stranded: 80)
+    expect ok("pull-up A") == """
+      Lane A: 50 of 150 ft free
+      Send X to lane A. It leaves 2099-01-09 06:00 UTC.
+      The place is held until 2099-01-08 22:00 UTC.
+      Send Y to lane A. It leaves 2099-01-09 07:00 UTC.
+      The place is held until 2027-01-08 21:15 UTC.
+
+      """
+    expect ok("show").cut_text("Lane B").0 == """
+      Lane A: 50 of 150 ft free
+        P     40 ft  leaves 2099-01-09 05:00 UTC  parked
+        H     20 ft  leaves 2099-01-09 09:00 UTC  held until 2027-01-08 21:05 UTC
+        X     20 ft  leaves 2099-01-09 06:00 UTC  held until 2099-01-08 22:00 UTC
+        LATE  20 ft  leaves 2099-01-09 06:00 UTC  hold expired 2026-01-08 22:00 UTC
+        Y     20 ft  leaves 2099-01-09 07:00 UTC  held until 2027-01-08 21:15 UTC
+
+      """
+    expect ok("pull-up A") == "Lane A: 50 of 150 ft free\n"
+    _ = ok("park LATE A") + ok("park X A") + ok("found Y A")
+  })
+}
+
 test "a waiting hold is given up by `cancel`, or when its truck is found elsewhere" with scenarios {
   with_lot(() => {
     write_lane("A", 150, [truck_json("P", 40, 5)], [waiting_json(truck_json("X", 70, 6))], 60)
