@@ -604,6 +604,39 @@ test "a pull-up lets in the trucks that wait, and gives each at least 15 minutes
   })
 }
 
+test "a wake list begins with the pull-ups that live holds wait for" with scenarios {
+  with_lot(() => {
+    parked = [truck_json("DUE", 20, 5).replace("2099", "2026"), truck_json("P", 20, 5)]
+    holds = [
+      hold_json(truck_json("GONE", 20, 5), 2026),
+      hold_json(truck_json("H", 20, 5)),
+      waiting_json(truck_json("X", 20, 7)),
+      waiting_json(truck_json("LATE", 20, 6), 2026),
+      waiting_json(truck_json("Y", 20, 6)),
+    ]
+    write_lane("A", 150, parked, holds, stranded: 70)
+    write_lane("B", 150, holds: [waiting_json(truck_json("Z", 70, 6))], stranded: 100)
+    write_lane(
+      "10",
+      150,
+      [truck_json("Q", 40, 5)],
+      [waiting_json(truck_json("W", 70, 6), 2026)],
+      100,
+    )
+    expect ok("wake") == """
+      Now, in lane A, wake DUE (due out), P, H (on its way) to pull up and let in X, Y.
+      Now, in lane B, use `pull-up B` to let in Z.
+      By 2099-01-09 05:00 UTC, in lane A, wake DUE (due out) to let out P.
+      By 2099-01-09 05:00 UTC, in lane A, wake DUE (due out) to let out H (on its way).
+      By 2099-01-09 06:00 UTC, in lane A, wake DUE (due out), X (on its way) to let out Y (on its way).
+      By 2099-01-09 07:00 UTC, in lane A, wake DUE (due out) to let out X (on its way).
+
+      """
+    expect ok("replan Z 06:00")
+      == "Z now leaves 2027-01-09 06:00 UTC.\nNow, in lane B, use `pull-up B` to let in Z.\n"
+  })
+}
+
 test "a waiting hold is given up by `cancel`, or when its truck is found elsewhere" with scenarios {
   with_lot(() => {
     write_lane("A", 150, [truck_json("P", 40, 5)], [waiting_json(truck_json("X", 70, 6))], 60)

@@ -1,4 +1,4 @@
-// Who has to be woken, so that each truck can leave on time.
+// Who has to be woken, so that each truck can leave on time, and those that wait can get in.
 import ./lanes { Lane, Truck }
 
 // The drivers who have to make way when one truck leaves, from the front of the lane.
@@ -55,4 +55,20 @@ pub fn calls(lane: Lane, now: Moment) -> List<WakeCall> {
   }
 
   found
+}
+
+// The drivers who have to move in a pull-up, from the front. A waiting truck is still at the gate.
+pub fn to_pull_up(lane: Lane, now: Moment) -> List<Truck> {
+  claim result
+    == lane.parked + lane.on_the_way(now).filter(hold => not hold.waiting).map(hold => hold.truck)
+
+  coming = lane.holds.filter(hold => hold.is_live(now) and not hold.waiting)
+  lane.parked + coming.map(hold => hold.truck)
+}
+
+// The trucks that a pull-up would let in, from the front.
+pub fn to_let_in(lane: Lane, now: Moment) -> List<Truck> {
+  claim result == lane.waiting_holds(now).map(hold => hold.truck)
+
+  lane.holds.filter(hold => hold.waiting and hold.is_live(now)).map(hold => hold.truck)
 }

@@ -65,7 +65,8 @@ pub fn directions(hold: Hold, lane: Lane, local: Zone) -> Text {
 // The wake calls for one lane, or for all of them, and the ones that can still be avoided.
 pub fn wake_list(lot: Lot, only: Int?, now: Moment, local: Zone) -> Text {
   (first, end) = if only is some(at) { (at, at + 1) } else { (0, lot.lanes.size) }
-  var text = wake_lines(lot.lanes[first..end], now, local)
+  var text = lot.lanes[first..end].filter_map(lane => pull_up_line(lane, now)).join("")
+  text += wake_lines(lot.lanes[first..end], now, local)
   survey = Survey(lot.lanes, now)
   for at in first..end {
     for index, hold in lot.lanes[at].holds {
@@ -78,6 +79,17 @@ pub fn wake_list(lot: Lot, only: Int?, now: Moment, local: Zone) -> Text {
   }
 
   text
+}
+
+fn pull_up_line(lane: Lane, now: Moment) -> Text? {
+  if not lane.needs_pull_up(now) { return none }
+  waiting = waking.to_let_in(lane, now).map(truck => truck.name.text()).join(", ")
+  drivers = mentions(waking.to_pull_up(lane, now), lane, now)
+  if drivers.is_empty() {
+    "Now, in lane {lane.name}, use `pull-up {lane.name}` to let in {waiting}.\n"
+  } else {
+    "Now, in lane {lane.name}, wake {drivers} to pull up and let in {waiting}.\n"
+  }
 }
 
 // The earliest is first.
@@ -95,8 +107,12 @@ fn wake_lines(lanes: [Lane], now: Moment, local: Zone) -> Text {
 
 fn wake_line(call: WakeCall, lane: Lane, now: Moment, local: Zone) -> Text {
   due = times.show(call.leaving.departs, local)
-  drivers = call.in_the_way.map(truck => mention(truck, lane, now)).join(", ")
+  drivers = mentions(call.in_the_way, lane, now)
   "By {due}, in lane {lane.name}, wake {drivers} to let out {mention(call.leaving, lane, now)}.\n"
+}
+
+fn mentions(trucks: [Truck], lane: Lane, now: Moment) -> Text {
+  trucks.map(truck => mention(truck, lane, now)).join(", ")
 }
 
 fn mention(truck: Truck, lane: Lane, now: Moment) -> Text {
