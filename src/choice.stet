@@ -8,10 +8,13 @@ pub spec fn is_suitable(lane: Lane, truck: Truck, now: Moment) -> Bool {
     and (every hold in lane.holds { hold.expires <= now or hold.truck.departs <= truck.departs })
 }
 
-// With a lane's hold, the truck would end up behind one that leaves later, though a lane suits it.
+// With a lane's hold, the truck is kept waiting or would end up behind one that leaves later,
+// though a lane suits it.
 pub spec fn should_move(lanes: [Lane], at: Int, index: Int, truck: Truck, now: Moment) -> Bool {
   0 <= at < lanes.size
-    and lanes[at].is_behind_later(index, truck.departs, now)
+    and 0 <= index < lanes[at].holds.size
+    and ((lanes[at].holds[index].waiting and now < lanes[at].holds[index].expires)
+      or lanes[at].is_behind_later(index, truck.departs, now))
     and any lane in lanes { is_suitable(lane, truck, now) }
 }
 
@@ -139,8 +142,8 @@ pub fn Survey.best_lane(self, truck: Truck) -> Int? {
   if truck.length <= @openings[at].room { at } else { none }
 }
 
-// If a lane's hold is for a place behind a truck that leaves later, and some lane is suitable,
-// returns the best such lane's position.
+// If a lane's hold is live and waiting, or for a place behind a truck that leaves later, and some
+// lane is suitable, returns the best such lane's position.
 pub fn Survey.better_lane(self, at: Int, index: Int) -> Int? {
   require 0 <= at < @lanes.size and 0 <= index < @lanes[at].holds.size
   spec held = @lanes[at].holds[index].truck
@@ -149,8 +152,9 @@ pub fn Survey.better_lane(self, at: Int, index: Int) -> Int? {
     is_best(@lanes, best, held, @now) and is_suitable(@lanes[best], held, @now) and best != at
   }
 
-  if not @lanes[at].is_spoiled(index, @now) { return none }
-  truck = @lanes[at].holds[index].truck
+  hold = @lanes[at].holds[index]
+  if not (hold.is_waiting(@now) or @lanes[at].is_spoiled(index, @now)) { return none }
+  truck = hold.truck
   best = try @best_lane(truck)
   proof rank_follows_the_rules(@openings[best], @lanes[best], truck, @now)
   if @openings[best].wakings(truck) == 0 { best } else { none }

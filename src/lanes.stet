@@ -18,6 +18,8 @@ pub fn Hold.is_live(self, now: Moment) -> Bool {
   now < @expires
 }
 
+pub fn Hold.is_waiting(self, now: Moment) -> Bool { @waiting and @is_live(now) }
+
 pub type Lane {
   pub readonly name: Name,
   pub readonly length: Feet,
@@ -138,7 +140,7 @@ pub fn Lane.keeps_waiting(self, name: Name) -> Bool {
 pub fn Lane.needs_pull_up(self, now: Moment) -> Bool {
   claim result == @is_awaited(now)
 
-  @holds.any(hold => hold.waiting and hold.is_live(now))
+  @holds.any(hold => hold.is_waiting(now))
 }
 
 // The hold at this position is for a place behind a truck that leaves after `departs`. That's so

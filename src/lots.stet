@@ -483,8 +483,8 @@ proof fn move_erases_replanning(
   prove after.holds.find_where(other => other.truck.name == name) == index
 }
 
-// If a truck is on its way to a place behind one that leaves later, and some lane is suitable,
-// returns the best such lane's position.
+// If a truck is waiting, or on its way to a place behind one that leaves later, and some lane is
+// suitable, returns the best such lane's position.
 fn Lot.better_lane(self, name: Name, now: Moment) -> Int? {
   :held(at, index) = @place_of(name) else return none
   Survey(@lanes, now).better_lane(at, index)

@@ -30,7 +30,7 @@ type Command =
   | park(truck: Name, lane: Name)  // confirm that a truck has parked
   | found(truck: Name, lane: Name, Sighting)  // record a truck where it really stands
   | replan(truck: Name, departure: Text, Grace)  // change a truck's departure
-  | reroute(truck: Name, Grace)  // move a hold from behind a truck that leaves later
+  | reroute(truck: Name, Grace)  // move a hold that waits, or is behind a truck that leaves later
   | cancel(truck: Name)  // give up a hold
   | leave(truck: Name, Leaving)  // record that a truck has left
   | pull_up(lane: Name)  // record that a lane's drivers have closed up, and let waiting trucks in

@@ -637,6 +637,51 @@ test "a wake list begins with the pull-ups that live holds wait for" with scenar
   })
 }
 
+test "a waiting truck is moved to a suitable lane, though it's behind nobody later" with scenarios {
+  with_lot(() => {
+    write_lane("A", 150, [truck_json("P", 40, 5)], [waiting_json(truck_json("X", 70, 6))], 60)
+    expect ok("wake") == """
+      Now, in lane A, wake P to pull up and let in X.
+      Lane B would suit X. If you can reach the driver, use `reroute X`.
+
+      """
+    expect ok(each("reroute X", "replan X 2099-01-09T06:00")).ends_with("""
+      Send X to lane B. It leaves 2099-01-09 06:00 UTC.
+      The place is held until 2027-01-08 21:15 UTC.
+
+      """)
+    expect ok("show").starts_with("Lane A: 50 of 150 ft free, and 60 ft more")
+    expect ok("park X B") == "X is parked in lane B.\n"
+  })
+}
+
+test "no truck is moved to a lane that's unsuitable, or where it would have to wait"
+    with scenarios {
+  with_lot(() => {
+    hold = each(waiting_json(truck_json("X", 70, 6)), hold_json(truck_json("X", 70, 6)))
+    write_lane("A", 150, [truck_json("P", 40, 7)], [hold], stranded: 40)
+    write_lane("B", 220, [truck_json("Q", 40, 5)], stranded: 150)
+    write_lane("C", 220, [truck_json("R", 40, 7)])
+    shown = ok("show")
+    expect_failure(
+      "reroute X",
+      1,
+      "X isn't on its way to a place that another lane would improve on",
+    )
+    expect ok("replan X 2099-01-09T06:00").starts_with("X now leaves")
+    expect ok("show") == shown
+  })
+}
+
+test "an expired waiting hold is only moved from behind a later truck" with scenarios {
+  with_lot(() => {
+    write_lane("A", 150, [truck_json("P", 40, 5)], [waiting_json(truck_json("X", 70, 6), 2026)], 60)
+    expect run_command("reroute X").exit_code == 1
+    expect ok("replan X 2099-01-09T05:00") == "X now leaves 2099-01-09 05:00 UTC.\n"
+    expect ok("replan X 2099-01-09T04:00").starts_with("X has to change lanes.\nSend X to lane B.")
+  })
+}
+
 test "a waiting hold is given up by `cancel`, or when its truck is found elsewhere" with scenarios {
   with_lot(() => {
     write_lane("A", 150, [truck_json("P", 40, 5)], [waiting_json(truck_json("X", 70, 6))], 60)

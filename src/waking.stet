@@ -70,5 +70,5 @@ pub fn to_pull_up(lane: Lane, now: Moment) -> List<Truck> {
 pub fn to_let_in(lane: Lane, now: Moment) -> List<Truck> {
   claim result == lane.waiting_holds(now).map(hold => hold.truck)
 
-  lane.holds.filter(hold => hold.waiting and hold.is_live(now)).map(hold => hold.truck)
+  lane.holds.filter(hold => hold.is_waiting(now)).map(hold => hold.truck)
 }
