@@ -109,6 +109,63 @@ proof fn rank_follows_the_rules(opening: Opening, lane: Lane, truck: Truck, now:
     == lane.holds.count(hold => now < hold.expires and hold.truck.departs > truck.departs)
 }
 
+// How many more drivers would have to be woken to pull up, if a truck waited for this lane.
+spec fn pull_up_wakings(lane: Lane, now: Moment) -> Int {
+  if lane.is_awaited(now) { return 0 }
+  lane.parked.size + lane.holds.count(hold => now < hold.expires and not hold.waiting)
+}
+
+spec fn waste_after_pull_up(lane: Lane, truck: Truck, now: Moment) -> Int {
+  opaque
+
+  (lane.feet_after_pull_up(now) - truck.length)
+    * max(truck.departs - open_from(lane, now), 0s).micros()
+}
+
+// The lane at this position would fit the truck after a pull-up. Of those that would, it has the
+// fewest trucks that leave later, then the fewest drivers to wake, and then the least waste.
+pub spec fn is_best_to_wait_for(lanes: [Lane], at: Int, truck: Truck, now: Moment) -> Bool {
+  0 <= at < lanes.size
+    and truck.length <= lanes[at].feet_after_pull_up(now)
+    and every lane in lanes {
+      if truck.length <= lane.feet_after_pull_up(now) {
+        is_no_worse_to_wait_for(lanes[at], lane, truck, now)
+      }
+    }
+}
+
+spec fn is_no_worse_to_wait_for(lane: Lane, other: Lane, truck: Truck, now: Moment) -> Bool {
+  if wakings(lane, truck, now) != wakings(other, truck, now) {
+    wakings(lane, truck, now) < wakings(other, truck, now)
+  } else if pull_up_wakings(lane, now) != pull_up_wakings(other, now) {
+    pull_up_wakings(lane, now) < pull_up_wakings(other, now)
+  } else {
+    waste_after_pull_up(lane, truck, now) <= waste_after_pull_up(other, truck, now)
+  }
+}
+
+// The lane's rank as it would be after a pull-up, with the drivers to wake put ahead of the waste.
+fn waiting_rank(lane: Lane, truck: Truck, now: Moment) -> (Bool, Int, Int, i128, Int, Int) {
+  claim result.0 == (lane.feet_after_pull_up(now) < truck.length)
+  claim result.1 == wakings(lane, truck, now)
+  claim result.2 == pull_up_wakings(lane, now)
+  claim result.3 == waste_after_pull_up(lane, truck, now)
+
+  opening = Opening { ..Opening(lane, now), room: lane.room_after_pull_up(now) }
+  (is_too_short, later, wasted, room, lost_flexibility) = opening.rank(truck)
+  drivers = if lane.needs_pull_up(now) { 0 } else { opening.departures.size }
+  (is_too_short, later, drivers, wasted, room, lost_flexibility)
+}
+
+// Returns the position of the best lane to wait for, or none if no pull-up would make room.
+pub fn lane_to_wait_for(lanes: [Lane], truck: Truck, now: Moment) -> Int? {
+  claim (result is none) == every lane in lanes { lane.feet_after_pull_up(now) < truck.length }
+  claim if result is some(at) { is_best_to_wait_for(lanes, at, truck, now) }
+
+  at = try lanes.find_min_by(lane => waiting_rank(lane, truck, now))
+  if truck.length <= lanes[at].room_after_pull_up(now) { at } else { none }
+}
+
 // The lanes at one moment. A wake list may choose for thousands of trucks, so each lane is only
 // measured once. A survey borrows its lanes, so it can't go out of date.
 pub type Survey { pub readonly lanes: [Lane], pub readonly now: Moment, openings: List<Opening> }

@@ -1,3 +1,4 @@
+import ./lanes { Feet, Hold }
 import ./samples { hour, lane_of, rig }
 
 // The lane for a 70 ft truck that leaves at hour 10.
@@ -47,4 +48,47 @@ test "if no lane is suitable, the fewest drivers are woken" {
 test "the longest lane and the latest departure don't overflow" {
   lanes = [lane_of("A", Int.max_value()), lane_of("B", Int.max_value() - 1)]
   expect Survey(lanes, hour(0)).best_lane(rig("NEW", 1, 100_000_000)) == 1
+}
+
+// A lane that has no free feet, but would have this many after a pull-up. Its trucks are 10 ft
+// long.
+fn stranded_lane(name: Str, room: Feet, departures: [Int]) -> Lane {
+  parked = departures.map(departs => rig("{name}{departs}", 10, departs))
+  var lane = lane_of(name, room + 10 * parked.size, [rig("GONE", room, 0)] + parked)
+  lane.depart(0)
+  lane
+}
+
+// The lane that a 70 ft truck waits for, if it leaves at hour 10.
+fn awaited(lanes: [Lane], now: Moment = hour(0)) -> Text? {
+  lanes[try lane_to_wait_for(lanes, rig("NEW", 70, 10), now)].name.text()
+}
+
+test "a truck only waits for a lane that would fit it" {
+  expect awaited([]) is none
+  expect awaited([stranded_lane("A", 69, [5])]) is none
+  expect awaited([stranded_lane("A", 69, [5]), stranded_lane("B", 70, [11, 12])]) == "B"
+}
+
+test "it waits behind the fewest later trucks, then wakes the fewest, and then wastes least" {
+  expect awaited([stranded_lane("A", 70, [11]), stranded_lane("B", 200, [4, 5, 10])]) == "B"
+  expect awaited([stranded_lane("A", 70, [9, 10]), stranded_lane("B", 200, [5])]) == "B"
+  expect awaited([stranded_lane("A", 170, [9]), stranded_lane("B", 80, [5])]) == "B"
+  expect awaited([stranded_lane("A", 100, [5]), stranded_lane("B", 170, [9])]) == "B"
+}
+
+test "a tie in waiting goes to the tightest fit, the closest departure, and the first lane" {
+  expect awaited([stranded_lane("A", 90, [10]), stranded_lane("B", 80, [10])]) == "B"
+  lanes = [stranded_lane("A", 70, [5]), stranded_lane("B", 70, [9]), stranded_lane("C", 70, [9])]
+  expect awaited(lanes) == "B"
+}
+
+test "drivers who have to pull up anyway count as none, while a live hold waits for them" {
+  var crowded = stranded_lane("B", 200, [4, 5, 6])
+  departs = each(7, 11)
+  hold = Hold { truck: rig("FIRST", 70, departs), expires: hour(1), waiting: true }
+  if crowded.room_after_pull_up(hour(0)) >= 70 { crowded.promise(hold, hour(0)) }
+  lanes = [stranded_lane("A", 70, [9]), crowded]
+  expect awaited(lanes) == if departs == 7 { "B" } else { "A" }
+  expect awaited(lanes, now: hour(1)) == "A"
 }

@@ -110,6 +110,10 @@ pub spec fn Lane.feet_after_pull_up(self, now: Moment) -> Int {
   @length - @parked.sum(truck => truck.length) - @on_the_way(now).sum(hold => hold.truck.length)
 }
 
+pub spec fn Lane.can_promise(self, hold: Hold, now: Moment) -> Bool {
+  hold.truck.length <= if hold.waiting { @feet_after_pull_up(now) } else { @free_feet(now) }
+}
+
 // The trucks that a newcomer would be behind: those that are parked, and then those on their way.
 pub fn Lane.line(self, now: Moment) -> List<Truck> {
   claim result == @expected_order(now)
@@ -188,7 +192,7 @@ pub spec fn Lane.is_after_promising(self, was: Lane, hold: Hold, now: Moment) ->
 
 // Holds the next place. That gives away the places of all the expired holds.
 pub fn Lane.promise(edit self, hold: Hold, now: Moment) {
-  proved require hold.truck.length <= @free_feet(now)
+  proved require @can_promise(hold, now)
   claim @is_after_promising(old self, hold, now)
   claim every name: Name {
     @places(name) <= (old self).places(name) + Int(name == hold.truck.name)
@@ -428,7 +432,9 @@ pub fn Lane.replan(edit self, name: Name, departs: Moment) {
 // in it. `confirm` isn't given the time, so no setting of the clock can change that.
 pub fn late_driver_is_refused(take lane: Lane, late: Name, newcomer: Hold, now: Moment) -> Bool {
   require every hold in lane.holds { hold.truck.name != late or hold.expires <= now }
-  require newcomer.truck.name != late and newcomer.truck.length <= lane.room(now)
+  require newcomer.truck.name != late
+  require newcomer.truck.length
+    <= if newcomer.waiting { lane.room_after_pull_up(now) } else { lane.room(now) }
   claim result
 
   lane.promise(newcomer, now)

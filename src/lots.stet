@@ -1,5 +1,5 @@
 // All of a truck stop's lanes, and what a gate can do with them. The time is always passed in.
-import ./choice { Survey, is_best, is_suitable, should_move }
+import ./choice { Survey, is_best, is_best_to_wait_for, is_suitable, lane_to_wait_for, should_move }
 import ./lanes { Feet, Hold, Lane, Truck, pulled_up }
 import ./names { Name }
 
@@ -8,6 +8,7 @@ pub type Refusal =
   | no_such_lane(lane: Name)
   | lane_in_use(lane: Name)
   | no_room(truck: Name, length: Feet)
+  | only_by_waiting(truck: Truck, lane: Lane, now: Moment)
   | already_parked(truck: Name, lane: Name)
   | already_held(truck: Name, lane: Name)
   | held_elsewhere(truck: Name, lane: Name, asked: Name)
@@ -206,26 +207,43 @@ pub spec fn Lot.is_misdirected(self, name: Name, now: Moment) -> Bool {
   }
 }
 
-// Holds a place in the best lane, and returns that lane's position. It replaces the truck's expired
-// hold, if it has one.
-pub fn Lot.hold(edit self, hold: Hold, now: Moment) -> Int {
+// Holds a place in the best lane, and returns that lane's position and the hold. It replaces the
+// truck's expired hold, if it has one. If no lane has the free feet, and `waits_until` is given,
+// the truck waits for a pull-up instead.
+pub fn Lot.hold(
+  edit self,
+  truck: Truck,
+  expires: Moment,
+  waits_until: Moment?,
+  now: Moment,
+) -> (Int, Hold) {
+  spec is_full = every lane in old @lanes { lane.free_feet(now) < truck.length }
   claim if fails { self == old self }
-  claim if succeeds { @is_after_sending(old self, hold, result, now) }
-  claim @keeps_others(old self, hold.truck.name, now)
-  claim if succeeds { is_best(old @lanes, result, hold.truck, now) }
-  claim if succeeds and (any lane in old @lanes { is_suitable(lane, hold.truck, now) }) {
-    is_suitable((old @lanes)[result], hold.truck, now)
+  claim if succeeds { @is_after_sending(old self, result.1, result.0, now) }
+  claim @keeps_others(old self, truck.name, now)
+  claim if succeeds and not is_full {
+    result.1 == Hold { truck, expires } and is_best(old @lanes, result.0, truck, now)
   }
 
+  claim if succeeds and is_full {
+    waits_until is some(until)
+      and result.1 == Hold { truck, expires: until, waiting: true }
+      and is_best_to_wait_for(old @lanes, result.0, truck, now)
+  }
+
+  claim if succeeds and (any lane in old @lanes { is_suitable(lane, truck, now) }) {
+    is_suitable((old @lanes)[result.0], truck, now)
+  }
+
+  spec no_pull_up_helps = every lane in old @lanes { lane.feet_after_pull_up(now) < truck.length }
   claim fails
-    == ((every lane in old @lanes { lane.free_feet(now) < hold.truck.length })
-      or match (old self).place_of(hold.truck.name) {
+    == ((is_full and (waits_until is none or no_pull_up_helps))
+      or match (old self).place_of(truck.name) {
         :parked(..) => true
         :held(at, index) => now < (old @lanes)[at].holds[index].expires
         :nowhere => false
       })
 
-  truck = hold.truck
   match @place_of(truck.name) {
     :parked(at, _) => fail Refusal.already_parked(truck.name, @lanes[at].name)
     :held(at, index) => if @lanes[at].holds[index].is_live(now) {
@@ -234,14 +252,21 @@ pub fn Lot.hold(edit self, hold: Hold, now: Moment) -> Int {
     :nowhere => {}
   }
 
-  best = Survey(@lanes, now).best_lane(truck) else fail Refusal.no_room(truck.name, truck.length)
-  @send(hold, best, now)
-  best
+  (to, hold) = if Survey(@lanes, now).best_lane(truck) is some(best) {
+    (best, Hold { truck, expires })
+  } else {
+    best = lane_to_wait_for(@lanes, truck, now) else fail Refusal.no_room(truck.name, truck.length)
+    until = waits_until else fail Refusal.only_by_waiting(truck, @lanes[best], now)
+    (best, Hold { truck, expires: until, waiting: true })
+  }
+
+  @send(hold, to, now)
+  (to, hold)
 }
 
 // Gives a truck a hold in one lane, in place of any that it had.
 fn Lot.send(edit self, hold: Hold, to: Int, now: Moment) {
-  proved require 0 <= to < @lanes.size and hold.truck.length <= @lanes[to].free_feet(now)
+  proved require 0 <= to < @lanes.size and @lanes[to].can_promise(hold, now)
   proved require @place_of(hold.truck.name) is not :parked(..)
   proved require every other in @lanes[to].on_the_way(now) { other.truck.name != hold.truck.name }
   claim @is_after_sending(old self, hold, to, now)

@@ -13,7 +13,7 @@ fn take_step(edit lot: Lot, step: Step, now: Moment) {
   match step {
     :hold(plate, tens, stay) => {
       truck = Truck { name: named(plate.name), length: tens * 10, departs: now + 1h * stay }
-      _ = lot.hold(Hold { truck, expires }, now)
+      _ = lot.hold(truck, expires, none, now)
     }
     :park(plate, lane) => _ = lot.park(named(plate.name), named("{lane}"))
     :found(plate, lane, given, ahead_of) => {

@@ -18,6 +18,7 @@ claim never uses storage.save_lane except [storage.change]
 claim before io.write_stdout(_) { io.sync called }
 
 const hold_time = "15m"
+const waiting_time = "30m"
 
 // Parks trucks nose to tail, by departure time, in lanes that several gates share.
 data Options {
@@ -26,7 +27,8 @@ data Options {
 }
 
 type Command =
-  | hold(truck: Name, feet: Feet, departure: Text, Grace)  // choose a lane, and hold a place in it
+  // choose a lane, and hold a place in it
+  | hold(truck: Name, feet: Feet, departure: Text, Booking)
   | park(truck: Name, lane: Name)  // confirm that a truck has parked
   | found(truck: Name, lane: Name, Sighting)  // record a truck where it really stands
   | replan(truck: Name, departure: Text, Grace)  // change a truck's departure
@@ -38,6 +40,11 @@ type Command =
   | add_lane(lane: Name, feet: Feet)  // add an empty lane
   | remove_lane(lane: Name)  // remove an empty lane
   | show  // list the lanes and their trucks
+
+data Booking {
+  until: Text?,     // when the hold expires (15m by default, or 30m if the truck has to wait)
+  make_room: Bool,  // if no lane has the free feet, wait at the gate for one to pull up
+}
 
 data Grace {
   until: Text = hold_time,  // when a new hold expires
@@ -54,6 +61,7 @@ data Leaving {
 }
 
 Options is cli.Cli { lot as "--lot FOLDER", command as "COMMAND" }
+Booking is cli.Cli { until as "--until TIME" }
 Grace is cli.Cli { until as "--until TIME" }
 
 Sighting is cli.Cli {
@@ -72,10 +80,10 @@ table Exit    | code: u8 {
 // Carries out the command, and returns what to print.
 fn run(command: Command, folder: Path, local: Zone) -> Text {
   match command {
-    :hold(name, length, departure, grace) => storage.change(folder, (edit lot, now) => {
+    :hold(name, length, departure, booking) => storage.change(folder, (edit lot, now) => {
       truck = Truck { name, length, departs: times.departure(departure, now, local) }
-      hold = Hold { truck, expires: times.expiry(grace.until, now, local) }
-      at = lot.hold(hold, now)
+      expires = times.expiry(booking.until else hold_time, now, local)
+      (at, hold) = lot.hold(truck, expires, booking.waits_until(now, local), now)
       sent_to(at, hold, lot, now, local)
     })
     :park(truck, lane) => storage.change(folder, (edit lot, now) => {
@@ -129,6 +137,10 @@ fn run(command: Command, folder: Path, local: Zone) -> Text {
     })
     :show => wording.overview(storage.view(folder), Clock.now(), local)
   }
+}
+
+fn Booking.waits_until(self, now: Moment, local: Zone) -> Moment? {
+  if @make_room { times.expiry(@until else waiting_time, now, local) } else { none }
 }
 
 fn Sighting.details(self, now: Moment, local: Zone) -> Details? {

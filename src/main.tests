@@ -58,6 +58,7 @@ test "a wrong command line is refused" with scenarios {
 test "the help lists the commands" with scenarios {
   with_lot(() => {
     expect ok("--help").contains(each("hold TRUCK FEET DEPARTURE", "found TRUCK LANE"))
+    expect ok("hold --help").contains("--make-room")
   })
 }
 
@@ -708,6 +709,103 @@ test "an ordinary hold is saved as it was before holds could wait" with scenario
   with_lot(() => {
     _ = ok("hold X 70 06:00")
     expect read_file("lot/A.lane") is some(saved) and not saved.contains("waiting")
+  })
+}
+
+test "room is made when the lot only looks full" with scenarios {
+  with_lot(() => {
+    write_lane("A", 285, [truck_json("P", 70, 6), truck_json("Q", 70, 7)], stranded: 140)
+    write_lane("B", 375, [truck_json("R", 70, 9)], stranded: 300)
+    until = "--until 2099-01-08T22:00Z"
+    expect_failure(
+      "--lot lot hold Y 70 2099-01-09T10:00Z {until}",
+      1,
+      "no lane has 70 ft free for Y. With --make-room, it can wait for lane B, if you wake R to pull up",
+    )
+    expect ok("--lot lot hold Y 70 2099-01-09T10:00Z {until} --make-room") == """
+      Y waits for lane B. It leaves 2099-01-09 10:00 UTC.
+      The place is held until 2099-01-08 22:00 UTC.
+      Now, in lane B, wake R to pull up and let in Y.
+
+      """
+    expect ok("--lot lot hold X 75 2099-01-09T08:00Z {until} --make-room") == """
+      X waits for lane A. It leaves 2099-01-09 08:00 UTC.
+      The place is held until 2099-01-08 22:00 UTC.
+      Now, in lane A, wake P, Q to pull up and let in X.
+
+      """
+    outcome = run_command("--lot lot park X A")
+    expect (outcome.exit_code, outcome.stdout) == (1, "") and outcome.stderr.contains("pull-up")
+    expect ok("--lot lot show") == """
+      Lane A: 0 of 285 ft free, and 70 ft more if its drivers pull up
+        P  70 ft  leaves 2099-01-09 06:00 UTC  parked
+        Q  70 ft  leaves 2099-01-09 07:00 UTC  parked
+        X  75 ft  leaves 2099-01-09 08:00 UTC  waiting until 2099-01-08 22:00 UTC
+      Lane B: 0 of 375 ft free, and 235 ft more if its drivers pull up
+        R  70 ft  leaves 2099-01-09 09:00 UTC  parked
+        Y  70 ft  leaves 2099-01-09 10:00 UTC  waiting until 2099-01-08 22:00 UTC
+
+      """
+    expect ok("--lot lot pull-up A") == """
+      Lane A: 70 of 285 ft free
+      Send X to lane A. It leaves 2099-01-09 08:00 UTC.
+      The place is held until 2099-01-08 22:00 UTC.
+
+      """
+    expect ok("--lot lot reroute Y {until}") == """
+      Send Y to lane A. It leaves 2099-01-09 10:00 UTC.
+      The place is held until 2099-01-08 22:00 UTC.
+
+      """
+  })
+}
+
+test "a waiting hold joins the back of its lane, and ends the expired holds there" with scenarios {
+  with_lot(() => {
+    _ = ok("remove-lane B")
+    holds = [hold_json(truck_json("H", 70, 13)), hold_json(truck_json("L", 70, 14), 2026)]
+    write_lane("A", 300, [truck_json("P", 70, 12)], holds, stranded: 75)
+    expect ok("--lot lot hold N 160 2099-01-09T08:00Z --until 2099-01-08T22:00Z --make-room") == """
+      N waits for lane A. It leaves 2099-01-09 08:00 UTC.
+      The place is held until 2099-01-08 22:00 UTC.
+      Now, in lane A, wake P, H (on its way) to pull up and let in N.
+      By 2099-01-09 08:00 UTC, in lane A, wake P, H (on its way) to let out N (on its way).
+
+      """
+    expect run_command("park L A").exit_code == 1
+    _ = ok("park H A")
+  })
+}
+
+test "--make-room makes no difference if any lane has the free feet, even an unsuitable one"
+    with scenarios {
+  with_lot(() => {
+    write_lane("A", 150, [truck_json("P", 40, 5)], stranded: 100)
+    write_lane("B", 220, [truck_json("Q", 40, 9)], stranded: 110)
+    expect ok("hold X 70 2099-01-09T06:00 {each("", "--make-room")}") == """
+      Send X to lane B. It leaves 2099-01-09 06:00 UTC.
+      The place is held until 2027-01-08 21:15 UTC.
+      By 2099-01-09 06:00 UTC, in lane B, wake Q to let out X (on its way).
+
+      """
+  })
+}
+
+test "a truck waits for 30 minutes, and only --make-room adds another behind it" with scenarios {
+  with_lot(() => {
+    _ = ok("remove-lane B")
+    write_lane("A", 150, [truck_json("P", 40, 5)], stranded: 60)
+    expect ok("hold X 70 06:00 --make-room").contains("is held until 2027-01-08 21:30 UTC.")
+    expect_failure("hold X 10 06:00 --make-room", 1, "X already has a hold in lane A")
+    expect_failure("hold P 10 06:00 --make-room", 1, "P is already parked in lane A")
+    expect_failure("hold Y 41 06:00 {each("", "--make-room")}", 1, "no lane has 41 ft free for Y")
+    advice = "no lane has 40 ft free for Y. With --make-room, it can wait for lane A"
+    expect_failure("hold Y 40 06:00", 1, "{advice}, if you wake P to pull up")
+    _ = ok("leave P")
+    expect_failure("hold Y 40 06:00", 1, "{advice}, with nobody to wake")
+    expect ok("hold Y 40 06:00 --make-room").ends_with("use `pull-up A` to let in X, Y.\n")
+    move_clock(31m)
+    expect ok("hold X 150 06:00").starts_with("Send X to lane A.")
   })
 }
 

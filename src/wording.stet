@@ -14,6 +14,8 @@ pub fn refusal(reason: Refusal) -> Text {
     :no_such_lane(lane) => "there's no lane {lane}"
     :lane_in_use(lane) => "lane {lane} has trucks in it or on their way to it"
     :no_room(truck, length) => "no lane has {length} ft free for {truck}"
+    :only_by_waiting(truck, lane, now) =>
+      "{refusal(:no_room(truck.name, truck.length))}. {suggest_waiting(lane, now)}"
     :already_parked(truck, lane) => "{truck} is already parked in lane {lane}"
     :already_held(truck, lane) => "{truck} already has a hold in lane {lane}"
     :held_elsewhere(truck, lane, asked) =>
@@ -46,6 +48,17 @@ fn suggest_found(truck: Name, lane: Name) -> Text {
   "If it's standing in lane {lane}, use `found {truck} {lane}`"
 }
 
+fn suggest_waiting(lane: Lane, now: Moment) -> Text {
+  drivers = mentions(waking.to_pull_up(lane, now), lane, now)
+  waking_them = if drivers.is_empty() {
+    "with nobody to wake"
+  } else {
+    "if you wake {drivers} to pull up"
+  }
+
+  "With --make-room, it can wait for lane {lane.name}, {waking_them}"
+}
+
 // Says what takes up the lane's room, so that the gate can free some.
 fn shortage(truck: Truck, lane: Lane, now: Moment) -> Text {
   var text =
@@ -58,7 +71,8 @@ fn shortage(truck: Truck, lane: Lane, now: Moment) -> Text {
 
 pub fn directions(hold: Hold, lane: Lane, local: Zone) -> Text {
   truck = hold.truck
-  "Send {truck.name} to lane {lane.name}. It leaves {times.show(truck.departs, local)}.\n"
+  order = if hold.waiting { "{truck.name} waits for" } else { "Send {truck.name} to" }
+  "{order} lane {lane.name}. It leaves {times.show(truck.departs, local)}.\n"
     + "The place is held until {times.show(hold.expires, local)}.\n"
 }
 
