@@ -1,5 +1,5 @@
 // Compares a Lot with a plain model of the asphalt, over many random nights.
-import ./model { Event, Model, Step, hold_hours, lane_feet }
+import ./model { Event, Model, Plate, Stay, Step, Tens, crowded_night, hold_hours, lane_feet }
 import ./samples { hour, named }
 import ./waking
 
@@ -11,9 +11,9 @@ fn is_allowed(action: fn() fails Refusal) -> Bool {
 fn take_step(edit lot: Lot, step: Step, now: Moment) {
   expires = now + 1h * hold_hours
   match step {
-    :hold(plate, tens, stay) => {
+    :hold(plate, tens, stay) | :make_room(plate, tens, stay) => {
       truck = Truck { name: named(plate.name), length: tens * 10, departs: now + 1h * stay }
-      _ = lot.hold(truck, expires, none, now)
+      _ = lot.hold(truck, expires, if step is :make_room(..) { expires } else { none }, now)
     }
     :park(plate, lane) => _ = lot.park(named(plate.name), named("{lane}"))
     :found(plate, lane, given, ahead_of) => {
@@ -37,29 +37,45 @@ fn expect_agreement(lot: Lot, model: Model) {
   for at, lane in lot.lanes {
     queue = model.queue(at)
     expect lane.room(now) == model.free(at)
+    expect lane.room_after_pull_up(now) == model.free_after_pull_up(at)
     expect lane.line(now).map(truck => (truck.name, truck.departs))
       == queue.map(rig => (rig.name, hour(rig.leaves)))
     expect waking.calls(lane, now)
         .flat_map(call => call.in_the_way.map(truck => (call.leaving.name, truck.name)))
       == queue.flat_map(rig => model.blockers(rig).map(other => (rig.name, other.name)))
     holders = model.holders(at)
-    expect lane.holds.map(hold => hold.truck.name) == holders.map(rig => rig.name)
+    expect lane.holds.map(hold => (hold.truck.name, hold.waiting, hold.expires))
+      == holders.map(rig => (rig.name, rig.at_gate, hour(rig.expires)))
     for index, rig in holders {
       expect survey.better_lane(at, index) == model.better_lane(rig)
     }
 
     // If every driver with a hold turned up, even the late ones, nobody would stick out of the
-    // lane.
+    // lane. Those who wait can only turn up after a pull-up.
     tail = model.parked(at).last()?.tail else 0
-    expect tail + lane.holds.sum(hold => hold.truck.length) <= lane_feet[at]
+    expect tail + lane.holds.filter(hold => not hold.waiting).sum(hold => hold.truck.length)
+      <= lane_feet[at]
+    expect model.parked(at).sum(rig => rig.feet) + lane.holds.sum(hold => hold.truck.length)
+      <= lane_feet[at]
+  }
+}
+
+fn compare_with_model(night: [Step]) {
+  var lot = Lot([]), model = Model {}
+  for at, feet in lane_feet { lot.add_lane(named("{at}"), feet) }
+  for step in night {
+    expect is_allowed(() => take_step(edit lot, step, hour(model.now))) == model.apply(step)
+    expect_agreement(lot, model)
   }
 }
 
 test "a lot agrees with the model" (evening: [Event; 40], rest: List<Event>) {
-  var lot = Lot([]), model = Model {}
-  for at, feet in lane_feet { lot.add_lane(named("{at}"), feet) }
-  for step in (evening[..] + rest).flat_map(event => event.steps()) {
-    expect is_allowed(() => take_step(edit lot, step, hour(model.now))) == model.apply(step)
-    expect_agreement(lot, model)
-  }
+  compare_with_model((evening[..] + rest).flat_map(event => event.steps()))
+}
+
+test "a lot that only looks full agrees with the model" (
+  arrivals: [(Plate, Tens, Stay); 5],
+  events: [Event; 25],
+) {
+  compare_with_model(crowded_night(arrivals, events))
 }

@@ -4,7 +4,7 @@ import server/scenarios {
   CommandResult, check_all_or_nothing, check_concurrent, move_clock, power_loss, read_file,
   run_command, set_disk_fault, write_file,
 }
-import ./model { Event, Model, Rig, Step, hold_hours, lane_feet }
+import ./model { Event, Model, Plate, Rig, Stay, Step, Tens, crowded_night, hold_hours, lane_feet }
 
 // Runs a scene on a machine whose lot has lanes A and B, of 150 and 220 ft, at 21:00.
 fn with_lot(scene: fn()) {
@@ -969,6 +969,7 @@ fn typed(step: Step, now: Int) -> Text? {
   until = "--until {clock_at(now + hold_hours)}"
   match step {
     :hold(plate, tens, stay) => "hold {plate} {tens * 10} {stay}h {until}"
+    :make_room(plate, tens, stay) => "hold {plate} {tens * 10} {stay}h {until} --make-room"
     :park(plate, lane) => "park {plate} {lane}"
     :found(plate, lane, given, ahead_of) => {
       var arguments = "found {plate} {lane}"
@@ -992,6 +993,19 @@ fn Model.mention(self, rig: Rig) -> Text {
 
 fn Model.wake_list(self, lanes: [Int]) -> Text {
   var text = ""
+  for lane in lanes {
+    waiting = @waiting(lane).map(rig => "{rig.name}").join(", ")
+    if waiting.is_empty() { continue }
+    drivers = @pulling_up(lane).map(rig => @mention(rig)).join(", ")
+    task = if drivers.is_empty() {
+      "use `pull-up {lane}` to"
+    } else {
+      "wake {drivers} to pull up and"
+    }
+
+    text += "Now, in lane {lane}, {task} let in {waiting}.\n"
+  }
+
   for rig in lanes.flat_map(lane => @queue(lane)).sorted_by(rig => rig.leaves) {
     drivers = @blockers(rig).map(other => @mention(other)).join(", ")
     if drivers.is_empty() { continue }
@@ -1012,12 +1026,14 @@ fn Model.wake_list(self, lanes: [Int]) -> Text {
 fn expect_reply(reply: Str, step: Step, model: Model) {
   plate = match step {
     :hold(plate, _, _) | :park(plate, _) | :replan(plate, _) | :reroute(plate) => plate
-    :found(plate, _, _, _) => plate
+    :found(plate, _, _, _) | :make_room(plate, _, _) => plate
     else => return
   }
 
   rig = model.rigs.first_where(rig => rig.name == Name.read(plate.name)) else panic("it's here")
-  if step is :hold(..) | :reroute(_) or reply.contains("Send") {
+  if step is :make_room(..) and rig.at_gate {
+    expect reply.starts_with("{rig.name} waits for lane {rig.lane}.")
+  } else if step is :hold(..) | :make_room(..) | :reroute(_) or reply.contains("Send") {
     expect reply.contains("Send {rig.name} to lane {rig.lane}.")
   }
 
@@ -1025,19 +1041,19 @@ fn expect_reply(reply: Str, step: Step, model: Model) {
     expect reply.starts_with("{rig.name} is parked in lane {rig.lane}.\n")
   }
 
-  calls = reply.lines().filter(line => line.starts_with("By ") or line.starts_with("Lane "))
+  calls =
+    reply.lines().filter(line => ["Now, ", "By ", "Lane "].any(word => line.starts_with(word)))
   expect calls == model.wake_list([rig.lane]).lines()
 }
 
-test "the commands and their files agree with the model" (night: [Event; 30]) with scenarios {
-  set_time_limit(120s)
+fn compare_with_model(night: [Step]) {
   scenarios.run(main, autostart: false, settings: ["NOSETAIL_LOT=lot", "TZ=UTC"], () => {
     midnight = time.parse("{clock_at(0)}:01Z") else panic("that's a time")
     move_clock(midnight - Clock.now())
     for lane, feet in lane_feet { _ = ok("add-lane {lane} {feet}") }
 
     var model = Model {}
-    for step in night.flat_map(event => event.steps()) {
+    for step in night {
       is_allowed = model.apply(step)
       if typed(step, model.now) is some(arguments) {
         outcome = run_command(arguments)
@@ -1052,8 +1068,23 @@ test "the commands and their files agree with the model" (night: [Event; 30]) wi
       expect ok("wake") == if calls.is_empty() { "Nobody needs to be woken.\n" } else { calls }
       shown = ok("show")
       for lane, feet in lane_feet {
-        expect shown.contains("Lane {lane}: {model.free(lane)} of {feet} ft free")
+        more = model.free_after_pull_up(lane) - model.free(lane)
+        rest = if more == 0 { "" } else { ", and {more} ft more if its drivers pull up" }
+        expect shown.contains("Lane {lane}: {model.free(lane)} of {feet} ft free{rest}\n")
       }
     }
   })
+}
+
+test "the commands and their files agree with the model" (night: [Event; 30]) with scenarios {
+  set_time_limit(120s)
+  compare_with_model(night.flat_map(event => event.steps()))
+}
+
+test "the commands agree with the model when the lot only looks full" (
+  arrivals: [(Plate, Tens, Stay); 5],
+  events: [Event; 12],
+) with scenarios {
+  set_time_limit(120s)
+  compare_with_model(crowded_night(arrivals, events))
 }

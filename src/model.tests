@@ -9,6 +9,7 @@ pub type LaneNumber = Int where 0 <= it <= 2
 
 pub type Step =
   | hold(Plate, Tens, Stay)
+  | make_room(Plate, Tens, Stay)
   | park(Plate, LaneNumber)
   | found(Plate, LaneNumber, (Tens, Stay)?, ahead_of: Plate?)
   | replan(Plate, Stay)
@@ -22,7 +23,15 @@ pub const lane_feet = [100, 150, 220]
 pub const hold_hours = 2
 
 // `tail` is how far from the lane's front the truck really ends, or none until it has parked.
-pub data Rig { name: Name, lane: Int, feet: Int, leaves: Int, expires: Int, tail: Int? = none }
+pub data Rig {
+  name: Name,
+  lane: Int,
+  feet: Int,
+  leaves: Int,
+  expires: Int,
+  tail: Int? = none,
+  at_gate: Bool = false,
+}
 
 pub data Model {
   now: Int = 0,
@@ -42,8 +51,21 @@ pub fn Model.coming(self, lane: Int) -> List<Rig> {
 
 pub fn Model.queue(self, lane: Int) -> List<Rig> { @parked(lane) + @coming(lane) }
 
+pub fn Model.waiting(self, lane: Int) -> List<Rig> { @coming(lane).filter(rig => rig.at_gate) }
+
+pub fn Model.pulling_up(self, lane: Int) -> List<Rig> {
+  @queue(lane).filter(rig => not rig.at_gate)
+}
+
+pub fn Model.free_after_pull_up(self, lane: Int) -> Int {
+  var after = copy self
+  after.pull_up(lane)
+  after.free(lane)
+}
+
 pub fn Model.free(self, lane: Int) -> Int {
   if @queue(lane).is_empty() { return lane_feet[lane] }
+  if not @waiting(lane).is_empty() { return 0 }
   lane_feet[lane] - @used[lane] - @coming(lane).sum(rig => rig.feet)
 }
 
@@ -63,25 +85,46 @@ fn Model.best(self, feet: Int, leaves: Int) -> (Int, Int)? {
   (rank.0, rank.4)
 }
 
-fn Model.send(edit self, name: Name, lane: Int, feet: Int, leaves: Int) {
+fn Model.best_to_wait_for(self, feet: Int, leaves: Int) -> Int? {
+  var ranks = List<(Int, Int, Int, Int, Int, Int)>()
+  for lane in 0..3 {
+    left = @free_after_pull_up(lane) - feet
+    departures = @queue(lane).map(rig => rig.leaves)
+    gap = (departures + [@now]).map(other => max(leaves - other, 0)).min() else panic("not empty")
+    drivers = if @waiting(lane).is_empty() { @pulling_up(lane).size } else { 0 }
+    if left >= 0 {
+      ranks.push((departures.count(other => other > leaves), drivers, left * gap, left, gap, lane))
+    }
+  }
+
+  (try ranks.min()).5
+}
+
+fn Model.send(edit self, name: Name, lane: Int, feet: Int, leaves: Int, at_gate: Bool = false) {
   if @queue(lane).is_empty() { @used[lane] = 0 }
   now = @now
   @rigs.retain(rig => rig.name != name)
   @rigs.retain(rig => rig.lane != lane or rig.tail is not none or rig.expires > now)
-  @rigs.push(Rig { name, lane, feet, leaves, expires: now + hold_hours })
+  @rigs.push(Rig { name, lane, feet, leaves, expires: now + hold_hours, at_gate })
 }
 
 // Each of these returns whether the step is allowed.
-fn Model.hold(edit self, name: Name, feet: Int, leaves: Int) -> Bool {
+fn Model.hold(edit self, name: Name, feet: Int, leaves: Int, may_wait: Bool) -> Bool {
   if any lane in 0..3 { @queue(lane).any(rig => rig.name == name) } { return false }
-  (_, lane) = @best(feet, leaves) else return false
-  @send(name, lane, feet, leaves)
+  if @best(feet, leaves) is some((_, lane)) {
+    @send(name, lane, feet, leaves)
+  } else if may_wait and @best_to_wait_for(feet, leaves) is some(lane) {
+    @send(name, lane, feet, leaves, at_gate: true)
+  } else {
+    return false
+  }
+
   true
 }
 
 fn Model.park(edit self, name: Name, lane: Int) -> Bool {
   at = @find(name) else return false
-  if @rigs[at].lane != lane or @rigs[at].tail is not none { return false }
+  if @rigs[at].lane != lane or @rigs[at].tail is not none or @rigs[at].at_gate { return false }
   rig = @rigs.remove(at)
   ahead = @parked(lane).last()?.tail else 0
   @rigs.push(Rig { ..rig, tail: ahead + rig.feet })
@@ -101,6 +144,7 @@ fn Model.found(edit self, name: Name, lane: Int, given: (Tens, Stay)?, next: Nam
     else => return false
   }
 
+  if known is some(rig) and rig.lane == lane and rig.at_gate { return false }
   if known?.lane != lane {
     if feet > @free(lane) { return false }
     _ = @leave(name, woken: true)
@@ -136,7 +180,7 @@ pub fn Model.better_lane(self, rig: Rig) -> Int? {
   sent_earlier = holders[..try holders.find(rig)].filter(other => other.expires > @now)
   is_blocked = (@parked(rig.lane) + sent_earlier).any(other => other.leaves > rig.leaves)
   (woken, lane) = try @best(rig.feet, rig.leaves)
-  if is_blocked and woken == 0 { lane } else { none }
+  if (is_blocked or @waiting(rig.lane).has(rig)) and woken == 0 { lane } else { none }
 }
 
 fn Model.reroute(edit self, name: Name) -> Bool {
@@ -163,10 +207,13 @@ fn Model.leave(edit self, name: Name, woken: Bool) -> Bool {
   true
 }
 
+// A live hold has about an hour left at least, so none has to be made longer.
 fn Model.pull_up(edit self, lane: Int) {
   var tail = 0
   for edit rig in @rigs {
-    if rig.lane != lane or rig.tail is none { continue }
+    if rig.lane != lane { continue }
+    rig.at_gate = false
+    if rig.tail is none { continue }
     tail += rig.feet
     rig.tail = tail
   }
@@ -194,7 +241,8 @@ pub fn Model.holders(self, lane: Int) -> List<Rig> {
 // Takes the step if it's allowed, and returns whether it was.
 pub fn Model.apply(edit self, step: Step) -> Bool {
   match step {
-    :hold(plate, tens, stay) => return @hold(named(plate.name), tens * 10, @now + stay)
+    :hold(plate, tens, stay) => return @hold(named(plate.name), tens * 10, @now + stay, false)
+    :make_room(plate, tens, stay) => return @hold(named(plate.name), tens * 10, @now + stay, true)
     :park(plate, lane) => return @park(named(plate.name), lane)
     :found(plate, lane, given, ahead_of) =>
       return @found(named(plate.name), lane, given, ahead_of.map(other => named(other.name)))
@@ -230,4 +278,26 @@ pub fn Event.steps(self) -> List<Step> {
       :found(plate, 2, given, other),
     ]
   }
+}
+
+// Trucks seldom have to wait on a night that begins with empty lanes. These steps leave one truck
+// at the back of each lane, and at most 30 ft free behind it.
+const stranding: List<Step> = [
+  :found(:a, 0, (6, 1), none),
+  :found(:b, 0, (3, 4), none),
+  :leave(:a, false),
+  :found(:a, 1, (8, 1), none),
+  :found(:c, 1, (4, 2), none),
+  :leave(:a, false),
+  :found(:a, 2, (8, 1), none),
+  :found(:e, 2, (8, 1), none),
+  :found(:d, 2, (3, 3), none),
+  :leave(:a, false),
+  :leave(:e, false),
+]
+
+pub fn crowded_night(arrivals: [(Plate, Tens, Stay)], events: [Event]) -> List<Step> {
+  stranding
+    + arrivals.map(((plate, tens, stay)) => Step.make_room(plate, tens, stay))
+    + events.flat_map(event => event.steps())
 }
