@@ -936,6 +936,48 @@ test "whatever fails, a found truck has its old place or its new one" with scena
   with_mixed_up_lot(() => check_all_or_nothing(finding.arguments, reads: ["show"]))
 }
 
+// X waits for lane A, which would have 40 ft to spare after a pull-up. LATE's hold in lane B has
+// expired, and only a pull-up would make room there for more than 30 ft.
+fn with_stranded_lot(scene: fn()) {
+  with_lot(() => {
+    write_lane("A", 150, [truck_json("P", 40, 5)], [waiting_json(truck_json("X", 70, 6))], 60)
+    write_lane(
+      "B",
+      220,
+      [truck_json("Q", 90, 5)],
+      [hold_json(truck_json("LATE", 30, 6), 2026)],
+      100,
+    )
+    scene()
+  })
+}
+
+table Making | arguments: Str {
+  wait       | "hold N 100 06:00 --until 22:00 --make-room"
+  wait_again | "hold LATE 40 2099-01-09T06:00 --until 22:00 --make-room"
+  pull_up    | "pull-up A"
+}
+
+test "room is made while another gate wants it" with scenarios {
+  making = each(Making.all).arguments
+  rival = each(
+    "hold R 100 06:00 --until 22:00 --make-room",
+    "hold R 40 06:00 --until 22:00",
+    "park X A",
+    "park LATE B",
+  )
+  (first, second) = each((making, rival), (rival, making))
+  with_stranded_lot(() => check_concurrent(first, second, reads: ["show"], busy: ["still locked"]))
+}
+
+test "whatever fails, a truck starts or stops waiting wholly or not at all" with scenarios {
+  arguments = each(Making.all.map(making => making.arguments) + ["reroute X --until 22:00"])
+  with_stranded_lot(() => {
+    if arguments.starts_with("reroute") { _ = ok("pull-up B") }
+    check_all_or_nothing(arguments, reads: ["show"])
+  })
+}
+
 test "a hold that `show` lists after a failed save survives a power cut" with scenarios {
   with_lot(() => {
     set_disk_fault(:error_after(each(0..12)), optional: true)

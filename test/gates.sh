@@ -37,6 +37,31 @@ expect "sightings recorded" "$(cat seen.* | grep -c 'is parked in lane')" 16
 expect "places" "$(gate show | awk '/leaves/ { print $1, $NF }' | sort | paste -sd " ")" \
   "T1 parked T2 parked T3 parked T4 parked"
 
+# Twenty gates race for the stranded room of two lanes, and half of them may wait for it.
+export NOSETAIL_LOT=stranded
+for lane in A B; do
+  gate add-lane $lane 300
+  gate found "GONE$lane" $lane --feet 220 --leaves 1h
+  gate found "IN$lane" $lane --feet 70 --leaves 2h
+  gate leave "GONE$lane"
+done > /dev/null
+for n in $(seq 10); do
+  gate hold "W$n" 70 8h --make-room > "waits.$n" 2>&1 &
+  gate hold "T$n" 70 8h > "waits.plain$n" 2>&1 &
+done
+wait
+sed -n 's/^\(.*\) waits for lane \(.\)\..*/\1 \2/p' waits.* | sort > waiting_trucks
+expect "trucks waiting" "$(wc -l < waiting_trucks)" 6
+expect "trucks with no room" "$(cat waits.* | grep -c 'no lane has 70 ft free')" 14
+
+# Others try to take that room as the lanes pull up, but it goes to those who waited.
+for lane in A B; do gate pull-up $lane > "pulled.$lane" & done
+for n in $(seq 10); do gate hold "T$n" 70 8h --make-room > "pulled.$n" 2>&1 & done
+wait
+expect "trucks let in" "$(sed -n 's/^Send \(.*\) to lane \(.\)\..*/\1 \2/p' pulled.* | sort)" \
+  "$(cat waiting_trucks)"
+expect "lanes filled" "$(gate show | grep -c ': 20 of 300 ft free$')" 2
+
 # A gate waits for the lock, and sees that a hold expired while it waited.
 export NOSETAIL_LOT=waiting
 gate add-lane A 70 > /dev/null

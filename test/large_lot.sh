@@ -4,26 +4,31 @@
 set -eu
 export NOSETAIL_LOT=lot TZ=UTC
 
-mkdir lot
-awk '
-function truck(lane, n) {
-  return sprintf("{\"name\":\"L%dN%d\",\"length\":70,\"departs\":\"2999-01-01T%02d:00:00Z\"}",
-    lane, n, 20 - n)
-}
-BEGIN {
-  for (lane = 1; lane <= 1000; lane++) {
-    file = "lot/" lane ".lane"
-    printf "{\"name\":\"%d\",\"length\":800,\"stranded\":0,\"parked\":[", lane > file
-    for (n = 1; n <= 7; n++) printf "%s%s", (n > 1 ? "," : ""), truck(lane, n) > file
-    printf "],\"holds\":[" > file
-    for (n = 8; n <= 10; n++) {
-      printf "%s{\"truck\":%s,", (n > 8 ? "," : ""), truck(lane, n) > file
-      printf "\"expires\":\"2999-01-01T00:00:00Z\"}" > file
-    }
-    print "]}" > file
-    close(file)
+# Takes each lane's stranded feet, and any more JSON for its holds.
+write_lanes() {
+  awk -v stranded="$1" -v extra="$2" '
+  function truck(lane, n) {
+    return sprintf("{\"name\":\"L%dN%d\",\"length\":70,\"departs\":\"2999-01-01T%02d:00:00Z\"}",
+      lane, n, 20 - n)
   }
-}'
+  BEGIN {
+    for (lane = 1; lane <= 1000; lane++) {
+      file = "lot/" lane ".lane"
+      printf "{\"name\":\"%d\",\"length\":800,\"stranded\":%d,\"parked\":[", lane, stranded > file
+      for (n = 1; n <= 7; n++) printf "%s%s", (n > 1 ? "," : ""), truck(lane, n) > file
+      printf "],\"holds\":[" > file
+      for (n = 8; n <= 10; n++) {
+        printf "%s{%s\"truck\":%s,", (n > 8 ? "," : ""), extra, truck(lane, n) > file
+        printf "\"expires\":\"2999-01-01T00:00:00Z\"}" > file
+      }
+      print "]}" > file
+      close(file)
+    }
+  }'
+}
+
+mkdir lot
+write_lanes 0 ''
 
 # A command gets 2 seconds of processor time, which a busy machine doesn't use up as it would real
 # time. The slowest needs about a tenth of a second.
@@ -55,3 +60,22 @@ gate found L5N7 5 --ahead-of L5N1
 gate found STRANGER 6 --feet 100 --leaves 8h
 gate show
 test "$(grep -c 'parked$' out)" -eq 7001
+
+# The same lot, but it only looks full: every hold is waiting, and all the other room is stranded.
+rm lot/*.lane
+write_lanes 310 '"waiting":true,'
+gate wake
+test "$(grep -c '^Now, in lane' out)" -eq 1000
+if gate hold NEW 100 8h 2> refusal; then exit 1; fi
+grep -q 'With --make-room, it can wait for lane 1,' refusal
+gate hold NEW 100 8h --make-room
+grep -q 'NEW waits for lane 1\.' out
+gate pull-up 1
+test "$(grep -c '^Send' out)" -eq 4
+gate add-lane SPARE 70
+gate wake
+test "$(grep -c '^Lane SPARE would suit' out)" -eq 3000
+gate reroute L2N8
+grep -q 'Send L2N8 to lane SPARE' out
+gate show
+test "$(grep -c 'waiting until' out)" -eq 2996
