@@ -112,7 +112,7 @@ proof fn rank_follows_the_rules(opening: Opening, lane: Lane, truck: Truck, now:
 // How many more drivers would have to be woken to pull up, if a truck waited for this lane.
 spec fn pull_up_wakings(lane: Lane, now: Moment) -> Int {
   if lane.is_awaited(now) { return 0 }
-  lane.parked.size + lane.holds.count(hold => now < hold.expires and not hold.waiting)
+  lane.parked.size + lane.on_the_way(now).size
 }
 
 spec fn waste_after_pull_up(lane: Lane, truck: Truck, now: Moment) -> Int {

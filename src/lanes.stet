@@ -47,6 +47,14 @@ pub type Lane {
   claim every method except [depart, pull_up] {
     (old @parked).is_empty() or @occupied_feet() >= (old self).occupied_feet()
   }
+  // No hold starts waiting once it's been given, and only a pull-up ends its wait.
+  claim every method except [promise, pull_up] {
+    every hold in @holds {
+      any was in old @holds {
+        was.truck.name == hold.truck.name and was.waiting == hold.waiting
+      }
+    }
+  }
 
 pub Lane is Json { is_saved = true }
 
@@ -87,6 +95,16 @@ pub spec fn Lane.keeps_parked(self, was: Lane) -> Bool {
   was.parked.size <= @parked.size and every at, truck in was.parked {
     @parked[at].name == truck.name and @parked[at].length == truck.length
   }
+}
+
+pub spec fn Lane.has_truck(self, name: Name) -> Bool {
+  (any truck in @parked { truck.name == name }) or any hold in @holds { hold.truck.name == name }
+}
+
+// Any truck that's new here is waiting.
+pub spec fn Lane.only_adds_waiting(self, was: Lane) -> Bool {
+  (every truck in @parked { was.has_truck(truck.name) })
+    and every hold in @holds { hold.waiting or was.has_truck(hold.truck.name) }
 }
 
 pub spec fn Lane.parked_besides(self, name: Name) -> [Truck] {
@@ -217,6 +235,7 @@ pub spec fn Lane.is_after_parking(self, was: Lane, at: Int) -> Bool {
 pub fn Lane.confirm(edit self, name: Name) -> Bool {
   claim result == (old @holds).any(hold => hold.truck.name == name and not hold.waiting)
   claim result or self == old self
+  claim @only_adds_waiting(old self)
   claim @parked_besides(name) == (old self).parked_besides(name)
   claim every now: Moment {
     @coming_besides(name, now) == (old self).coming_besides(name, now)
@@ -224,6 +243,10 @@ pub fn Lane.confirm(edit self, name: Name) -> Bool {
 
   claim if result {
     any at, hold in old @holds { hold.truck.name == name and @is_after_parking(old self, at) }
+  }
+
+  claim if result and (old self).places(name) == 1 {
+    @holds == (old @holds).filter(hold => hold.truck.name != name)
   }
 
   at = @holds.find_where(hold => hold.truck.name == name and not hold.waiting) else return false
@@ -278,6 +301,7 @@ pub fn Lane.reorder(edit self, truck: Truck, ahead_of: Name?) {
   claim @has_standing(truck, ahead_of)
   claim @parked_besides(truck.name) == (old self).parked_besides(truck.name)
   claim @holds == old @holds and @stranded == old @stranded
+  claim every other in @parked { (old @parked).has(other) }
   claim every name: Name { @places(name) == (old self).places(name) }
 
   spec was = self
@@ -439,4 +463,15 @@ pub fn late_driver_is_refused(take lane: Lane, late: Name, newcomer: Hold, now: 
 
   lane.promise(newcomer, now)
   not lane.confirm(late)
+}
+
+// A truck that waits can't be confirmed before a pull-up, and can be after one, whatever the time.
+pub fn waiting_truck_gets_in(take lane: Lane, name: Name, expires: Moment, now: Moment) -> Bool {
+  require lane.holds.any(hold => hold.truck.name == name)
+  require every hold in lane.holds { hold.truck.name != name or hold.waiting }
+  claim result
+
+  if lane.confirm(name) { return false }
+  _ = lane.pull_up(expires, now)
+  lane.confirm(name)
 }

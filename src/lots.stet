@@ -191,6 +191,13 @@ pub spec fn Lot.keeps_others(self, was: Lot, name: Name, now: Moment) -> Bool {
   }
 }
 
+// A truck that's new to a lane that a live hold waits for can only be waiting too.
+pub spec fn Lot.lets_nobody_cut_in(self, was: Lot, now: Moment) -> Bool {
+  @lanes.size == was.lanes.size and every at, lane in was.lanes {
+    if lane.is_awaited(now) { @lanes[at].only_adds_waiting(lane) }
+  }
+}
+
 // The harm that rule 2 forbids: `park` would take this truck's hold, and it would then stand behind
 // a truck that leaves later, though some lane suits it.
 pub spec fn Lot.is_misdirected(self, name: Name, now: Moment) -> Bool {
@@ -221,6 +228,7 @@ pub fn Lot.hold(
   claim if fails { self == old self }
   claim if succeeds { @is_after_sending(old self, result.1, result.0, now) }
   claim @keeps_others(old self, truck.name, now)
+  claim @lets_nobody_cut_in(old self, now)
   claim if succeeds and not is_full {
     result.1 == Hold { truck, expires } and is_best(old @lanes, result.0, truck, now)
   }
@@ -271,12 +279,22 @@ fn Lot.send(edit self, hold: Hold, to: Int, now: Moment) {
   proved require every other in @lanes[to].on_the_way(now) { other.truck.name != hold.truck.name }
   claim @is_after_sending(old self, hold, to, now)
   claim @keeps_others(old self, hold.truck.name, now)
+  claim @lets_nobody_cut_in(old self, now)
 
   spec was = @lanes
   if @place_of(hold.truck.name) is :held(at, index) { @lanes[at].release(index) }
   prove places(@lanes, hold.truck.name) == 0
   prove @lanes[to].on_the_way(now) == was[to].on_the_way(now)
   @lanes[to].promise(hold, now)
+  proof sending_lets_nobody_cut_in(old self, self, hold, to, now)
+}
+
+proof fn sending_lets_nobody_cut_in(was: Lot, sent: Lot, hold: Hold, to: Int, now: Moment) {
+  require sent.is_after_sending(was, hold, to, now) and was.lanes[to].can_promise(hold, now)
+  claim sent.lets_nobody_cut_in(was, now)
+
+  prove if was.lanes[to].is_awaited(now) { hold.waiting }
+  prove if was.lanes[to].is_awaited(now) { sent.lanes[to].only_adds_waiting(was.lanes[to]) }
 }
 
 // Confirms that a truck has parked, and returns its lane's position. The gate names the lane, since
@@ -371,6 +389,7 @@ pub fn Lot.found(
 
   // Nobody else loses their place or their turn.
   claim @keeps_order_of_others(old self, name, now)
+  claim @lets_nobody_cut_in(old self, now)
 
   // If it took room, no late driver is left with a hold to confirm there.
   claim if succeeds and (old @lanes)[result].places(name) == 0 {
@@ -417,6 +436,7 @@ fn Lot.bring(edit self, truck: Truck, to: Int, now: Moment) {
   claim @is_after_moving(old self, truck.name, to)
   claim @lanes[to].is_after_admitting((old @lanes)[to], truck, now)
   claim @keeps_order_of_others(old self, truck.name, now)
+  claim @lets_nobody_cut_in(old self, now)
 
   match @place_of(truck.name) {
     :parked(at, index) => @lanes[at].depart(index)
@@ -463,6 +483,7 @@ pub fn Lot.replan(
 
   claim if succeeds and result is :moves(to, hold) { is_best(old @lanes, to, hold.truck, now) }
   claim @keeps_others(old self, name, now)
+  claim @lets_nobody_cut_in(old self, now)
 
   // The driver isn't left heading for a place behind a later truck while a lane would suit them.
   claim not @is_misdirected(name, now)
@@ -530,6 +551,7 @@ pub fn Lot.reroute(edit self, name: Name, expires: Moment, now: Moment) -> (Int,
   claim if succeeds { is_suitable((old @lanes)[result.0], result.1.truck, now) }
   claim if succeeds { is_best(old @lanes, result.0, result.1.truck, now) }
   claim @keeps_others(old self, name, now)
+  claim @lets_nobody_cut_in(old self, now)
   claim not @is_misdirected(name, now)
 
   :held(at, index) = @place_of(name) else fail Refusal.no_better_lane(name)

@@ -60,7 +60,8 @@ pub fn calls(lane: Lane, now: Moment) -> List<WakeCall> {
 // The drivers who have to move in a pull-up, from the front. A waiting truck is still at the gate.
 pub fn to_pull_up(lane: Lane, now: Moment) -> List<Truck> {
   claim result
-    == lane.parked + lane.on_the_way(now).filter(hold => not hold.waiting).map(hold => hold.truck)
+    == lane.parked
+      + lane.holds.filter(hold => now < hold.expires and not hold.waiting).map(hold => hold.truck)
 
   coming = lane.holds.filter(hold => hold.is_live(now) and not hold.waiting)
   lane.parked + coming.map(hold => hold.truck)
