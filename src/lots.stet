@@ -293,6 +293,7 @@ proof fn sending_lets_nobody_cut_in(was: Lot, sent: Lot, hold: Hold, to: Int, no
   require sent.is_after_sending(was, hold, to, now) and was.lanes[to].can_promise(hold, now)
   claim sent.lets_nobody_cut_in(was, now)
 
+  // Such a lane has no free feet, so no ordinary hold fits.
   prove if was.lanes[to].is_awaited(now) { hold.waiting }
   prove if was.lanes[to].is_awaited(now) { sent.lanes[to].only_adds_waiting(was.lanes[to]) }
 }
