@@ -27,7 +27,7 @@ data Options {
 }
 
 type Command =
-  // choose a lane, and hold a place in it
+  // choose a lane and hold a place, or --make-room
   | hold(truck: Name, feet: Feet, departure: Text, Booking)
   | park(truck: Name, lane: Name)  // confirm that a truck has parked
   | found(truck: Name, lane: Name, Sighting)  // record a truck where it really stands
