@@ -1,14 +1,13 @@
 # Notes
 
 ## Open questions
-- Should a waiting hold make a departing truck strand its room? Today any hold does, though a waiting truck is at the gate and can't have stopped behind it. It only shows if that hold then expires or is given up before a `pull-up`.
-- Should `pull-up` print its lane's wake list? Today it doesn't. So it can say "Send X" for a place behind a later truck when another lane has come to suit X, and only the wake list advises `reroute X`. Rule 2 is taken to apply when the place is chosen.
+- Should `hold --lane` be able to put a truck behind one that leaves later while another lane is suitable? Its ticket lists no refusal for that, but SPEC.md forbids it (rule 2), and the ticket doesn't lift the rule. So today it's refused, and the message names a suitable lane. That can keep a driver from the showers, or a refrigerated truck from its corner. To allow it, rule 2 needs an exception.
 
 ## Rules that must always hold
 1. No lane is promised more length than it has. Trucks that are still on their way count, and so do waiting holds.
-2. A truck is never knowingly put behind one that leaves later while a suitable lane exists. A lane is suitable if it has the free feet, and nobody in it, on the way to it or waiting for it leaves later. `found` puts a truck nowhere: it records one that's already there, whoever is ahead of it.
+2. A truck is never knowingly put behind one that leaves later while a suitable lane exists. A lane is suitable if it has the free feet, and nobody in it, on the way to it or waiting for it leaves later. That goes for a lane that's asked for too. `found` puts a truck nowhere: it records one that's already there, whoever is ahead of it.
 3. An expired hold can't be confirmed into space since given to someone else, or taken by a found truck.
-4. No truck is turned away while a lane has room for it that isn't stranded, unless a live hold waits for that lane. With `--make-room`, none is turned away while a lane would fit it after a pull-up.
+4. No truck is turned away while a lane has room for it that isn't stranded, unless a live hold waits for that lane. With `--make-room`, none is turned away while a lane would fit it after a pull-up. A truck may be refused the lane that it asks for, but can then have a place without `--lane` on these terms.
 5. Every driver who is in the way of a departure, or has to pull up for a live waiting hold, is on the wake list, and nobody else is.
 6. Gates that work at the same moment act as if they took turns, and no truck has two places.
 7. What a gate was told is saved. A crash or a power cut leaves all of a change or none of it.
@@ -17,6 +16,7 @@
 10. No truck is confirmed into stranded room before a pull-up is recorded.
 11. Room that a live hold waits for goes to no other truck, even with two gates at once or after a crash.
 12. Nobody who is parked or has a live ordinary hold is made to wait, or loses their place.
+13. A truck that asks for a lane is given that lane, or is refused. It's never given another instead.
 
 ## Other rules
 - Names are ASCII letters and digits. Case, spaces and hyphens are ignored, so ab-123 is AB123.
@@ -33,13 +33,16 @@
 - A driver who has been told a lane is only moved by their own `replan` or `reroute`, since they may be out of reach. So when a driver on the way puts off leaving, and blocks one who was sent after them, it's the blocked driver who moves, by `reroute`.
 - Woken drivers are taken to return to the same places.
 - Sleeping drivers don't roll forward. The room that a truck leaves ahead of them is *stranded* until the lane is empty or a gate records `pull-up`, even once everyone behind the gap has gone.
-- A departing truck's room is stranded if any truck is behind it, or has a hold in the lane, since that one may have stopped behind it already.
+- A departing truck's room is stranded if any truck is behind it, or has a hold in the lane, since that one may have stopped behind it already. A waiting hold counts too.
+- `hold --lane` gives an ordinary hold in that lane, however much it wastes. If no lane is suitable, it does so however many trucks there leave later. The request isn't remembered, so `reroute` and `replan` may move the hold.
+- `hold --lane` is refused for the first of these that applies: there's no such lane; the truck is parked or has a live hold; the lane hasn't the free feet, which is worded as for `found`; or rule 2 forbids it, and then the message names the lane that `hold` would pick. With `--make-room`, it's a wrong command line.
 - `hold --make-room` gives a *waiting* hold only if no lane has the free feet. It lasts 30 minutes unless `--until` is given, ends the lane's expired holds, and joins the back of its order. While it's live, the lane has no free feet.
 - Of the lanes that would fit the truck after a pull-up, it waits for the one with the fewest trucks that leave later, and then the fewest drivers to wake. Those are the parked trucks and ordinary live holds, but count as none if a live hold waits there already. Waste and ties then go by the feet free after a pull-up.
 - If `hold` refuses a truck that `--make-room` would take, it names the option, the lane and the drivers to wake. It names them even if they're being woken for another truck already.
 - "N ft more if its drivers pull up" is what a pull-up would add to the free feet, and is left out for 0.
 - A wake list begins with a "Now" line for each of its lanes that has live waiting holds. In its other calls, a waiting truck is "(on its way)".
 - Only `pull-up` makes a waiting hold ordinary in its lane, even if those ahead leave or cancel. A live one then lasts until its own time or 15 minutes from now, whichever is later. An expired one stays expired.
+- A `pull-up` that lets in a live hold ends with that lane's wake list, and any other prints only the lane's free feet. Rule 2 applies when a place is chosen, so a truck is let in even if another lane has since come to suit it, and the list advises `reroute`.
 - `park` and `found` refuse a waiting hold in its own lane, live or expired, and point to `pull-up`.
 - `reroute` and `replan` move a live waiting hold whenever a lane is suitable, and the wake list advises that. The new hold is ordinary. They never make a truck wait.
 - `found` records a truck behind the lane's parked trucks and ahead of those on their way, or with `--ahead-of` directly ahead of another truck that's parked in that lane. It moves nobody else.
