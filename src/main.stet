@@ -117,8 +117,11 @@ fn run(command: Command, folder: Path, local: Zone) -> Text {
     })
     :pull_up(lane) => storage.change(folder, (edit lot, now) => {
       (at, let_in) = lot.pull_up(lane, times.expiry(hold_time, now, local), now)
-      wording.heading(lot.lanes[at], now)
+      heading = wording.heading(lot.lanes[at], now)
+      if let_in.is_empty() { return heading }
+      heading
         + let_in.map(hold => wording.directions(hold, lot.lanes[at], local)).join("")
+        + wording.wake_list(lot, at, now, local)
     })
     :wake => {
       list = wording.wake_list(storage.view(folder), none, Clock.now(), local)

@@ -589,6 +589,10 @@ test "a pull-up lets in the trucks that wait, and gives each at least 15 minutes
       The place is held until 2099-01-08 22:00 UTC.
       Send Y to lane A. It leaves 2099-01-09 07:00 UTC.
       The place is held until 2027-01-08 21:15 UTC.
+      By 2099-01-09 06:00 UTC, in lane A, wake H (on its way) to let out X (on its way).
+      By 2099-01-09 07:00 UTC, in lane A, wake H (on its way) to let out Y (on its way).
+      Lane B would suit X. If you can reach the driver, use `reroute X`.
+      Lane B would suit Y. If you can reach the driver, use `reroute Y`.
 
       """
     expect ok("show").cut_text("Lane B").0 == """
@@ -602,6 +606,39 @@ test "a pull-up lets in the trucks that wait, and gives each at least 15 minutes
       """
     expect ok("pull-up A") == "Lane A: 50 of 150 ft free\n"
     _ = ok("park LATE A") + ok("park X A") + ok("found Y A")
+  })
+}
+
+test "a pull-up that lets a truck in ends with the wake list of that lane alone" with scenarios {
+  with_lot(() => {
+    write_lane("A", 150, [truck_json("P", 70, 12)], [waiting_json(truck_json("X", 70, 8))], 75)
+    write_lane("B", 150, [truck_json("Q", 70, 12), truck_json("R", 70, 6)])
+    expect ok("--lot lot pull-up A") == """
+      Lane A: 10 of 150 ft free
+      Send X to lane A. It leaves 2099-01-09 08:00 UTC.
+      The place is held until 2099-01-08 22:00 UTC.
+      By 2099-01-09 08:00 UTC, in lane A, wake P to let out X (on its way).
+
+      """
+  })
+}
+
+test "a pull-up that lets nobody in prints no wake list" with scenarios {
+  with_lot(() => {
+    late = truck_json("LATE", 40, 8)
+    hold = each(hold_json(late, 2026), waiting_json(late, 2026))
+    write_lane("A", 150, [truck_json("P", 40, 12), truck_json("Q", 40, 6)], [hold], stranded: 30)
+    expect ok("pull-up A") == "Lane A: 70 of 150 ft free\n"
+  })
+}
+
+test "a waiting hold makes a departing truck strand its room" with scenarios {
+  with_lot(() => {
+    parked = [truck_json("P", 40, 7), truck_json("Q", 30, 5)]
+    write_lane("A", 150, parked, [waiting_json(truck_json("X", 70, 8))], stranded: 60)
+    _ = ok("leave Q --woken") + ok("cancel X")
+    expect ok("show")
+      .starts_with("Lane A: 20 of 150 ft free, and 90 ft more if its drivers pull up\n")
   })
 }
 
@@ -1065,7 +1102,15 @@ fn Model.wake_list(self, lanes: [Int]) -> Text {
 }
 
 // A driver is told the lane that's on record, and the gate sees that lane's wake calls.
-fn expect_reply(reply: Str, step: Step, model: Model) {
+fn expect_reply(reply: Str, step: Step, before: Model, model: Model) {
+  if step is :pull_up(lane) {
+    let_in = before.waiting(lane)
+    calls = if let_in.is_empty() { "" } else { model.wake_list([lane]) }
+
+    // The heading and two lines for each truck come first.
+    expect reply.lines()[1 + 2 * let_in.size..] == calls.lines()
+  }
+
   plate = match step {
     :hold(plate, _, _) | :park(plate, _) | :replan(plate, _) | :reroute(plate) => plate
     :found(plate, _, _, _) | :make_room(plate, _, _) => plate
@@ -1096,12 +1141,13 @@ fn compare_with_model(night: [Step]) {
 
     var model = Model {}
     for step in night {
+      before = model
       is_allowed = model.apply(step)
       if typed(step, model.now) is some(arguments) {
         outcome = run_command(arguments)
         expect outcome.exit_code == if is_allowed { 0 } else { 1 }
         if not is_allowed { continue }
-        expect_reply(outcome.stdout, step, model)
+        expect_reply(outcome.stdout, step, before, model)
       } else {
         move_clock(midnight + 1h * model.now - Clock.now())
       }
