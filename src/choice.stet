@@ -199,6 +199,13 @@ pub fn Survey.best_lane(self, truck: Truck) -> Int? {
   if truck.length <= @openings[at].room { at } else { none }
 }
 
+// Returns the position of the best lane, or none if no lane is suitable.
+pub fn Survey.suitable_lane(self, truck: Truck) -> Int? {
+  best = try @best_lane(truck)
+  proof rank_follows_the_rules(@openings[best], @lanes[best], truck, @now)
+  if @openings[best].wakings(truck) == 0 { best } else { none }
+}
+
 // If a lane's hold is live and waiting, or for a place behind a truck that leaves later, and some
 // lane is suitable, returns the best such lane's position.
 pub fn Survey.better_lane(self, at: Int, index: Int) -> Int? {
@@ -211,8 +218,5 @@ pub fn Survey.better_lane(self, at: Int, index: Int) -> Int? {
 
   hold = @lanes[at].holds[index]
   if not (hold.is_waiting(@now) or @lanes[at].is_spoiled(index, @now)) { return none }
-  truck = hold.truck
-  best = try @best_lane(truck)
-  proof rank_follows_the_rules(@openings[best], @lanes[best], truck, @now)
-  if @openings[best].wakings(truck) == 0 { best } else { none }
+  @suitable_lane(hold.truck)
 }

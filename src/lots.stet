@@ -24,6 +24,7 @@ pub type Refusal =
   | on_record(truck: Name)
   | not_a_neighbor(other: Name, lane: Name)
   | does_not_fit(truck: Truck, lane: Lane, now: Moment)
+  | behind_later(truck: Name, asked: Name, suitable: Name)
 
 // Where a truck is, or is going: a position in the lot's lanes, and one in that lane's list.
 pub type Place = parked(lane: Int, index: Int) | held(lane: Int, index: Int) | nowhere
@@ -252,14 +253,7 @@ pub fn Lot.hold(
         :nowhere => false
       })
 
-  match @place_of(truck.name) {
-    :parked(at, _) => fail Refusal.already_parked(truck.name, @lanes[at].name)
-    :held(at, index) => if @lanes[at].holds[index].is_live(now) {
-      fail Refusal.already_held(truck.name, @lanes[at].name)
-    }
-    :nowhere => {}
-  }
-
+  @refuse_second_place(truck.name, now)
   (to, hold) = if Survey(@lanes, now).best_lane(truck) is some(best) {
     (best, Hold { truck, expires })
   } else {
@@ -270,6 +264,40 @@ pub fn Lot.hold(
 
   @send(hold, to, now)
   (to, hold)
+}
+
+// Holds a place in the lane that was asked for, and returns that lane's position and the hold. It
+// replaces the truck's expired hold, if it has one. Asking may waste room, but it can't put the
+// truck behind one that leaves later while another lane is suitable.
+pub fn Lot.hold_in(
+  edit self,
+  lane: Name,
+  truck: Truck,
+  expires: Moment,
+  now: Moment,
+) -> (Int, Hold) {
+  to = @find_lane(lane) else fail Refusal.no_such_lane(lane)
+  @refuse_second_place(truck.name, now)
+  if truck.length > @lanes[to].room(now) { fail Refusal.does_not_fit(truck, @lanes[to], now) }
+  if @lanes[to].line(now).any(ahead => ahead.departs > truck.departs)
+      and Survey(@lanes, now).suitable_lane(truck) is some(other) {
+    fail Refusal.behind_later(truck.name, lane, @lanes[other].name)
+  }
+
+  hold = Hold { truck, expires }
+  @send(hold, to, now)
+  (to, hold)
+}
+
+// Fails if the truck is parked, or has a live hold.
+fn Lot.refuse_second_place(self, name: Name, now: Moment) {
+  match @place_of(name) {
+    :parked(at, _) => fail Refusal.already_parked(name, @lanes[at].name)
+    :held(at, index) => if @lanes[at].holds[index].is_live(now) {
+      fail Refusal.already_held(name, @lanes[at].name)
+    }
+    :nowhere => {}
+  }
 }
 
 // Gives a truck a hold in one lane, in place of any that it had.

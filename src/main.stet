@@ -27,7 +27,7 @@ data Options {
 }
 
 type Command =
-  // choose a lane and hold a place, or --make-room
+  // hold a place in the best lane or a given --lane, or --make-room
   | hold(truck: Name, feet: Feet, departure: Text, Booking)
   | park(truck: Name, lane: Name)  // confirm that a truck has parked
   | found(truck: Name, lane: Name, Sighting)  // record a truck where it really stands
@@ -42,9 +42,10 @@ type Command =
   | show  // list the lanes and their trucks
 
 data Booking {
-  until: Text?,     // when the hold expires (15m by default, or 30m if the truck has to wait)
+  until: Text?,  // when the hold expires (15m by default, or 30m if the truck has to wait)
   make_room: Bool,  // if no lane has the free feet, wait at the gate for one to pull up
-}
+  lane: Name?,  // use this lane, unless it has a truck that leaves later and another is suitable
+} where lane is none or not make_room, "--lane and --make-room can't be given together"
 
 data Grace {
   until: Text = hold_time,  // when a new hold expires
@@ -61,7 +62,7 @@ data Leaving {
 }
 
 Options is cli.Cli { lot as "--lot FOLDER", command as "COMMAND" }
-Booking is cli.Cli { until as "--until TIME" }
+Booking is cli.Cli { until as "--until TIME", lane as "--lane LANE" }
 Grace is cli.Cli { until as "--until TIME" }
 
 Sighting is cli.Cli {
@@ -83,7 +84,12 @@ fn run(command: Command, folder: Path, local: Zone) -> Text {
     :hold(name, length, departure, booking) => storage.change(folder, (edit lot, now) => {
       truck = Truck { name, length, departs: times.departure(departure, now, local) }
       expires = times.expiry(booking.until else hold_time, now, local)
-      (at, hold) = lot.hold(truck, expires, booking.waits_until(now, local), now)
+      (at, hold) = if booking.lane is some(lane) {
+        lot.hold_in(lane, truck, expires, now)
+      } else {
+        lot.hold(truck, expires, booking.waits_until(now, local), now)
+      }
+
       sent_to(at, hold, lot, now, local)
     })
     :park(truck, lane) => storage.change(folder, (edit lot, now) => {

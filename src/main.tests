@@ -58,7 +58,7 @@ test "a wrong command line is refused" with scenarios {
 test "the help lists the commands" with scenarios {
   with_lot(() => {
     expect ok("--help").contains(each("hold TRUCK FEET DEPARTURE", "found TRUCK LANE"))
-    expect ok("hold --help").contains("--make-room")
+    expect ok("hold --help").contains(each("--make-room", "--lane LANE"))
   })
 }
 
@@ -843,6 +843,126 @@ test "a truck waits for 30 minutes, and only --make-room adds another behind it"
     expect ok("hold Y 40 06:00 --make-room").ends_with("use `pull-up A` to let in X, Y.\n")
     move_clock(31m)
     expect ok("hold X 150 06:00").starts_with("Send X to lane A.")
+  })
+}
+
+test "a truck gets the lane that it asks for, even if another would waste less" with scenarios {
+  with_lot(() => {
+    write_lane("A", 225, [truck_json("P", 70, 6)])
+    write_lane("B", 300)
+    write_lane("C", 173, [truck_json("R", 70, 5)], stranded: 60)
+    until = "--until 2099-01-08T22:00Z"
+    expect ok("--lot lot hold X 70 2099-01-09T08:00Z {until} --lane B") == """
+      Send X to lane B. It leaves 2099-01-09 08:00 UTC.
+      The place is held until 2099-01-08 22:00 UTC.
+
+      """
+    expect_failure(
+      "--lot lot hold Y 70 2099-01-09T09:00Z {until} --lane C",
+      1,
+      "Y needs 70 ft, but lane C has 43 ft free, and 60 ft more if its drivers pull up",
+    )
+    outcome = run_command("--lot lot hold Y 70 2099-01-09T09:00Z {until} --lane A --make-room")
+    expect (outcome.exit_code, outcome.stdout) == (2, "")
+    expect outcome.stderr.contains("--lane and --make-room can't be given together")
+    expect ok("--lot lot show") == """
+      Lane A: 155 of 225 ft free
+        P  70 ft  leaves 2099-01-09 06:00 UTC  parked
+      Lane B: 230 of 300 ft free
+        X  70 ft  leaves 2099-01-09 08:00 UTC  held until 2099-01-08 22:00 UTC
+      Lane C: 43 of 173 ft free, and 60 ft more if its drivers pull up
+        R  70 ft  leaves 2099-01-09 05:00 UTC  parked
+
+      """
+  })
+}
+
+test "asking for a lane ends its expired holds, and the truck's own" with scenarios {
+  with_lot(() => {
+    write_lane("A", 150, [truck_json("P", 70, 6)], [hold_json(truck_json("L", 70, 7), 2026)])
+    write_lane("B", 150, [truck_json("R", 70, 7)], [hold_json(truck_json("N", 80, 8), 2026)])
+    expect ok("--lot lot hold N 80 2099-01-09T08:00Z --until 2099-01-08T22:00Z --lane a") == """
+      Send N to lane A. It leaves 2099-01-09 08:00 UTC.
+      The place is held until 2099-01-08 22:00 UTC.
+
+      """
+    expect ok("--lot lot show") == """
+      Lane A: 0 of 150 ft free
+        P  70 ft  leaves 2099-01-09 06:00 UTC  parked
+        N  80 ft  leaves 2099-01-09 08:00 UTC  held until 2099-01-08 22:00 UTC
+      Lane B: 80 of 150 ft free
+        R  70 ft  leaves 2099-01-09 07:00 UTC  parked
+
+      """
+  })
+}
+
+test "if no lane is suitable, a truck gets the one it asks for, and isn't tied to it"
+    with scenarios {
+  with_lot(() => {
+    write_lane("A", 300, [truck_json("P", 70, 12), truck_json("Q", 70, 13)])
+    write_lane("B", 150, [truck_json("R", 70, 12)])
+    expect ok("--lot lot hold X 70 2099-01-09T08:00Z --until 2099-01-08T22:00Z --lane A") == """
+      Send X to lane A. It leaves 2099-01-09 08:00 UTC.
+      The place is held until 2099-01-08 22:00 UTC.
+      By 2099-01-09 08:00 UTC, in lane A, wake P, Q to let out X (on its way).
+
+      """
+    _ = ok("leave R")
+    expect ok(each("reroute X", "replan X 2099-01-09T09:00")).contains("Send X to lane B.")
+  })
+}
+
+test "asking can't put a truck behind a later one while another lane is suitable" with scenarios {
+  with_lot(() => {
+    _ = ok("hold P 70 08:00 --lane B")
+    if each(false, true) { _ = ok("park P B") }
+    expect_failure(
+      "hold X 70 07:59 --lane B",
+      1,
+      "in lane B, X would be behind a truck that leaves later. Lane A would suit it",
+    )
+
+    // A truck that leaves in the same minute isn't later, and a lane that's too short doesn't suit.
+    expect ok("hold X 10 08:00 --lane B").starts_with("Send X to lane B.")
+    _ = ok("hold Q 100 05:00 --lane A")
+    expect ok("hold Y 51 07:00 --lane B").starts_with("Send Y to lane B.")
+  })
+}
+
+test "a later truck whose hold has expired doesn't stand in the way of a request" with scenarios {
+  with_lot(() => {
+    _ = ok("hold {each("X", "LATE")} 200 09:00")
+    move_clock(16m)
+    expect ok("hold X 70 06:00 --lane B") == """
+      Send X to lane B. It leaves 2027-01-09 06:00 UTC.
+      The place is held until 2027-01-08 21:31 UTC.
+
+      """
+  })
+}
+
+test "a request that can't be met is refused, and leaves expired holds alone" with scenarios {
+  with_lot(() => {
+    write_lane("A", 150, [truck_json("P", 40, 5)], [waiting_json(truck_json("W", 70, 6))], 60)
+    holds = [hold_json(truck_json("H", 70, 6)), hold_json(truck_json("LATE", 70, 7), 2026)]
+    write_lane("B", 220, holds: holds)
+    (request, message) = each(
+      ("LATE 10 06:00 --lane C", "there's no lane C"),
+      ("P 10 06:00 --lane B", "P is already parked in lane A"),
+      ("W 10 06:00 --lane B", "W already has a hold in lane A"),
+      ("H 10 06:00 --lane B", "H already has a hold in lane B"),
+      (
+        "N 151 06:00 --lane B",
+        "N needs 151 ft, but lane B has 150 ft free. Room there is held for H",
+      ),
+      (
+        "LATE 10 06:00 --lane A",
+        "LATE needs 10 ft, but lane A has 0 ft free, and 40 ft more if its drivers pull up. "
+          + "Room there is held for W",
+      ),
+    )
+    expect_failure("hold {request}", 1, message)
   })
 }
 

@@ -41,6 +41,9 @@ pub fn refusal(reason: Refusal) -> Text {
     :on_record(truck) => "{truck} is on record already, so leave out --feet and --leaves"
     :not_a_neighbor(other, lane) => "{other} isn't another truck that's parked in lane {lane}"
     :does_not_fit(truck, lane, now) => shortage(truck, lane, now)
+    :behind_later(truck, asked, suitable) =>
+      "in lane {asked}, {truck} would be behind a truck that leaves later. "
+        + "Lane {suitable} would suit it"
   }
 }
 
