@@ -15,6 +15,10 @@ fn take_step(edit lot: Lot, step: Step, now: Moment) {
       truck = Truck { name: named(plate.name), length: tens * 10, departs: now + 1h * stay }
       _ = lot.hold(truck, expires, if step is :make_room(..) { expires } else { none }, now)
     }
+    :ask(plate, tens, stay, lane) => {
+      truck = Truck { name: named(plate.name), length: tens * 10, departs: now + 1h * stay }
+      _ = lot.hold_in(named("{lane}"), truck, expires, now)
+    }
     :park(plate, lane) => _ = lot.park(named(plate.name), named("{lane}"))
     :found(plate, lane, given, ahead_of) => {
       details = given.map(((tens, stay)) => Details { length: tens * 10, departs: now + 1h * stay })

@@ -1169,6 +1169,7 @@ fn typed(step: Step, now: Int) -> Text? {
   match step {
     :hold(plate, tens, stay) => "hold {plate} {tens * 10} {stay}h {until}"
     :make_room(plate, tens, stay) => "hold {plate} {tens * 10} {stay}h {until} --make-room"
+    :ask(plate, tens, stay, lane) => "hold {plate} {tens * 10} {stay}h {until} --lane {lane}"
     :park(plate, lane) => "park {plate} {lane}"
     :found(plate, lane, given, ahead_of) => {
       var arguments = "found {plate} {lane}"
@@ -1233,14 +1234,14 @@ fn expect_reply(reply: Str, step: Step, before: Model, model: Model) {
 
   plate = match step {
     :hold(plate, _, _) | :park(plate, _) | :replan(plate, _) | :reroute(plate) => plate
-    :found(plate, _, _, _) | :make_room(plate, _, _) => plate
+    :found(plate, _, _, _) | :make_room(plate, _, _) | :ask(plate, _, _, _) => plate
     else => return
   }
 
   rig = model.rigs.first_where(rig => rig.name == Name.read(plate.name)) else panic("it's here")
   if step is :make_room(..) and rig.at_gate {
     expect reply.starts_with("{rig.name} waits for lane {rig.lane}.")
-  } else if step is :hold(..) | :make_room(..) | :reroute(_) or reply.contains("Send") {
+  } else if step is :hold(..) | :make_room(..) | :ask(..) | :reroute(_) or reply.contains("Send") {
     expect reply.contains("Send {rig.name} to lane {rig.lane}.")
   }
 

@@ -10,6 +10,7 @@ pub type LaneNumber = Int where 0 <= it <= 2
 pub type Step =
   | hold(Plate, Tens, Stay)
   | make_room(Plate, Tens, Stay)
+  | ask(Plate, Tens, Stay, LaneNumber)
   | park(Plate, LaneNumber)
   | found(Plate, LaneNumber, (Tens, Stay)?, ahead_of: Plate?)
   | replan(Plate, Stay)
@@ -119,6 +120,16 @@ fn Model.hold(edit self, name: Name, feet: Int, leaves: Int, may_wait: Bool) -> 
     return false
   }
 
+  true
+}
+
+fn Model.ask(edit self, name: Name, feet: Int, leaves: Int, asked: Int) -> Bool {
+  if any lane in 0..3 { @queue(lane).any(rig => rig.name == name) } { return false }
+  if feet > @free(asked) { return false }
+  suitable =
+    [0, 1, 2].filter(lane => feet <= @free(lane) and @queue(lane).all(rig => rig.leaves <= leaves))
+  if not (suitable.is_empty() or suitable.has(asked)) { return false }
+  @send(name, asked, feet, leaves)
   true
 }
 
@@ -243,6 +254,7 @@ pub fn Model.apply(edit self, step: Step) -> Bool {
   match step {
     :hold(plate, tens, stay) => return @hold(named(plate.name), tens * 10, @now + stay, false)
     :make_room(plate, tens, stay) => return @hold(named(plate.name), tens * 10, @now + stay, true)
+    :ask(plate, tens, stay, lane) => return @ask(named(plate.name), tens * 10, @now + stay, lane)
     :park(plate, lane) => return @park(named(plate.name), lane)
     :found(plate, lane, given, ahead_of) =>
       return @found(named(plate.name), lane, given, ahead_of.map(other => named(other.name)))
