@@ -947,7 +947,7 @@ test "a request that can't be met is refused, and leaves expired holds alone" wi
     write_lane("A", 150, [truck_json("P", 40, 5)], [waiting_json(truck_json("W", 70, 6))], 60)
     holds = [hold_json(truck_json("H", 70, 6)), hold_json(truck_json("LATE", 70, 7), 2026)]
     write_lane("B", 220, holds: holds)
-    (request, message) = each(
+    (arguments, message) = each(
       ("LATE 10 06:00 --lane C", "there's no lane C"),
       ("P 10 06:00 --lane B", "P is already parked in lane A"),
       ("W 10 06:00 --lane B", "W already has a hold in lane A"),
@@ -962,7 +962,7 @@ test "a request that can't be met is refused, and leaves expired holds alone" wi
           + "Room there is held for W",
       ),
     )
-    expect_failure("hold {request}", 1, message)
+    expect_failure("hold {arguments}", 1, message)
   })
 }
 
@@ -1132,6 +1132,27 @@ test "whatever fails, a truck starts or stops waiting wholly or not at all" with
   with_stranded_lot(() => {
     if arguments.starts_with("reroute") { _ = ok("pull-up B") }
     check_all_or_nothing(arguments, reads: ["show"])
+  })
+}
+
+// On the mixed-up lot, this moves LATE's expired hold to another lane.
+const request = "hold LATE 10 07:00 --until 22:00 --lane A"
+
+test "a lane is asked for while another gate wants that truck or its room" with scenarios {
+  rival = each(
+    "hold N 10 08:00 --until 22:00 --lane A",
+    "hold LATE 10 07:00 --until 22:00 --lane B",
+    "replan X 08:00 --until 22:00",
+    "park LATE B",
+  )
+  (first, second) = each((request, rival), (rival, request))
+  with_mixed_up_lot(() => check_concurrent(first, second, reads: ["show"], busy: ["still locked"]))
+}
+
+test "whatever fails, a truck that asks for a lane has its old hold or its new one" with scenarios {
+  with_mixed_up_lot(() => {
+    check_all_or_nothing(request, reads: ["show"])
+    expect ok("show").starts_with("Lane A: 0 of 150 ft free\n")
   })
 }
 

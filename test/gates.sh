@@ -25,6 +25,16 @@ wait
 expect "trucks parked" "$(gate show | grep -c parked)" 12
 expect "full lanes" "$(gate show | grep -c ': 10 of 220 ft free')" 4
 
+# Ten gates ask for a lane that has three places. Nobody is sent to the other lane instead.
+export NOSETAIL_LOT=showers
+for lane in A B; do gate add-lane $lane 220 > /dev/null; done
+for n in $(seq 10); do gate hold "T$n" 70 2999-01-01T06:00 --lane B > "asked.$n" 2>&1 & done
+wait
+expect "requests granted" "$(cat asked.* | grep -c '^Send .* to lane B')" 3
+expect "requests refused" "$(cat asked.* | grep -c 'lane B has 10 ft free')" 7
+expect "lanes after requests" "$(gate show | grep '^Lane')" "Lane A: 220 of 220 ft free
+Lane B: 10 of 220 ft free"
+
 # Gates disagree about where four trucks stand. Each truck ends up with one place.
 export NOSETAIL_LOT=sightings
 for lane in A B C D; do gate add-lane $lane 2000 > /dev/null; done

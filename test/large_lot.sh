@@ -38,8 +38,13 @@ gate show
 test "$(wc -l < out)" -eq 11000
 gate wake
 test "$(wc -l < out)" -eq 9000
+gate hold ASKS 70 8h --lane 1000
+grep -q 'Send ASKS to lane 1000' out
+gate cancel ASKS
 gate hold NEW 70 8h
 gate add-lane SPARE 70
+if gate hold ASKS 70 8h --lane 1000 2> refusal; then exit 1; fi
+grep -q 'Lane SPARE would suit it' refusal
 gate wake
 test "$(grep -c '^Lane SPARE would suit' out)" -eq 3001
 gate reroute NEW
@@ -72,6 +77,7 @@ gate hold NEW 100 8h --make-room
 grep -q 'NEW waits for lane 1\.' out
 gate pull-up 1
 test "$(grep -c '^Send' out)" -eq 4
+test "$(grep -c '^By' out)" -eq 10
 gate add-lane SPARE 70
 gate wake
 test "$(grep -c '^Lane SPARE would suit' out)" -eq 3000
