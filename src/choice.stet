@@ -201,6 +201,11 @@ pub fn Survey.best_lane(self, truck: Truck) -> Int? {
 
 // Returns the position of the best lane, or none if no lane is suitable.
 pub fn Survey.suitable_lane(self, truck: Truck) -> Int? {
+  claim (result is not none) == any lane in @lanes { is_suitable(lane, truck, @now) }
+  claim if result is some(best) {
+    is_best(@lanes, best, truck, @now) and is_suitable(@lanes[best], truck, @now)
+  }
+
   best = try @best_lane(truck)
   proof rank_follows_the_rules(@openings[best], @lanes[best], truck, @now)
   if @openings[best].wakings(truck) == 0 { best } else { none }

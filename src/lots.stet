@@ -276,6 +276,27 @@ pub fn Lot.hold_in(
   expires: Moment,
   now: Moment,
 ) -> (Int, Hold) {
+  spec none_suits = every other in old @lanes { not is_suitable(other, truck, now) }
+  claim succeeds
+    == ((old self).find_lane(lane) is some(at)
+      and not (old self).has_live_place(truck.name, now)
+      and truck.length <= (old @lanes)[at].free_feet(now)
+      and (is_suitable((old @lanes)[at], truck, now) or none_suits))
+
+  // The truck gets an ordinary hold in that very lane, or nothing changes.
+  claim if fails { self == old self }
+  claim if succeeds {
+    result.1 == Hold { truck, expires }
+      and @is_after_sending(old self, result.1, result.0, now)
+      and @lanes[result.0].name == lane
+  }
+
+  // Asking costs nobody else their place or their turn, and doesn't get the driver boxed in while a
+  // lane would suit them.
+  claim @keeps_others(old self, truck.name, now)
+  claim @lets_nobody_cut_in(old self, now)
+  claim if succeeds { not @is_misdirected(truck.name, now) }
+
   to = @find_lane(lane) else fail Refusal.no_such_lane(lane)
   @refuse_second_place(truck.name, now)
   if truck.length > @lanes[to].room(now) { fail Refusal.does_not_fit(truck, @lanes[to], now) }
@@ -285,12 +306,29 @@ pub fn Lot.hold_in(
   }
 
   hold = Hold { truck, expires }
+  spec was = @lanes
   @send(hold, to, now)
+
+  // No lane has come to suit the truck, since it has given up nothing but an expired hold.
+  prove every at, other in @lanes {
+    if is_suitable(other, truck, now) { is_suitable(was[at], truck, now) }
+  }
+
   (to, hold)
 }
 
-// Fails if the truck is parked, or has a live hold.
+// The truck is parked, or has a live hold.
+pub spec fn Lot.has_live_place(self, name: Name, now: Moment) -> Bool {
+  match @place_of(name) {
+    :parked(..) => true
+    :held(at, index) => now < @lanes[at].holds[index].expires
+    :nowhere => false
+  }
+}
+
 fn Lot.refuse_second_place(self, name: Name, now: Moment) {
+  claim fails == @has_live_place(name, now)
+
   match @place_of(name) {
     :parked(at, _) => fail Refusal.already_parked(name, @lanes[at].name)
     :held(at, index) => if @lanes[at].holds[index].is_live(now) {
