@@ -24,20 +24,22 @@ nosetail show
 
 | Command | What it does |
 |-|-|
-| `hold TRUCK FEET DEPARTURE` | Chooses a lane, and holds a place for 15 minutes, or `--until TIME`. Include in FEET any gap that the rig needs. With `--make-room`, a truck that no lane has the free feet for waits for a pull-up. |
+| `hold TRUCK FEET DEPARTURE` | Chooses a lane, and holds a place for 15 minutes, or `--until TIME`. Include in FEET any gap that the rig needs. With `--make-room`, a truck that no lane has the free feet for waits for a pull-up. With `--lane LANE`, it gets that lane or is refused. |
 | `park TRUCK LANE` | Confirms that the truck has parked. |
 | `found TRUCK LANE` | Records a truck where it really stands: behind the lane's parked trucks, or directly `--ahead-of OTHER`. A truck that isn't on record needs `--feet FEET --leaves TIME`. |
 | `replan TRUCK DEPARTURE` | Changes a departure. If that spoils the place of a truck that's still on its way, even a late one, or the truck has a live waiting hold, it's sent to a suitable lane, if there is one. |
 | `reroute TRUCK` | Does the same for a driver whose place was spoiled by someone else, or who is waiting. The wake list says when it would help. |
 | `cancel TRUCK` | Gives up a hold. |
 | `leave TRUCK` | Records a departure. If the truck isn't at the front, it lists who to wake, and needs `--woken`. |
-| `pull-up LANE` | Records that the lane's drivers have closed up to its front, which frees the room that others left there, and lets in the trucks that wait for it. |
+| `pull-up LANE` | Records that the lane's drivers have closed up to its front, which frees the room that others left there, and lets in the trucks that wait for it. If there are any, it ends with the lane's wake list. |
 | `wake`, `show` | List the drivers who must be woken, and the lanes. |
 | `add-lane LANE FEET`, `remove-lane LANE` | Set up the lot. |
 
 A time is `06:30` (the next one), `10h`, `9h30m`, `now` or `2027-01-09T06:30`, in the gate's time zone unless it has an offset.
 
 **The choice.** A lane is *suitable* if it has the free feet, and nobody in it or on the way to it leaves later. Of those, the truck gets the one that wastes least: the feet left behind it, times how much later the lane's last departure becomes. If none is suitable, it gets the lane with the fewest trucks that leave later. Trucks that are already due out don't count in the choice, though they're on the wake list.
+
+**Asking for a lane.** `hold X 70 8h --lane B` holds an ordinary place in lane B, even if another lane would waste less. It's refused if B hasn't the free feet, and the message gives them. It's also refused if X would be behind a truck that leaves later while another lane is suitable, and the message names that lane. The request isn't remembered, so `reroute` and `replan` may move the hold. `--lane` can't be given with `--make-room`.
 
 **When the lot only looks full.** Room that trucks have left ahead of sleeping drivers is *stranded* until those drivers pull up. If that's all the room there is, `hold` refuses, and says what `--make-room` would do. With the option, the truck gets a *waiting* hold for 30 minutes, or `--until TIME`, and stays at the gate.
 
@@ -60,7 +62,8 @@ These hold for every lot and every reading of the clock. They're about the recor
 
 - **Length.** The trucks in a lane and all its holds never add up to more than its length. Nor do its trucks, its ordinary holds and its stranded room. Only `leave` takes a parked truck off the record, and it strands the truck's room if anyone is or may be behind it. So does `found`, when it takes one to another lane. Stranded room only comes back by `pull-up`, or once nobody is in the lane, on the way to it or waiting for it.
 - **One place.** No change can give a truck two places.
-- **The choice.** If any lane has the free feet, `hold` gives an ordinary hold, with or without `--make-room`. It uses a suitable lane whenever there is one, and otherwise one with the fewest trucks that leave later. No suitable lane wastes less than the one chosen, by the formula above. It refuses a truck only if it's parked or has a live hold, or no lane has the free feet. With `--make-room`, that becomes the feet free after a pull-up.
+- **The choice.** This is for `hold` without `--lane`. If any lane has the free feet, it gives an ordinary hold, with or without `--make-room`. It uses a suitable lane whenever there is one, and otherwise one with the fewest trucks that leave later. No suitable lane wastes less than the one chosen, by the formula above. It refuses a truck only if it's parked or has a live hold, or no lane has the free feet. With `--make-room`, that becomes the feet free after a pull-up.
+- **Asking for a lane.** The truck gets an ordinary hold at the back of that very lane, or is refused. It's refused exactly when the lane is unknown, the truck is parked or has a live hold, the lane hasn't the free feet, or it isn't suitable and another lane is. So asking never leaves it behind a later truck while a lane suits it.
 - **Waiting.** A truck only waits if `--make-room` was given and no lane has the free feet. No lane that would fit it has fewer later trucks, then fewer drivers to wake, then less waste. Its hold can't be confirmed before a pull-up, and can be after one. While it's live, any truck that's new to its lane is waiting too. No hold starts waiting once it's given. `pull-up` makes all the lane's waiting holds ordinary, and extends only the live ones.
 - **Changing lanes.** `reroute` and `replan` move a truck exactly when some lane is suitable, and its hold is either live and waiting, or behind a truck that leaves later, even if it has expired. It then has one hold, an ordinary one, in a suitable lane that wastes the least. Neither command leaves the truck that it names with a hold behind a later one while a lane suits it.
 - **Found trucks.** `found` leaves the truck with exactly one place, in the lane and at the position that the gate gave. One that's on record keeps its length and departure. Every other parked truck and live hold stays as it was, and in the same order. It's refused exactly when the lane is unknown, `--ahead-of` names no other truck that's parked there, a length and departure are missing for a new truck or given for a known one, the truck's hold there is a waiting one, or the truck is new to the lane and doesn't fit.
@@ -75,9 +78,9 @@ The proofs of the lot's rules start once the command line and the files have bee
 Files can be edited or restored by hand, so each command checks as it reads them that no lane is overpromised and no truck has two places. If either fails, it stops before it writes anything.
 
 ## What's only tested
-- How ties between lanes are broken, the 15 and 30 minutes, and when a refusal names `--make-room`.
+- How ties between lanes are broken, the 15 and 30 minutes, when a refusal names `--make-room`, which reason and lane a refused `--lane` names, and that those two options can't be combined.
 - That each command passes on what was typed, and prints the right lane and wake list. Random nights are compared with a plain model, both in memory and through the real commands and their files. Some begin with a lot that only looks full. The model also tracks where each truck really stands.
 - That the lock lasts until the change is saved, that the saving step is given the right lots and writes or removes the right files, and that a lane file reads back as it was written. What `show` lists after a failed save survives a power cut.
-- Two gates at once act as if they took turns, and a kill, a power cut or a failing disk leaves all of a change or none. Both are simulated at each file operation of a sample of commands, which includes `found`, `hold --make-room` and `pull-up`. Twenty real processes also race for twelve places, twenty for six in stranded room, and sixteen to say where four trucks stand.
+- Two gates at once act as if they took turns, and a kill, a power cut or a failing disk leaves all of a change or none. Both are simulated at each file operation of a sample of commands, which includes `found`, `hold --lane`, `hold --make-room` and `pull-up`. Twenty real processes also race for twelve places, twenty for six in stranded room, ten for three in a lane that they ask for, and sixteen to say where four trucks stand.
 - Reading names and times, including the nights when the clocks change, and all the messages.
 - Each command takes under 2 seconds of processor time on a lot of 1,000 lanes, with 7,000 parked trucks and 3,000 holds that are all behind later trucks. So do those that deal with waiting, when all 3,000 wait. `wake` is the slowest, at about 0.1 seconds.
