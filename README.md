@@ -58,21 +58,27 @@ Of the lanes that would fit it after a pull-up, it gets the one with the fewest 
 **Exit codes.** 1: refused, and nothing changed. 2: a wrong command line or setting. 3: the files are locked, damaged or can't be written. 4: done, but the output was lost.
 
 ## What's proved
-These hold for every lot and every reading of the clock. They're about the record: nothing can show that a truck is as long as the gate was told, or stands where it was confirmed.
+These hold for every lot and every reading of the clock. They're about the record: nothing can show that a truck is as long as the gate was told, or stands where it was confirmed. A hold is *live* until it expires, and *ordinary* unless it's waiting for a pull-up. A truck only counts as on its way while its hold is live, so a late driver takes no free feet and is on no wake list.
 
-- **Length.** The trucks in a lane and all its holds never add up to more than its length. Nor do its trucks, its ordinary holds and its stranded room. Only `leave` takes a parked truck off the record, and it strands the truck's room if anyone is or may be behind it. So does `found`, when it takes one to another lane. Stranded room only comes back by `pull-up`, or once nobody is in the lane, on the way to it or waiting for it.
+- **Length.** A lane's parked trucks and all its holds never add up to more than its length. Nor do its parked trucks, its ordinary holds and its stranded room.
+- **Leaving.** Only `leave` takes a parked truck off the record, and only `found` moves one. When either takes a truck out of a lane, its room is stranded if another is parked behind it or has a hold there. That room only comes back by `pull-up`, or once the lane has no parked truck or live hold.
 - **One place.** No change can give a truck two places.
-- **The choice.** This is for `hold` without `--lane`. If any lane has the free feet, it gives an ordinary hold, with or without `--make-room`. It uses a suitable lane whenever there is one, and otherwise one with the fewest trucks that leave later. No suitable lane wastes less than the one chosen, by the formula above. It refuses a truck only if it's parked or has a live hold, or no lane has the free feet. With `--make-room`, that becomes the feet free after a pull-up.
-- **Asking for a lane.** The truck gets an ordinary hold at the back of that very lane, or is refused. It's refused exactly when the lane is unknown, the truck is parked or has a live hold, the lane hasn't the free feet, or it isn't suitable and another lane is. So asking never leaves it behind a later truck while a lane suits it.
-- **Waiting.** A truck only waits if `--make-room` was given and no lane has the free feet. No lane that would fit it has fewer later trucks, then fewer drivers to wake, then less waste. Its hold can't be confirmed before a pull-up, and can be after one. While it's live, any truck that's new to its lane is waiting too. No hold starts waiting once it's given. `pull-up` makes all the lane's waiting holds ordinary, and extends only the live ones.
-- **Changing lanes.** `reroute` and `replan` move a truck exactly when some lane is suitable, and its hold is either live and waiting, or behind a truck that leaves later, even if it has expired. It then has one hold, an ordinary one, in a suitable lane that wastes the least. Neither command leaves the truck that it names with a hold behind a later one while a lane suits it.
-- **Found trucks.** `found` leaves the truck with exactly one place, in the lane and at the position that the gate gave. One that's on record keeps its length and departure. Every other parked truck and live hold stays as it was, and in the same order. It's refused exactly when the lane is unknown, `--ahead-of` names no other truck that's parked there, a length and departure are missing for a new truck or given for a known one, the truck's hold there is a waiting one, or the truck is new to the lane and doesn't fit.
-- **Nothing else changes.** Each command's claims say when the lot refuses it, and all that it changes. `hold`, `reroute` and `replan` leave every other parked truck and live hold in its place. A refusal changes nothing.
-- **Late drivers.** Giving a place in a lane ends that lane's expired holds, and so does finding a truck that's new to it. `park` only confirms a truck in a lane that has its ordinary hold.
-- **Waking.** A lane's order is its parked trucks as they were confirmed or found, and then its live holds as they were given. A truck's wake call lists exactly those ahead of it that leave later or are due out, and it has no call if there are none. The drivers who must pull up are exactly its parked trucks and ordinary live holds, and those to let in are its live waiting holds. A blocked `leave` names exactly the trucks ahead.
-- **Saving.** A change takes the exclusive lock before it reads the lanes or the clock. Given the lot before and after a change, the saving step skips no lane that's new or altered. The pending file is only removed once all its lanes are saved. No command prints its result without asking for a sync first.
+- **The choice.** If any lane has the free feet, `hold` without `--lane` gives an ordinary hold. It takes the suitable lane that wastes least, or if none is suitable, one with the fewest trucks that leave later. It refuses a truck only if it's parked or has a live hold, or no lane has the free feet. With `--make-room`, the feet that a pull-up would free count too.
+- **Asking for a lane.** The truck gets an ordinary hold at the back of that very lane, or is refused. It's refused exactly when the lane is unknown, the truck is parked or has a live hold, the lane hasn't the free feet, or the lane isn't suitable and another is.
+- **Waiting.** A truck only waits if `--make-room` was given and no lane has the free feet. Its lane is chosen as described above. While its hold is live, any truck that's new to that lane has to wait too. It can't be confirmed there before a pull-up, and can be after one if it still has the hold. An ordinary hold never becomes a waiting one. `pull-up` makes all the lane's waiting holds ordinary, and extends only the live ones.
+- **Changing lanes.** `reroute` and `replan` move a truck exactly when some lane is suitable, and the truck either has a live waiting hold, or has any hold, even an expired one, behind a truck that leaves later. It then has one ordinary hold, in the suitable lane that wastes least.
+- **Not behind a later truck.** `hold`, `reroute` and `replan` never send a truck behind one that leaves later while a lane suits it. But it can still end up there: a truck ahead may put off leaving or get in first, and `park`, `found` and `pull-up` don't look for a better lane.
+- **Found trucks.** `found` leaves the truck with exactly one place, in the lane and at the position that the gate gave. One that's on record keeps its length and departure. Every other parked truck and live hold stays as it was, and in the same order. It's refused exactly when:
+  - the lane is unknown, or `--ahead-of` names no other truck that's parked there
+  - a length and departure are missing for a new truck, or given for a known one
+  - the truck's hold there is a waiting one
+  - the truck is new to the lane, and doesn't fit
+- **Others keep their places.** `hold`, `reroute` and `replan` leave every other parked truck and live hold in its place. A refusal changes nothing.
+- **Late drivers.** A lane's expired holds end when any truck is given a place there, or is found there and is new to it. `park` only confirms a truck in a lane that still has its ordinary hold, live or expired.
+- **Waking.** A lane's order is its parked trucks as they were confirmed or found, and then its live holds as they were given. The drivers to wake for a truck are exactly those ahead of it who leave later or are due out. A pull-up needs exactly the lane's parked trucks and ordinary live holds to move, and lets in its live waiting holds. A blocked `leave` names exactly the trucks ahead.
+- **Saving.** Only the order of the steps is proved. A change takes the lock before it reads the lanes or the clock, and asks to save every lane that's new or altered. That the change is on the disk by the time the gate is told is only tested.
 
-The proofs of the lot's rules start once the command line and the files have been read, and stop before anything is worded. The ones on saving are about the order of calls, and not what reaches the disk. None rules out a panic.
+Apart from saving, the proofs start once the command line and the files have been read, and stop before anything is worded or printed. None rules out a panic.
 
 ## What's checked at run time
 Files can be edited or restored by hand, so each command checks as it reads them that no lane is overpromised and no truck has two places. If either fails, it stops before it writes anything.
@@ -80,7 +86,7 @@ Files can be edited or restored by hand, so each command checks as it reads them
 ## What's only tested
 - How ties between lanes are broken, the 15 and 30 minutes, when a refusal names `--make-room`, which reason and lane a refused `--lane` names, and that those two options can't be combined.
 - That each command passes on what was typed, and prints the right lane and wake list. Random nights are compared with a plain model, both in memory and through the real commands and their files. Some begin with a lot that only looks full. The model also tracks where each truck really stands.
-- That the lock lasts until the change is saved, that the saving step is given the right lots and writes or removes the right files, and that a lane file reads back as it was written. What `show` lists after a failed save survives a power cut.
+- That the lock lasts until the change is saved, that the saving step is given the right lots and writes or removes the right files, and that a lane file reads back as it was written. A change that a gate was told of survives a power cut, and so does what `show` lists after a failed save.
 - Two gates at once act as if they took turns, and a kill, a power cut or a failing disk leaves all of a change or none. Both are simulated at each file operation of a sample of commands, which includes `found`, `hold --lane`, `hold --make-room` and `pull-up`. Twenty real processes also race for twelve places, twenty for six in stranded room, ten for three in a lane that they ask for, and sixteen to say where four trucks stand.
 - Reading names and times, including the nights when the clocks change, and all the messages.
 - Each command takes under 2 seconds of processor time on a lot of 1,000 lanes, with 7,000 parked trucks and 3,000 holds that are all behind later trucks. So do those that deal with waiting, when all 3,000 wait. `wake` is the slowest, at about 0.1 seconds.
