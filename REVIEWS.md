@@ -25,3 +25,26 @@ Each was seen, and none is counted as a bug. The ones that could hurt most are f
 
 ### What README.md called proved
 The rules of the lot match their claims. One sentence on saving could mislead: "No command prints its result without asking for a sync first." The sync that a change makes *before* it reads the lanes meets that claim. In a scratch copy whose saves were never synced (`durable: false`), all 166 claims were still proved, and the five "whatever fails" tests failed. So that a reported change is on the disk is only tested.
+
+## 2027-01-09, at a95f167 (the same code, looking where the review above didn't)
+**No bug found.**
+
+### What was tried
+All of it went through the built program, and most through the release that README.md says to build.
+- Which lane is chosen, ties included, by `hold`, `--make-room`, `replan` and `reroute`. On 5,000 random lots, a separate check always agreed. The version from before `--lane` gave the same output and files on all of them.
+- An error, a kill, Ctrl-C or a hang-up at each file call of seven commands, in about 5,300 runs. Each left all of the change or none, and the next change worked. No failure was reported as a success or as a refusal.
+- Four gates moving trucks between lanes while up to 48 others ran `wake` in a loop. All 22,000 changes succeeded, and the slowest took 0.2 s.
+- About 6,000 dates and times in 598 time zones, most at the edges of the clock changes in 2027 and 2041. All agreed with Python's zones. Also TZ as a rule, and departures in the year 9999.
+- Odd folder names, empty and repeated options, lane files mended by hand or restored from a backup, a lot shared with the version from before waiting holds, and README.md's first example.
+- One lane of 1,000 trucks, each blocking all those behind it. `wake` took 0.4 s.
+
+### More gaps for the owner to decide
+Each was seen, and none is counted as a bug. The eight above still stand. The ones that could hurt most are first. Trucks are 70 ft.
+
+9. **A truck that has backed into stranded room can't be recorded there.** Lane A (290 ft) has R and S parked, 140 ft stranded ahead of them, and 10 ft free. N takes the gap, and `found N A --ahead-of R --feet 70 --leaves 5h` is refused, "and 140 ft more if its drivers pull up". An attendant can get N on the record by typing `pull-up A`, though nobody has moved. The next truck is then sent to the 10 ft behind S. The ticket asks for this refusal. Should `--ahead-of` be able to use stranded room?
+10. **`replan` doesn't tell a late driver that their hold has expired, and ignores `--until` unless they move.** With X's hold expired, `replan X 9h --until 2h` prints only "X now leaves …", with exit 0. The next `hold` in that lane takes X's place, and `park X A` is refused. A live hold can't be extended either, except by `cancel` and a new `hold`, between which another gate can take the room. The help does say that `--until` is for a new hold. Should `replan` renew a hold that stays, or at least print when it ends?
+11. **`wake` gives the all-clear on a folder that has no lanes.** If `--lot` names the wrong folder, or an empty one, it prints "Nobody needs to be woken.", with exit 0. `hold` says that no lane has the feet, as if the lot were full. Only `show` says that there are no lanes.
+12. **A newcomer is sent behind an overdue truck while another lane is empty.** With P due out in lane A, and B empty, `hold X 70 8h` gives A, and says to wake P. NOTES.md gives this rule. But if P has broken down, it goes on drawing trucks until a gate replans it.
+13. **One free place can be advised for several drivers.** X and Y are both on their way behind a later truck, and lane B has 80 ft. `wake` says that B would suit each. After `reroute X`, `reroute Y` is refused, perhaps once its driver has been called.
+14. **Restoring a backup has two traps.** After a crash in mid-move, pending.json stays in the lot, and silently overrides the lane files that are copied back for those two lanes. README.md doesn't mention that file. And if one restored file gives a truck two places, every command stops with "a lane file is damaged: X has two places", which names neither file.
+15. **New files take the umask of the gate that makes them.** Under umask 077, a new lane file and pending.json have mode 0600, even beside a lane file that's shared. By those modes, a crash in mid-move would shut out gates with other accounts, even from `wake`, until that account makes another change. Only the modes were seen, since a second account wasn't tried.
