@@ -1,7 +1,7 @@
 # Notes
 
 ## Open questions
-- Should `hold --lane` be able to put a truck behind one that leaves later while another lane is suitable? Its ticket lists no refusal for that, but SPEC.md forbids it (rule 2), and the ticket doesn't lift the rule. So today it's refused, and the message names a suitable lane. That can keep a driver from the showers, or a refrigerated truck from its corner. To allow it, rule 2 needs an exception.
+None.
 
 ## Rules that must always hold
 1. No lane is promised more length than it has. Trucks that are still on their way count, and so do waiting holds.
