@@ -434,6 +434,37 @@ test "a length and a departure are refused for a truck that's on record" with sc
   })
 }
 
+test "a truck with only an expired hold is recorded as typed" with scenarios {
+  with_lot(() => {
+    _ = ok("remove-lane B")
+    old_truck = truck_json("L", 40, 6).replace("2099", "2026")
+    write_lane("A", 150, holds: [each(hold_json(old_truck, 2026), waiting_json(old_truck, 2026))])
+    expect ok("--lot lot found L A --feet 75 --leaves 2099-01-09T10:00Z")
+      == "L is parked in lane A.\n"
+    expect ok("--lot lot show")
+      == "Lane A: 75 of 150 ft free\n  L  75 ft  leaves 2099-01-09 10:00 UTC  parked\n"
+    expect_failure("hold NEXT 110 06:00", 1, "no lane has 110 ft free for NEXT")
+  })
+}
+
+test "a truck that's typed in afresh needs room, even in its expired hold's lane" with scenarios {
+  with_lot(() => {
+    holds = ["L", "LATE"].map(name => hold_json(truck_json(name, 40, 6), 2026))
+    write_lane("A", 150, [truck_json("P", 70, 5)], holds)
+    write_lane("B", 150, [truck_json("Q", 70, 5)])
+    lane = each("A", "B")
+    expect_failure(
+      "found L {lane} --feet 81 --leaves 2099-01-09T10:00Z",
+      1,
+      "L needs 81 ft, but lane {lane} has 80 ft free",
+    )
+    _ = ok("found L {lane} --feet 80 --leaves 2099-01-09T10:00Z")
+    shown = ok("show")
+    expect shown.contains("Lane {lane}: 0 of 150 ft free\n") and shown.count("  L ") == 1
+    expect shown.contains("LATE") == (lane == "B")
+  })
+}
+
 test "a found truck's length and departure come together, and are read as `hold` reads them"
     with scenarios {
   with_lot(() => {
