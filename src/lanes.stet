@@ -372,8 +372,8 @@ pub fn Lane.depart(edit self, at: Int) {
 }
 
 // What a truck that's found here does to the holds and the stranded room.
-pub spec fn Lane.is_after_finding(self, was: Lane, name: Name, now: Moment) -> Bool {
-  if was.places(name) == 0 {
+pub spec fn Lane.is_after_finding(self, was: Lane, name: Name, is_new: Bool, now: Moment) -> Bool {
+  if is_new {
     @holds == was.on_the_way(now) and @stranded == if was.is_unused(now) { 0 } else { was.stranded }
   } else {
     @holds == was.holds.filter(hold => hold.truck.name != name) and @stranded == was.stranded

@@ -390,10 +390,11 @@ pub fn Lot.park(edit self, name: Name, lane: Name) -> Int {
   }
 }
 
-// The truck that a gate means, or none if it said too much or too little.
-pub spec fn Lot.truck_meant(self, name: Name, details: Details?) -> Truck? {
+// The truck that a gate means, or none if it said too much or too little. An expired hold may be
+// from an earlier visit, so what the gate says outranks it.
+pub spec fn Lot.truck_meant(self, name: Name, details: Details?, now: Moment) -> Truck? {
   if details is some(given) {
-    if places(@lanes, name) > 0 { return none }
+    if @has_live_place(name, now) { return none }
     return Truck { name, length: given.length, departs: given.departs }
   }
 
@@ -431,11 +432,16 @@ pub fn Lot.found(
   ahead_of: Name?,
   now: Moment,
 ) -> Int {
+  spec is_new = details is not none
+    or ((old self).find_lane(lane) is some(at) and (old @lanes)[at].places(name) == 0)
   claim succeeds
     == ((old self).find_lane(lane) is some(at)
-      and (old self).truck_meant(name, details) is some(meant)
-      and ((old @lanes)[at].places(name) > 0 or meant.length <= (old @lanes)[at].free_feet(now))
-      and (every hold in (old @lanes)[at].holds { hold.truck.name != name or not hold.waiting })
+      and (old self).truck_meant(name, details, now) is some(meant)
+      and (if is_new {
+        meant.length <= (old @lanes)[at].free_feet(now)
+      } else {
+        every hold in (old @lanes)[at].holds { hold.truck.name != name or not hold.waiting }
+      })
       and if ahead_of is some(next) {
         next != name and (old @lanes)[at].parked.any(other => other.name == next)
       })
@@ -444,13 +450,13 @@ pub fn Lot.found(
   claim if succeeds {
     (old self).find_lane(lane) == result
       and @is_after_moving(old self, name, result)
-      and @lanes[result].is_after_finding((old @lanes)[result], name, now)
+      and @lanes[result].is_after_finding((old @lanes)[result], name, is_new, now)
   }
 
   // The truck has one place, where the gate said.
   claim if succeeds {
     places(@lanes, name) == 1
-      and (old self).truck_meant(name, details) is some(meant)
+      and (old self).truck_meant(name, details, now) is some(meant)
       and @lanes[result].has_standing(meant, ahead_of)
   }
 
@@ -459,12 +465,12 @@ pub fn Lot.found(
   claim @lets_nobody_cut_in(old self, now)
 
   // If it took room, no late driver is left with a hold to confirm there.
-  claim if succeeds and (old @lanes)[result].places(name) == 0 {
+  claim if succeeds and is_new {
     every hold in @lanes[result].holds { now < hold.expires }
   }
 
   to = @find_lane(lane) else fail Refusal.no_such_lane(lane)
-  truck = @identify(name, details)
+  truck = @identify(name, details, now)
   if @lanes[to].keeps_waiting(name) { fail Refusal.still_waiting(name, lane) }
   if ahead_of is some(next) and (next == name or @lanes[to].find_parked(next) is none) {
     fail Refusal.not_a_neighbor(next, lane)
@@ -480,11 +486,11 @@ pub fn Lot.found(
 }
 
 // A found truck's length and departure come from the record or from the gate, and never both.
-fn Lot.identify(self, name: Name, details: Details?) -> Truck {
+fn Lot.identify(self, name: Name, details: Details?, now: Moment) -> Truck {
   claim if succeeds {
-    @truck_meant(name, details) == result and result.name == name
+    @truck_meant(name, details, now) == result and result.name == name
   } else {
-    @truck_meant(name, details) is none
+    @truck_meant(name, details, now) is none
   }
 
   match (@place_of(name), details) {
