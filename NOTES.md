@@ -43,10 +43,11 @@ None.
 - A wake list begins with a "Now" line for each of its lanes that has live waiting holds. In its other calls, a waiting truck is "(on its way)".
 - Only `pull-up` makes a waiting hold ordinary in its lane, even if those ahead leave or cancel. A live one then lasts until its own time or 15 minutes from now, whichever is later. An expired one stays expired.
 - A `pull-up` that lets in a live hold ends with that lane's wake list, and any other prints only the lane's free feet. Rule 2 applies when a place is chosen, so a truck is let in even if another lane has since come to suit it, and the list advises `reroute`.
-- `park` and `found` refuse a waiting hold in its own lane, live or expired, and point to `pull-up`.
+- `park` and `found` refuse to confirm a waiting hold in its own lane, live or expired, and point to `pull-up`.
 - `reroute` and `replan` move a live waiting hold whenever a lane is suitable, and the wake list advises that. The new hold is ordinary. They never make a truck wait.
 - `found` records a truck behind the lane's parked trucks and ahead of those on their way, or with `--ahead-of` directly ahead of another truck that's parked in that lane. It moves nobody else.
-- A found truck that's on record, even by an expired hold, keeps its length and departure, even an overdue one. `--feet` and `--leaves` are refused for it, and needed for any other truck. They're read as `hold` reads them, so an overdue stranger leaves `now`.
+- A found truck that's on record keeps its length and departure, even an overdue one. `--feet` and `--leaves` are refused for one that's parked or has a live hold, and needed for one that isn't on record. They're read as `hold` reads them, so an overdue stranger leaves `now`.
+- Given `--feet` and `--leaves`, a truck with only an expired hold, even a waiting one, counts as not on record. That hold goes, and the truck is new to the lane, even to that hold's. Without them, it keeps the hold's length and departure.
 - If a found truck is parked in that lane already, only the order changes. If its hold is there, it's confirmed or refused as by `park`. Neither needs room or ends anyone's hold.
 - A found truck that's new to the lane needs the free feet that `show` gives, and ends the lane's expired holds. It gives up any hold elsewhere, or any parked place as by `leave --woken`. If it doesn't fit, the refusal gives the free feet, any that a pull-up would add, and the trucks with live holds.
 - When `park` refuses a truck that's held or parked in another lane, or has no hold, it points to `found`.

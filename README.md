@@ -26,7 +26,7 @@ nosetail show
 |-|-|
 | `hold TRUCK FEET DEPARTURE` | Chooses a lane, and holds a place for 15 minutes, or `--until TIME`. Include in FEET any gap that the rig needs. With `--make-room`, a truck that no lane has the free feet for waits for a pull-up. With `--lane LANE`, it gets that lane or is refused. |
 | `park TRUCK LANE` | Confirms that the truck has parked. |
-| `found TRUCK LANE` | Records a truck where it really stands: behind the lane's parked trucks, or directly `--ahead-of OTHER`. A truck that isn't on record needs `--feet FEET --leaves TIME`. |
+| `found TRUCK LANE` | Records a truck where it really stands: behind the lane's parked trucks, or directly `--ahead-of OTHER`. A truck that isn't on record needs `--feet FEET --leaves TIME`, and one with only an expired hold may be given them. |
 | `replan TRUCK DEPARTURE` | Changes a departure. If that spoils the place of a truck that's still on its way, even a late one, or the truck has a live waiting hold, it's sent to a suitable lane, if there is one. |
 | `reroute TRUCK` | Does the same for a driver whose place was spoiled by someone else, or who is waiting. The wake list says when it would help. |
 | `cancel TRUCK` | Gives up a hold. |
@@ -53,6 +53,8 @@ Of the lanes that would fit it after a pull-up, it gets the one with the fewest 
 
 **A truck in the wrong place.** `found` chooses nothing, and moves nobody else. In the truck's own lane, it confirms its hold or corrects the order. In any other, the truck needs the free feet that `show` gives, and gives up its old place as by `cancel` or `leave --woken`. If it doesn't fit, the message names any stranded room and live holds, which `pull-up` and `cancel` can free.
 
+An expired hold may be from an earlier visit. Given `--feet` and `--leaves`, its truck counts as not on record: the hold goes, and the truck needs room like any newcomer, even in that hold's lane. Without them, `found` and `park` take the hold's length and departure.
+
 **Sharing.** The gates run on one Linux machine, and take turns by an flock on the folder, so `flock lanes cp -r lanes backup` makes a consistent copy. Gates with different accounts all need to be able to write the folder and its files. Upgrade all the gates together: an older `nosetail` reports a lane file with a waiting hold as damaged.
 
 **Exit codes.** 1: refused, and nothing changed. 2: a wrong command line or setting. 3: the files are locked, damaged or can't be written. 4: done, but the output was lost.
@@ -68,11 +70,11 @@ These hold for every lot and every reading of the clock. They're about the recor
 - **Waiting.** A truck only waits if `--make-room` was given and no lane has the free feet. Its lane is chosen as described above. While its hold is live, any truck that's new to that lane has to wait too. It can't be confirmed there before a pull-up, and can be after one if it still has the hold. An ordinary hold never becomes a waiting one. `pull-up` makes all the lane's waiting holds ordinary, and extends only the live ones.
 - **Changing lanes.** `reroute` and `replan` move a truck exactly when some lane is suitable, and the truck either has a live waiting hold, or has any hold, even an expired one, behind a truck that leaves later. It then has one ordinary hold, in the suitable lane that wastes least.
 - **Not behind a later truck.** `hold`, `reroute` and `replan` never send a truck behind one that leaves later while a lane suits it. But it can still end up there: a truck ahead may put off leaving or get in first, and `park`, `found` and `pull-up` don't look for a better lane.
-- **Found trucks.** `found` leaves the truck with exactly one place, in the lane and at the position that the gate gave. One that's on record keeps its length and departure. Every other parked truck and live hold stays as it was, and in the same order. It's refused exactly when:
+- **Found trucks.** `found` leaves the truck with exactly one place, in the lane and at the position that the gate gave. It has the length and departure that the gate gave, or else those on record. Every other parked truck and live hold stays as it was, and in the same order. It's refused exactly when:
   - the lane is unknown, or `--ahead-of` names no other truck that's parked there
-  - a length and departure are missing for a new truck, or given for a known one
-  - the truck's hold there is a waiting one
-  - the truck is new to the lane, and doesn't fit
+  - a length and departure are missing for a truck that isn't on record, or given for one that's parked or has a live hold
+  - they aren't given, and the truck's hold there is a waiting one
+  - the truck is new to the lane, as it always is if they're given, and doesn't fit
 - **Others keep their places.** `hold`, `reroute` and `replan` leave every other parked truck and live hold in its place. A refusal changes nothing.
 - **Late drivers.** A lane's expired holds end when any truck is given a place there, or is found there and is new to it. `park` only confirms a truck in a lane that still has its ordinary hold, live or expired.
 - **Waking.** A lane's order is its parked trucks as they were confirmed or found, and then its live holds as they were given. The drivers to wake for a truck are exactly those ahead of it who leave later or are due out. A pull-up needs exactly the lane's parked trucks and ordinary live holds to move, and lets in its live waiting holds. A blocked `leave` names exactly the trucks ahead.

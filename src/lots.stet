@@ -32,7 +32,7 @@ pub type Place = parked(lane: Int, index: Int) | held(lane: Int, index: Int) | n
 // Where a truck goes after its departure has changed, by its lane's position.
 pub type Replanned = stays(lane: Int) | moves(lane: Int, hold: Hold)
 
-// What a gate has to say about a truck that isn't on record.
+// What a gate says about a truck that isn't on record, or only by an expired hold.
 pub data Details { length: Feet, departs: Moment }
 
 // No command gives a truck two places, but restoring one old lane file could.
@@ -471,12 +471,13 @@ pub fn Lot.found(
 
   to = @find_lane(lane) else fail Refusal.no_such_lane(lane)
   truck = @identify(name, details, now)
-  if @lanes[to].keeps_waiting(name) { fail Refusal.still_waiting(name, lane) }
+  if details is none and @lanes[to].keeps_waiting(name) { fail Refusal.still_waiting(name, lane) }
   if ahead_of is some(next) and (next == name or @lanes[to].find_parked(next) is none) {
     fail Refusal.not_a_neighbor(next, lane)
   }
 
-  if @lanes[to].find_parked(name) is none and not @lanes[to].confirm(name) {
+  if details is not none
+      or (@lanes[to].find_parked(name) is none and not @lanes[to].confirm(name)) {
     if truck.length > @lanes[to].room(now) { fail Refusal.does_not_fit(truck, @lanes[to], now) }
     @bring(truck, to, now)
   }
@@ -496,16 +497,18 @@ fn Lot.identify(self, name: Name, details: Details?, now: Moment) -> Truck {
   match (@place_of(name), details) {
     (:parked(at, index), none) => @lanes[at].parked[index]
     (:held(at, index), none) => @lanes[at].holds[index].truck
-    (:nowhere, some(given)) => Truck { name, length: given.length, departs: given.departs }
     (:nowhere, none) => fail Refusal.needs_details(name)
-    else => fail Refusal.on_record(name)
+    (:parked(..), _) => fail Refusal.on_record(name)
+    (:held(at, index), _) if @lanes[at].holds[index].is_live(now) => fail Refusal.on_record(name)
+    (_, some(given)) => Truck { name, length: given.length, departs: given.departs }
   }
 }
 
-// Parks a truck at the back of a lane that it's new to, and gives up any place that it had.
+// Parks a truck at the back of a lane where it has at most an expired hold, and gives up any place
+// that it had.
 fn Lot.bring(edit self, truck: Truck, to: Int, now: Moment) {
   proved require 0 <= to < @lanes.size and truck.length <= @lanes[to].free_feet(now)
-  proved require @lanes[to].places(truck.name) == 0
+  proved require every other in @lanes[to].expected_order(now) { other.name != truck.name }
   claim @is_after_moving(old self, truck.name, to)
   claim @lanes[to].is_after_admitting((old @lanes)[to], truck, now)
   claim @keeps_order_of_others(old self, truck.name, now)

@@ -53,8 +53,8 @@ data Grace {
 
 data Sighting {
   ahead_of: Name?,  // the parked truck that's directly behind it, if there is one
-  feet: Feet?,      // its length, if it isn't on record
-  leaves: Text?,    // its departure, if it isn't on record
+  feet: Feet?,      // its length, unless it's parked or has a live hold
+  leaves: Text?,    // its departure, unless it's parked or has a live hold
 } where (feet is none) == (leaves is none), "--feet and --leaves have to be given together"
 
 data Leaving {

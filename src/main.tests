@@ -417,7 +417,8 @@ test "a late driver who stands in a lane after their hold has gone can be record
   })
 }
 
-test "a length and a departure are refused for a truck that's on record" with scenarios {
+test "a length and a departure are refused for a truck that's parked or has a live hold"
+    with scenarios {
   with_lot(() => {
     write_lane(
       "A",
@@ -425,7 +426,7 @@ test "a length and a departure are refused for a truck that's on record" with sc
       [truck_json("P", 40, 5)],
       [hold_json(truck_json("LIVE", 40, 6)), hold_json(truck_json("LATE", 40, 7), 2026)],
     )
-    truck = each("P", "LIVE", "LATE")
+    truck = each("P", "LIVE")
     expect_failure(
       "found {truck} {each("A", "B")} --feet 40 --leaves 06:00",
       1,
@@ -1110,6 +1111,7 @@ table Finding | arguments: Str {
   held        | "found X B"
   parked      | "found P B --ahead-of Q"
   stranger    | "found N B --feet 70 --leaves 08:00"
+  afresh      | "found LATE A --feet 10 --leaves 08:00"
 }
 
 test "a truck is found while another gate wants that truck or its room" with scenarios {

@@ -149,7 +149,8 @@ fn Model.found(edit self, name: Name, lane: Int, given: (Tens, Stay)?, next: Nam
   }
 
   // Given a length and a departure, a truck with only an expired hold counts as not on record.
-  known = @rigs.first_where(rig => rig.name == name and (given is none or @queue(rig.lane).has(rig)))
+  known =
+    @rigs.first_where(rig => rig.name == name and (given is none or @queue(rig.lane).has(rig)))
   (feet, leaves) = match (known, given) {
     (some(rig), none) => (rig.feet, rig.leaves)
     (none, some((tens, stay))) => (tens * 10, @now + stay)
