@@ -562,6 +562,61 @@ test "--ahead-of has to name another truck that's parked in that lane" with scen
   })
 }
 
+test "a truck that has backed into stranded room is recorded there" with scenarios {
+  with_lot(() => {
+    _ = ok("remove-lane B")
+    write_lane("A", 290, [truck_json("R", 70, 8), truck_json("S", 70, 9)], stranded: 140)
+    expect ok("--lot lot found N A --ahead-of R --feet 70 --leaves 2099-01-09T05:00Z")
+      == "N is parked in lane A.\n"
+    expect ok("--lot lot show") == """
+      Lane A: 0 of 290 ft free, and 80 ft more if its drivers pull up
+        N  70 ft  leaves 2099-01-09 05:00 UTC  parked
+        R  70 ft  leaves 2099-01-09 08:00 UTC  parked
+        S  70 ft  leaves 2099-01-09 09:00 UTC  parked
+
+      """
+    expect run_command("hold NEXT 1 06:00").exit_code == 1
+  })
+}
+
+test "a truck that's found ahead of another takes the free feet first, and no live hold's"
+    with scenarios {
+  with_lot(() => {
+    holds = [hold_json(truck_json("H", 40, 9)), waiting_json(truck_json("LATE", 40, 9), 2026)]
+    write_lane("A", 220, [truck_json("R", 70, 8)], holds, stranded: 80)
+    room = "lane A has 30 ft free, and 80 ft more if its drivers pull up. Room there is held for H"
+    expect_failure("found N A --feet 31 --leaves 5h", 1, "N needs 31 ft, but {room}")
+    expect_failure("found N A --feet 111 --leaves 5h --ahead-of R", 1, "N needs 111 ft, but {room}")
+    (feet, heading) = each(
+      (20, "10 of 220 ft free, and 80 ft more if its drivers pull up"),
+      (31, "0 of 220 ft free, and 79 ft more if its drivers pull up"),
+      (110, "0 of 220 ft free"),
+    )
+    if each(false, true) {
+      write_lane("B", 220, [truck_json("N", feet, 5)])
+      _ = ok("found N A --ahead-of R")
+    } else {
+      _ = ok("found N A --ahead-of R --feet {feet} --leaves 5h")
+    }
+
+    shown = ok("show")
+    expect shown.starts_with("Lane A: {heading}\n") and not shown.contains("LATE")
+    _ = ok("park H A")
+  })
+}
+
+test "a found truck can't have stranded room while a live hold waits for the lane" with scenarios {
+  with_lot(() => {
+    write_lane("A", 290, [truck_json("R", 70, 8)], [waiting_json(truck_json("X", 70, 9))], 210)
+    expect_failure(
+      "found N A --ahead-of R --feet 70 --leaves 5h",
+      1,
+      "N needs 70 ft, but lane A has 0 ft free, and 150 ft more if its drivers pull up. "
+        + "Room there is held for X",
+    )
+  })
+}
+
 test "a lane that a live hold waits for has no free feet" with scenarios {
   with_lot(() => {
     write_lane("A", 150, [truck_json("P", 40, 5)], [waiting_json(truck_json("X", 70, 6))], 60)
