@@ -128,6 +128,17 @@ pub spec fn Lane.feet_after_pull_up(self, now: Moment) -> Int {
   @length - @parked.sum(truck => truck.length) - @on_the_way(now).sum(hold => hold.truck.length)
 }
 
+// The feet that a newcomer may be found in. One that's ahead of another truck may have backed into
+// stranded room.
+pub spec fn Lane.feet_to_stand_in(self, ahead_of: Name?, now: Moment) -> Int {
+  if ahead_of is none or @is_awaited(now) { @free_feet(now) } else { @free_feet(now) + @stranded }
+}
+
+// A newcomer takes the free feet first, and the rest from the stranded ones.
+pub spec fn Lane.stranded_beside(self, truck: Truck, now: Moment) -> Int {
+  if @is_unused(now) { 0 } else { @stranded - max(truck.length - @free_feet(now), 0) }
+}
+
 pub spec fn Lane.can_promise(self, hold: Hold, now: Moment) -> Bool {
   hold.truck.length <= if hold.waiting { @feet_after_pull_up(now) } else { @free_feet(now) }
 }
@@ -372,11 +383,11 @@ pub fn Lane.depart(edit self, at: Int) {
 }
 
 // What a truck that's found here does to the holds and the stranded room.
-pub spec fn Lane.is_after_finding(self, was: Lane, name: Name, is_new: Bool, now: Moment) -> Bool {
+pub spec fn Lane.is_after_finding(self, was: Lane, truck: Truck, is_new: Bool, now: Moment) -> Bool {
   if is_new {
-    @holds == was.on_the_way(now) and @stranded == if was.is_unused(now) { 0 } else { was.stranded }
+    @holds == was.on_the_way(now) and @stranded == was.stranded_beside(truck, now)
   } else {
-    @holds == was.holds.filter(hold => hold.truck.name != name) and @stranded == was.stranded
+    @holds == was.holds.filter(hold => hold.truck.name != truck.name) and @stranded == was.stranded
   }
 }
 

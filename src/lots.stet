@@ -438,7 +438,7 @@ pub fn Lot.found(
     == ((old self).find_lane(lane) is some(at)
       and (old self).truck_meant(name, details, now) is some(meant)
       and (if is_new {
-        meant.length <= (old @lanes)[at].free_feet(now)
+        meant.length <= (old @lanes)[at].feet_to_stand_in(ahead_of, now)
       } else {
         every hold in (old @lanes)[at].holds { hold.truck.name != name or not hold.waiting }
       })
@@ -450,7 +450,8 @@ pub fn Lot.found(
   claim if succeeds {
     (old self).find_lane(lane) == result
       and @is_after_moving(old self, name, result)
-      and @lanes[result].is_after_finding((old @lanes)[result], name, is_new, now)
+      and (old self).truck_meant(name, details, now) is some(meant)
+      and @lanes[result].is_after_finding((old @lanes)[result], meant, is_new, now)
   }
 
   // The truck has one place, where the gate said.
@@ -463,6 +464,11 @@ pub fn Lot.found(
   // Nobody else loses their place or their turn.
   claim @keeps_order_of_others(old self, name, now)
   claim @lets_nobody_cut_in(old self, now)
+
+  // Recording a truck offers the next one no room behind it that wasn't on offer before.
+  claim if succeeds and not (old @lanes)[result].is_unused(now) {
+    @lanes[result].free_feet(now) <= (old @lanes)[result].free_feet(now)
+  }
 
   // If it took room, no late driver is left with a hold to confirm there.
   claim if succeeds and is_new {

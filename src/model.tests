@@ -159,7 +159,10 @@ fn Model.found(edit self, name: Name, lane: Int, given: (Tens, Stay)?, next: Nam
 
   if known is some(rig) and rig.lane == lane and rig.at_gate { return false }
   if known?.lane != lane {
-    if feet > @free(lane) { return false }
+    may_be_in_a_gap = next is not none and @waiting(lane).is_empty()
+    gaps = if may_be_in_a_gap { @used[lane] - @parked(lane).sum(rig => rig.feet) } else { 0 }
+    if feet > @free(lane) + gaps { return false }
+    @fill_gaps(lane, max(feet - @free(lane), 0))
     _ = @leave(name, woken: true)
     @send(name, lane, feet, leaves)
   }
@@ -167,6 +170,19 @@ fn Model.found(edit self, name: Name, lane: Int, given: (Tens, Stay)?, next: Nam
   _ = @park(name, lane)
   @restand(name, next)
   true
+}
+
+// A newcomer stands in this many feet of the lane's gaps, so it pushes nobody back by those.
+fn Model.fill_gaps(edit self, lane: Int, feet: Int) {
+  @used[lane] -= feet
+  var limit = @used[lane]
+  for at in reverse 0..@rigs.size {
+    edit rig = @rigs[at]
+    if rig.lane == lane and rig.tail is some(tail) {
+      rig.tail = min(tail, limit)
+      limit = min(tail, limit) - rig.feet
+    }
+  }
 }
 
 // The record had a parked truck in the wrong spot, so those around it were misplaced by its length.
