@@ -53,6 +53,8 @@ Of the lanes that would fit it after a pull-up, it gets the one with the fewest 
 
 **A truck in the wrong place.** `found` chooses nothing, and moves nobody else. In the truck's own lane, it confirms its hold or corrects the order. In any other, the truck needs the free feet that `show` gives, and gives up its old place as by `cancel` or `leave --woken`. If it doesn't fit, the message names any stranded room and live holds, which `pull-up` and `cancel` can free.
 
+For a truck that has backed into stranded room, use `--ahead-of`, and don't type a `pull-up` that hasn't happened. A truck that's new to the lane then takes the free feet first, and the rest from the stranded feet. It's refused if both together are too few, or a live hold waits for the lane.
+
 An expired hold may be from an earlier visit. Given `--feet` and `--leaves`, its truck counts as not on record: the hold goes, and the truck needs room like any newcomer, even in that hold's lane. Without them, `found` and `park` take the hold's length and departure.
 
 **Sharing.** The gates run on one Linux machine, and take turns by an flock on the folder, so `flock lanes cp -r lanes backup` makes a consistent copy. Gates with different accounts all need to be able to write the folder and its files. Upgrade all the gates together: an older `nosetail` reports a lane file with a waiting hold as damaged.
@@ -63,18 +65,18 @@ An expired hold may be from an earlier visit. Given `--feet` and `--leaves`, its
 These hold for every lot and every reading of the clock. They're about the record: nothing can show that a truck is as long as the gate was told, or stands where it was confirmed. A hold is *live* until it expires, and *ordinary* unless it's waiting for a pull-up. A truck only counts as on its way while its hold is live, so a late driver takes no free feet and is on no wake list.
 
 - **Length.** A lane's parked trucks and all its holds never add up to more than its length. Nor do its parked trucks, its ordinary holds and its stranded room.
-- **Leaving.** Only `leave` takes a parked truck off the record, and only `found` moves one. When either takes a truck out of a lane, its room is stranded if another is parked behind it or has a hold there. That room only comes back by `pull-up`, or once the lane has no parked truck or live hold.
+- **Leaving.** Only `leave` takes a parked truck off the record, and only `found` moves one. When either takes a truck out of a lane, its room is stranded if another is parked behind it or has a hold there. That room only comes back by `pull-up`, or once the lane has no parked truck or live hold. Until then, only a newcomer that's found `--ahead-of` another truck can be parked in it.
 - **One place.** No change can give a truck two places.
 - **The choice.** If any lane has the free feet, `hold` without `--lane` gives an ordinary hold. It takes the suitable lane that wastes least, or if none is suitable, one with the fewest trucks that leave later. It refuses a truck only if it's parked or has a live hold, or no lane has the free feet. With `--make-room`, the feet that a pull-up would free count too.
 - **Asking for a lane.** The truck gets an ordinary hold at the back of that very lane, or is refused. It's refused exactly when the lane is unknown, the truck is parked or has a live hold, the lane hasn't the free feet, or the lane isn't suitable and another is.
 - **Waiting.** A truck only waits if `--make-room` was given and no lane has the free feet. Its lane is chosen as described above. While its hold is live, any truck that's new to that lane has to wait too. It can't be confirmed there before a pull-up, and can be after one if it still has the hold. An ordinary hold never becomes a waiting one. `pull-up` makes all the lane's waiting holds ordinary, and extends only the live ones.
 - **Changing lanes.** `reroute` and `replan` move a truck exactly when some lane is suitable, and the truck either has a live waiting hold, or has any hold, even an expired one, behind a truck that leaves later. It then has one ordinary hold, in the suitable lane that wastes least.
 - **Not behind a later truck.** `hold`, `reroute` and `replan` never send a truck behind one that leaves later while a lane suits it. But it can still end up there: a truck ahead may put off leaving or get in first, and `park`, `found` and `pull-up` don't look for a better lane.
-- **Found trucks.** `found` leaves the truck with exactly one place, in the lane and at the position that the gate gave. It has the length and departure that the gate gave, or else those on record. Every other parked truck and live hold stays as it was, and in the same order. It's refused exactly when:
+- **Found trucks.** `found` leaves the truck with exactly one place, in the lane and at the position that the gate gave. It has the length and departure that the gate gave, or else those on record. Every other parked truck and live hold stays as it was, and in the same order. A lane that's in use gains no free feet when a truck is found there. It's refused exactly when:
   - the lane is unknown, or `--ahead-of` names no other truck that's parked there
   - a length and departure are missing for a truck that isn't on record, or given for one that's parked or has a live hold
   - they aren't given, and the truck's hold there is a waiting one
-  - the truck is new to the lane, as it always is if they're given, and doesn't fit
+  - the truck is new to the lane, as it always is if they're given, and is longer than the free feet. With `--ahead-of`, the stranded feet count too, unless a live hold waits for the lane
 - **Others keep their places.** `hold`, `reroute` and `replan` leave every other parked truck and live hold in its place. A refusal changes nothing.
 - **Late drivers.** A lane's expired holds end when any truck is given a place there, or is found there and is new to it. `park` only confirms a truck in a lane that still has its ordinary hold, live or expired.
 - **Waking.** A lane's order is its parked trucks as they were confirmed or found, and then its live holds as they were given. The drivers to wake for a truck are exactly those ahead of it who leave later or are due out. A pull-up needs exactly the lane's parked trucks and ordinary live holds to move, and lets in its live waiting holds. A blocked `leave` names exactly the trucks ahead.

@@ -143,6 +143,10 @@ pub spec fn Lane.can_promise(self, hold: Hold, now: Moment) -> Bool {
   hold.truck.length <= if hold.waiting { @feet_after_pull_up(now) } else { @free_feet(now) }
 }
 
+pub spec fn Lane.can_admit(self, truck: Truck, now: Moment) -> Bool {
+  not @is_awaited(now) and truck.length <= @feet_after_pull_up(now)
+}
+
 // The trucks that a newcomer would be behind: those that are parked, and then those on their way.
 pub fn Lane.line(self, now: Moment) -> List<Truck> {
   claim result == @expected_order(now)
@@ -211,6 +215,13 @@ pub fn Lane.room_after_pull_up(self, now: Moment) -> Int {
   @length - @line(now).sum(truck => truck.length)
 }
 
+// How long a newcomer can be, if it's found ahead of the named truck or else behind them all.
+pub fn Lane.room_to_stand_in(self, ahead_of: Name?, now: Moment) -> Int {
+  claim if ahead_of is none or not @parked.is_empty() { result == @feet_to_stand_in(ahead_of, now) }
+
+  if ahead_of is none or @needs_pull_up(now) { @room(now) } else { @room_after_pull_up(now) }
+}
+
 // The hold is behind the live ones, and the expired ones are gone. Stranded room only comes back if
 // the lane was unused.
 pub spec fn Lane.is_after_promising(self, was: Lane, hold: Hold, now: Moment) -> Bool {
@@ -265,18 +276,17 @@ pub fn Lane.confirm(edit self, name: Name) -> Bool {
   true
 }
 
-// The truck has parked at the back, and the expired holds are gone. Stranded room only comes back
-// if the lane was unused.
+// The truck is the last that's parked, and the expired holds are gone.
 pub spec fn Lane.is_after_admitting(self, was: Lane, truck: Truck, now: Moment) -> Bool {
   @parked == was.parked + [truck]
     and @holds == was.on_the_way(now)
-    and @stranded == if was.is_unused(now) { 0 } else { was.stranded }
+    and @stranded == was.stranded_beside(truck, now)
 }
 
 // Records a truck that has parked without a hold. It's given a place as any other would be, and
-// takes it at once.
+// takes it at once. If the free feet are too few, the rest of it stands in stranded room.
 pub fn Lane.admit(edit self, truck: Truck, now: Moment) {
-  proved require truck.length <= @free_feet(now)
+  proved require @can_admit(truck, now)
   claim @is_after_admitting(old self, truck, now)
   claim @parked_besides(truck.name) == (old self).parked_besides(truck.name)
   claim @coming_besides(truck.name, now) == (old self).coming_besides(truck.name, now)
@@ -285,6 +295,7 @@ pub fn Lane.admit(edit self, truck: Truck, now: Moment) {
   }
 
   spec was = self
+  @stranded -= max(truck.length - @room(now), 0)
   @promise(Hold { truck, expires: now }, now)
   @parked.push(@holds.remove(@holds.size - 1).truck)
   prove @holds == was.on_the_way(now)
@@ -383,7 +394,13 @@ pub fn Lane.depart(edit self, at: Int) {
 }
 
 // What a truck that's found here does to the holds and the stranded room.
-pub spec fn Lane.is_after_finding(self, was: Lane, truck: Truck, is_new: Bool, now: Moment) -> Bool {
+pub spec fn Lane.is_after_finding(
+  self,
+  was: Lane,
+  truck: Truck,
+  is_new: Bool,
+  now: Moment,
+) -> Bool {
   if is_new {
     @holds == was.on_the_way(now) and @stranded == was.stranded_beside(truck, now)
   } else {

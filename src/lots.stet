@@ -484,7 +484,8 @@ pub fn Lot.found(
 
   if details is not none
       or (@lanes[to].find_parked(name) is none and not @lanes[to].confirm(name)) {
-    if truck.length > @lanes[to].room(now) { fail Refusal.does_not_fit(truck, @lanes[to], now) }
+    room = @lanes[to].room_to_stand_in(ahead_of, now)
+    if truck.length > room { fail Refusal.does_not_fit(truck, @lanes[to], now) }
     @bring(truck, to, now)
   }
 
@@ -513,7 +514,7 @@ fn Lot.identify(self, name: Name, details: Details?, now: Moment) -> Truck {
 // Parks a truck at the back of a lane where it has at most an expired hold, and gives up any place
 // that it had.
 fn Lot.bring(edit self, truck: Truck, to: Int, now: Moment) {
-  proved require 0 <= to < @lanes.size and truck.length <= @lanes[to].free_feet(now)
+  proved require 0 <= to < @lanes.size and @lanes[to].can_admit(truck, now)
   proved require every other in @lanes[to].expected_order(now) { other.name != truck.name }
   claim @is_after_moving(old self, truck.name, to)
   claim @lanes[to].is_after_admitting((old @lanes)[to], truck, now)

@@ -1223,6 +1223,18 @@ test "whatever fails, a truck starts or stops waiting wholly or not at all" with
   })
 }
 
+const backing_in = "found LATE B --ahead-of Q --feet 100 --leaves 06:00"
+
+test "a truck is found in stranded room while another gate wants it" with scenarios {
+  rival = each("hold R 100 06:00 --until 22:00 --make-room", "pull-up B", "park LATE B")
+  (first, second) = each((backing_in, rival), (rival, backing_in))
+  with_stranded_lot(() => check_concurrent(first, second, reads: ["show"], busy: ["still locked"]))
+}
+
+test "whatever fails, a truck is recorded in stranded room wholly or not at all" with scenarios {
+  with_stranded_lot(() => check_all_or_nothing("found P B --ahead-of Q", reads: ["show"]))
+}
+
 // On the mixed-up lot, this moves LATE's expired hold to another lane.
 const request = "hold LATE 10 07:00 --until 22:00 --lane A"
 

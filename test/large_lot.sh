@@ -78,6 +78,9 @@ grep -q 'NEW waits for lane 1\.' out
 gate pull-up 1
 test "$(grep -c '^Send' out)" -eq 4
 test "$(grep -c '^By' out)" -eq 10
+gate leave L1N1
+gate found GAP 1 --ahead-of L1N2 --feet 70 --leaves 1h
+grep -q 'GAP is parked in lane 1' out
 gate add-lane SPARE 70
 gate wake
 test "$(grep -c '^Lane SPARE would suit' out)" -eq 3000
