@@ -552,6 +552,25 @@ test "a truck goes directly ahead of the one that's named, wherever it was" with
   })
 }
 
+test "seeing a truck where it's parked doesn't move it, or lose a wake call" with scenarios {
+  with_lot(() => {
+    write_lane("A", 220, [truck_json("P", 70, 1), truck_json("Q", 70, 9), truck_json("R", 70, 5)])
+    for (truck, behind) in [("Q", "R"), ("P", "Q, R")] {
+      expect_failure(
+        "--lot lot found {truck} A",
+        1,
+        "{truck} is already parked in lane A, ahead of {behind}. "
+          + "To change the order, use --ahead-of",
+      )
+    }
+
+    call = "By 2099-01-09 05:00 UTC, in lane A, wake Q to let out R.\n"
+    expect ok("found R A") == "R is parked in lane A.\n{call}"
+    expect ok("found Q A --ahead-of R") == "Q is parked in lane A.\n{call}"
+    expect ok("wake") == call
+  })
+}
+
 test "--ahead-of has to name another truck that's parked in that lane" with scenarios {
   with_lot(() => {
     write_lane("A", 150, [truck_json("P", 20, 6)], [hold_json(truck_json("H", 20, 6))])
