@@ -444,6 +444,10 @@ pub fn Lot.found(
       })
       and if ahead_of is some(next) {
         next != name and (old @lanes)[at].parked.any(other => other.name == next)
+      } else {
+        every index, other in (old @lanes)[at].parked {
+          other.name != name or index == (old @lanes)[at].parked.size - 1
+        }
       })
 
   claim if fails { self == old self }
@@ -464,6 +468,9 @@ pub fn Lot.found(
   // Nobody else loses their place or their turn.
   claim @keeps_order_of_others(old self, name, now)
   claim @lets_nobody_cut_in(old self, now)
+
+  // Without `ahead_of`, every truck that was parked in the lane stands where it did.
+  claim if succeeds and ahead_of is none { @lanes[result].keeps_parked((old @lanes)[result]) }
 
   // Recording a truck offers the next one no room behind it that wasn't on offer before.
   claim if succeeds and not (old @lanes)[result].is_unused(now) {

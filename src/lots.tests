@@ -64,11 +64,23 @@ fn expect_agreement(lot: Lot, model: Model) {
   }
 }
 
+// The trucks that stay parked in a lane are in the same order.
+fn expect_same_order(before: Lot, after: Lot) {
+  for at, lane in after.lanes {
+    was = before.lanes[at].parked.map(truck => truck.name)
+    now = lane.parked.map(truck => truck.name)
+    expect now.filter(name => was.has(name)) == was.filter(name => now.has(name))
+  }
+}
+
 fn compare_with_model(night: [Step]) {
   var lot = Lot([]), model = Model {}
   for at, feet in lane_feet { lot.add_lane(named("{at}"), feet) }
   for step in night {
-    expect is_allowed(() => take_step(edit lot, step, hour(model.now))) == model.apply(step)
+    before = lot
+    outcome = is_allowed(() => take_step(edit lot, step, hour(model.now)))
+    if step is not :found(_, _, _, some(_)) { expect_same_order(before, lot) }
+    expect outcome == model.apply(step)
     expect_agreement(lot, model)
   }
 }

@@ -158,6 +158,10 @@ fn Model.found(edit self, name: Name, lane: Int, given: (Tens, Stay)?, next: Nam
   }
 
   if known is some(rig) and rig.lane == lane and rig.at_gate { return false }
+  if next is none and @parked(lane).reversed().find_where(rig => rig.name == name) is some(behind) {
+    if behind > 0 { return false }
+  }
+
   if known?.lane != lane {
     may_be_in_a_gap = next is not none and @waiting(lane).is_empty()
     gaps = if may_be_in_a_gap { @used[lane] - @parked(lane).sum(rig => rig.feet) } else { 0 }
