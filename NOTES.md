@@ -17,6 +17,7 @@ None.
 11. Room that a live hold waits for goes to no other truck, even with two gates at once or after a crash.
 12. Nobody who is parked or has a live ordinary hold is made to wait, or loses their place.
 13. A truck that asks for a lane is given that lane, or is refused. It's never given another instead.
+14. Only `found --ahead-of` changes the order of trucks that stay parked in a lane.
 
 ## Other rules
 - Names are ASCII letters and digits. Case, spaces and hyphens are ignored, so ab-123 is AB123.
@@ -48,7 +49,7 @@ None.
 - `found` records a truck behind the lane's parked trucks and ahead of those on their way, or with `--ahead-of` directly ahead of another truck that's parked in that lane. It moves nobody else.
 - A found truck that's on record keeps its length and departure, even an overdue one. `--feet` and `--leaves` are refused for one that's parked or has a live hold, and needed for one that isn't on record. They're read as `hold` reads them, so an overdue stranger leaves `now`.
 - Given `--feet` and `--leaves`, a truck with only an expired hold, even a waiting one, counts as not on record. That hold goes, and the truck is new to the lane, even to that hold's. Without them, it keeps the hold's length and departure.
-- If a found truck is parked in that lane already, only the order changes. If its hold is there, it's confirmed or refused as by `park`. Neither needs room or ends anyone's hold.
+- If a found truck is parked in that lane already, `--ahead-of` changes only the order. Without it, nothing changes, and the truck is refused if others are parked behind it. The message names those. If its hold is there, it's confirmed or refused as by `park`. Neither needs room or ends anyone's hold.
 - A found truck that's new to the lane needs the free feet that `show` gives. With `--ahead-of`, it takes those first and the rest from the stranded feet, unless a live hold waits for the lane. It ends the lane's expired holds, and gives up any hold elsewhere, or any parked place as by `leave --woken`. If it doesn't fit, the refusal gives the free feet, any that a pull-up would add, and the trucks with live holds.
 - When `park` refuses a truck that's held or parked in another lane, or has no hold, it points to `found`.
 - A lane with a parked truck or a live hold can't be removed.

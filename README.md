@@ -51,7 +51,14 @@ nosetail park X A
 
 Of the lanes that would fit it after a pull-up, it gets the one with the fewest trucks that leave later, then the fewest drivers to wake, and then the least waste. Drivers count as none if a live hold waits for them already. While the hold is live, its lane has no free feet, so only `--make-room` can add a truck there. `park` and `found` won't confirm it in that lane until `pull-up`, even if everyone ahead has gone. A live hold then has at least 15 minutes left.
 
-**A truck in the wrong place.** `found` chooses nothing, and moves nobody else. In the truck's own lane, it confirms its hold or corrects the order. In any other, the truck needs the free feet that `show` gives, and gives up its old place as by `cancel` or `leave --woken`. If it doesn't fit, the message names any stranded room and live holds, which `pull-up` and `cancel` can free.
+**A truck in the wrong place.** `found` chooses nothing, and moves nobody else. In the truck's own lane, it confirms its hold, or with `--ahead-of` corrects the order. In any other, the truck needs the free feet that `show` gives, and gives up its old place as by `cancel` or `leave --woken`. If it doesn't fit, the message names any stranded room and live holds, which `pull-up` and `cancel` can free.
+
+Without `--ahead-of`, `found` refuses a truck that's parked in that lane with others parked behind it, and names them. To move a truck to the back, put it ahead of the last truck, and then put that one ahead of it. With P, Q, R and S parked in that order:
+
+```sh
+nosetail found Q A --ahead-of S   # P, R, Q, S. Skip this if Q is next to last already.
+nosetail found S A --ahead-of Q   # P, R, S, Q
+```
 
 For a truck that has backed into stranded room, use `--ahead-of`, and don't type a `pull-up` that hasn't happened. A truck that's new to the lane then takes the free feet first, and the rest from the stranded feet. It's refused if both together are too few, or a live hold waits for the lane.
 
@@ -74,9 +81,11 @@ These hold for every lot and every reading of the clock. They're about the recor
 - **Not behind a later truck.** `hold`, `reroute` and `replan` never send a truck behind one that leaves later while a lane suits it. But it can still end up there: a truck ahead may put off leaving or get in first, and `park`, `found` and `pull-up` don't look for a better lane.
 - **Found trucks.** `found` leaves the truck with exactly one place, in the lane and at the position that the gate gave. It has the length and departure that the gate gave, or else those on record. Every other parked truck and live hold stays as it was, and in the same order. A lane that's in use gains no free feet when a truck is found there. It's refused exactly when:
   - the lane is unknown, or `--ahead-of` names no other truck that's parked there
+  - `--ahead-of` isn't given, and the truck is parked there with others parked behind it
   - a length and departure are missing for a truck that isn't on record, or given for one that's parked or has a live hold
   - they aren't given, and the truck's hold there is a waiting one
   - the truck is new to the lane, as it always is if they're given, and is longer than the free feet. With `--ahead-of`, the stranded feet count too, unless a live hold waits for the lane
+- **Order.** Only `found --ahead-of` changes the order of trucks that stay parked in a lane.
 - **Others keep their places.** `hold`, `reroute` and `replan` leave every other parked truck and live hold in its place. A refusal changes nothing.
 - **Late drivers.** A lane's expired holds end when any truck is given a place there, or is found there and is new to it. `park` only confirms a truck in a lane that still has its ordinary hold, live or expired.
 - **Waking.** A lane's order is its parked trucks as they were confirmed or found, and then its live holds as they were given. The drivers to wake for a truck are exactly those ahead of it who leave later or are due out. A pull-up needs exactly the lane's parked trucks and ordinary live holds to move, and lets in its live waiting holds. A blocked `leave` names exactly the trucks ahead.

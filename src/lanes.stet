@@ -313,13 +313,10 @@ pub spec fn Lane.has_standing(self, truck: Truck, ahead_of: Name?) -> Bool {
   }
 }
 
-// Puts a parked truck directly ahead of another, or else behind them all.
-pub fn Lane.reorder(edit self, truck: Truck, ahead_of: Name?) {
+// Puts a parked truck directly ahead of another.
+pub fn Lane.reorder(edit self, truck: Truck, ahead_of: Name) {
   proved require @parked.has(truck)
-  proved require if ahead_of is some(next) {
-    next != truck.name and @parked.any(other => other.name == next)
-  }
-
+  proved require ahead_of != truck.name and @parked.any(other => other.name == ahead_of)
   claim @has_standing(truck, ahead_of)
   claim @parked_besides(truck.name) == (old self).parked_besides(truck.name)
   claim @holds == old @holds and @stranded == old @stranded
@@ -330,12 +327,7 @@ pub fn Lane.reorder(edit self, truck: Truck, ahead_of: Name?) {
   from = @parked.find(truck) else panic("it's parked here")
   _ = @parked.remove(from)
   spec others = @parked
-  to = if ahead_of is some(next) {
-    @find_parked(next) else panic("the truck behind is parked here")
-  } else {
-    @parked.size
-  }
-
+  to = @find_parked(ahead_of) else panic("the truck behind is parked here")
   @parked.insert(to, truck)
   prove @parked.without(to) == others
   proof filter_skips(was.parked, from, other => other.name != truck.name)

@@ -23,6 +23,7 @@ pub type Refusal =
   | needs_details(truck: Name)
   | on_record(truck: Name)
   | not_a_neighbor(other: Name, lane: Name)
+  | not_last(truck: Name, lane: Name, behind: List<Name>)
   | does_not_fit(truck: Truck, lane: Lane, now: Moment)
   | behind_later(truck: Name, asked: Name, suitable: Name)
 
@@ -489,6 +490,11 @@ pub fn Lot.found(
     fail Refusal.not_a_neighbor(next, lane)
   }
 
+  if ahead_of is none and @lanes[to].find_parked(name) is some(index) {
+    behind = @lanes[to].parked[index + 1..].map(other => other.name)
+    if not behind.is_empty() { fail Refusal.not_last(name, lane, behind) }
+  }
+
   if details is not none
       or (@lanes[to].find_parked(name) is none and not @lanes[to].confirm(name)) {
     room = @lanes[to].room_to_stand_in(ahead_of, now)
@@ -496,7 +502,7 @@ pub fn Lot.found(
     @bring(truck, to, now)
   }
 
-  @lanes[to].reorder(truck, ahead_of)
+  if ahead_of is some(next) { @lanes[to].reorder(truck, next) }
   to
 }
 

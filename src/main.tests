@@ -358,7 +358,10 @@ test "a truck that's found in its own lane needs no room, and ends nobody's hold
       hold_json(truck_json("LATE", 30, 9), 2026),
     ]
     write_lane("A", 150, [truck_json("P", 40, 7), truck_json("Q", 30, 5)], holds, stranded: 10)
-    _ = ok("found X A") + ok("found P A")
+    _ = ok("found X A")
+
+    // This is the README's way to move a truck to the back.
+    _ = ok("found P A --ahead-of X") + ok("found X A --ahead-of P")
     expect ok("show") == """
       Lane A: 30 of 150 ft free, and 10 ft more if its drivers pull up
         Q     30 ft  leaves 2099-01-09 05:00 UTC  parked

@@ -40,6 +40,11 @@ pub fn refusal(reason: Refusal) -> Text {
     :needs_details(truck) => "{truck} isn't on record, so give its --feet and --leaves"
     :on_record(truck) => "{truck} is on record already, so leave out --feet and --leaves"
     :not_a_neighbor(other, lane) => "{other} isn't another truck that's parked in lane {lane}"
+    :not_last(truck, lane, behind) => {
+      others = behind.map(name => name.text()).join(", ")
+      "{refusal(:already_parked(truck, lane))}, ahead of {others}. "
+        + "To change the order, use --ahead-of"
+    }
     :does_not_fit(truck, lane, now) => shortage(truck, lane, now)
     :behind_later(truck, asked, suitable) =>
       "in lane {asked}, {truck} would be behind a truck that leaves later. "
