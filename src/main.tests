@@ -208,6 +208,67 @@ test "a new plan moves nobody else, and no driver who has no suitable lane" with
   })
 }
 
+test "a driver who phones ahead keeps the place until the time that's given" with scenarios {
+  with_lot(() => {
+    _ = ok("remove-lane B") + ok("hold X 150 06:00")
+    expect ok("replan X 9h --until 2h")
+      == "X now leaves 2027-01-09 06:00 UTC.\nThe place is held until 2027-01-08 23:00 UTC.\n"
+    expect ok("replan X 07:00") == "X now leaves 2027-01-09 07:00 UTC.\n"
+    move_clock(1h)
+    expect_failure("hold NEXT 70 06:00", 1, "no lane has 70 ft free for NEXT")
+
+    // An earlier time counts too.
+    expect ok("replan X 07:00 --until 5m").ends_with("is held until 2027-01-08 22:05 UTC.\n")
+    move_clock(6m)
+    _ = ok("hold NEXT 70 06:00") + ok("park NEXT A")
+    expect ok("replan NEXT 07:00 --until 2h") == "NEXT now leaves 2027-01-09 07:00 UTC.\n"
+  })
+}
+
+test "a replanned hold that stays is renewed if it's live, and else said to have expired"
+    with scenarios {
+  with_lot(() => {
+    _ = ok("remove-lane B")
+    holds = [hold_json(truck_json("Y", 70, 11), 2026), hold_json(truck_json("X", 70, 12))]
+    write_lane("A", 220, [truck_json("P", 70, 10)], holds)
+    expect ok("--lot lot replan X 2099-01-09T09:00Z --until 2099-01-08T23:30Z") == """
+      X now leaves 2099-01-09 09:00 UTC.
+      The place is held until 2099-01-08 23:30 UTC.
+      By 2099-01-09 09:00 UTC, in lane A, wake P to let out X (on its way).
+
+      """
+    expect ok("--lot lot replan Y 2099-01-09T13:00Z {each("--until 2099-01-08T23:30Z", "")}") == """
+      Y now leaves 2099-01-09 13:00 UTC.
+      Its hold has expired. Use `hold` for a new one.
+      By 2099-01-09 09:00 UTC, in lane A, wake P to let out X (on its way).
+
+      """
+    expect ok("show") == """
+      Lane A: 80 of 220 ft free
+        P  70 ft  leaves 2099-01-09 10:00 UTC  parked
+        Y  70 ft  leaves 2099-01-09 13:00 UTC  hold expired 2026-01-08 22:00 UTC
+        X  70 ft  leaves 2099-01-09 09:00 UTC  held until 2099-01-08 23:30 UTC
+
+      """
+  })
+}
+
+test "a renewed hold keeps its position, and still waits" with scenarios {
+  with_lot(() => {
+    _ = ok("remove-lane B")
+    holds = ["X", "Y"].map(name => waiting_json(truck_json(name, 40, 6)))
+    write_lane("A", 150, [truck_json("P", 40, 5)], holds, stranded: 100)
+    _ = ok("replan X 2099-01-09T06:00 --until 2h")
+    expect ok("show") == """
+      Lane A: 0 of 150 ft free, and 30 ft more if its drivers pull up
+        P  40 ft  leaves 2099-01-09 05:00 UTC  parked
+        X  40 ft  leaves 2099-01-09 06:00 UTC  waiting until 2027-01-08 23:00 UTC
+        Y  40 ft  leaves 2099-01-09 06:00 UTC  waiting until 2099-01-08 22:00 UTC
+
+      """
+  })
+}
+
 test "a driver who has been overtaken is rerouted only when a gate asks" with scenarios {
   with_lot(() => {
     _ = ok("hold X 70 05:00") + ok("hold Y 70 06:00")
