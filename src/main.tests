@@ -1381,7 +1381,9 @@ fn typed(step: Step, now: Int) -> Text? {
       if ahead_of is some(other) { arguments += " --ahead-of {other}" }
       arguments
     }
-    :replan(plate, stay) => "replan {plate} {clock_at(now + stay)} {until}"
+    :replan(plate, stay, none) => "replan {plate} {clock_at(now + stay)}"
+    :replan(plate, stay, some(hours)) =>
+      "replan {plate} {clock_at(now + stay)} --until {clock_at(now + hours)}"
     :reroute(plate) => "reroute {plate} {until}"
     :cancel(plate) => "cancel {plate}"
     :leave(plate, woken) => if woken { "leave {plate} --woken" } else { "leave {plate}" }
@@ -1437,7 +1439,7 @@ fn expect_reply(reply: Str, step: Step, before: Model, model: Model) {
   }
 
   plate = match step {
-    :hold(plate, _, _) | :park(plate, _) | :replan(plate, _) | :reroute(plate) => plate
+    :hold(plate, _, _) | :park(plate, _) | :replan(plate, _, _) | :reroute(plate) => plate
     :found(plate, _, _, _) | :make_room(plate, _, _) | :ask(plate, _, _, _) => plate
     else => return
   }
@@ -1447,6 +1449,19 @@ fn expect_reply(reply: Str, step: Step, before: Model, model: Model) {
     expect reply.starts_with("{rig.name} waits for lane {rig.lane}.")
   } else if step is :hold(..) | :make_room(..) | :ask(..) | :reroute(_) or reply.contains("Send") {
     expect reply.contains("Send {rig.name} to lane {rig.lane}.")
+  }
+
+  // A gate that asks for a time, or is dealing with a late driver, is told how the hold stands.
+  if step is :replan(_, _, until) and before.holders(rig.lane).any(was => was.name == rig.name) {
+    status: Text = if rig.expires <= model.now {
+      "Its hold has expired. Use `hold` for a new one.\n"
+    } else if until is not none {
+      "The place is held until {clock_at(rig.expires, " ")} UTC.\n"
+    } else {
+      ""
+    }
+
+    expect reply.cut('\n').1 == status + model.wake_list([rig.lane])
   }
 
   if step is :park(..) | :found(..) {
@@ -1500,4 +1515,19 @@ test "the commands agree with the model when the lot only looks full" (
 ) with scenarios {
   set_time_limit(120s)
   compare_with_model(crowded_night(arrivals, events))
+}
+
+// Random steps seldom replan a truck that has a hold, so here every driver phones, some too late.
+test "the commands agree with the model when drivers phone ahead" (
+  arrivals: [(Plate, Tens, Stay); 5],
+  calls: [(Bool, Stay, Stay?); 5],
+) with scenarios {
+  set_time_limit(120s)
+  var night = crowded_night(arrivals, [])
+  for at, (is_later, stay, until) in calls {
+    if is_later { night.push(:wait_an_hour) }
+    night.push(:replan(arrivals[at].0, stay, until))
+  }
+
+  compare_with_model(night)
 }

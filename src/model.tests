@@ -13,7 +13,7 @@ pub type Step =
   | ask(Plate, Tens, Stay, LaneNumber)
   | park(Plate, LaneNumber)
   | found(Plate, LaneNumber, (Tens, Stay)?, ahead_of: Plate?)
-  | replan(Plate, Stay)
+  | replan(Plate, Stay, until: Stay?)
   | reroute(Plate)
   | cancel(Plate)
   | leave(Plate, Bool)
@@ -223,10 +223,17 @@ fn Model.reroute(edit self, name: Name) -> Bool {
   true
 }
 
-fn Model.replan(edit self, name: Name, leaves: Int) -> Bool {
+// Without `until`, a new hold lasts 15 minutes, so it has expired by the next hour.
+fn Model.replan(edit self, name: Name, leaves: Int, until: Stay?) -> Bool {
   at = @find(name) else return false
   @rigs[at].leaves = leaves
-  _ = @reroute(name)
+  is_coming = @coming(@rigs[at].lane).any(rig => rig.name == name)
+  if @reroute(name) {
+    @rigs[@rigs.size - 1].expires = @now + (until else 1)
+  } else if is_coming and until is some(hours) {
+    @rigs[at].expires = @now + hours
+  }
+
   true
 }
 
@@ -240,7 +247,7 @@ fn Model.leave(edit self, name: Name, woken: Bool) -> Bool {
   true
 }
 
-// A live hold has about an hour left at least, so none has to be made longer.
+// A live waiting hold has about an hour left at least, so none has to be made longer.
 fn Model.pull_up(edit self, lane: Int) {
   var tail = 0
   for edit rig in @rigs {
@@ -280,7 +287,7 @@ pub fn Model.apply(edit self, step: Step) -> Bool {
     :park(plate, lane) => return @park(named(plate.name), lane)
     :found(plate, lane, given, ahead_of) =>
       return @found(named(plate.name), lane, given, ahead_of.map(other => named(other.name)))
-    :replan(plate, stay) => return @replan(named(plate.name), @now + stay)
+    :replan(plate, stay, until) => return @replan(named(plate.name), @now + stay, until)
     :reroute(plate) => return @reroute(named(plate.name))
     :cancel(plate) => return @cancel(named(plate.name))
     :leave(plate, woken) => return @leave(named(plate.name), woken)
