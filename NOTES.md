@@ -31,6 +31,7 @@ None.
 - A hold expires at its exact time, and from then on takes no room, and its truck isn't on the wake list. Until it ends, `replan` and `reroute` move it as they would a live ordinary one, even if it was waiting.
 - An expired hold ends as soon as any other truck is given a place in its lane, even if both would fit. Until then, `park` still takes it, unless it's waiting.
 - A truck with a live hold, even a waiting one, can't get a second. A new hold replaces an expired one. A rerouted truck's hold starts afresh.
+- If `replan` leaves a live hold in its lane, `--until` sets when it expires, earlier or later, and the second line gives that time. It keeps its position, and a waiting hold still waits. An expired hold that stays is never revived, and the second line says so. For a parked truck, `--until` is read but does nothing.
 - A driver who has been told a lane is only moved by their own `replan` or `reroute`, since they may be out of reach. So when a driver on the way puts off leaving, and blocks one who was sent after them, it's the blocked driver who moves, by `reroute`.
 - Woken drivers are taken to return to the same places.
 - Sleeping drivers don't roll forward. The room that a truck leaves ahead of them is *stranded* until the lane is empty or a gate records `pull-up`, even once everyone behind the gap has gone.

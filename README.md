@@ -27,8 +27,8 @@ nosetail show
 | `hold TRUCK FEET DEPARTURE` | Chooses a lane, and holds a place for 15 minutes, or `--until TIME`. Include in FEET any gap that the rig needs. With `--make-room`, a truck that no lane has the free feet for waits for a pull-up. With `--lane LANE`, it gets that lane or is refused. |
 | `park TRUCK LANE` | Confirms that the truck has parked. |
 | `found TRUCK LANE` | Records a truck where it really stands: behind the lane's parked trucks, or directly `--ahead-of OTHER`. A truck that isn't on record needs `--feet FEET --leaves TIME`, and one with only an expired hold may be given them. |
-| `replan TRUCK DEPARTURE` | Changes a departure. If that spoils the place of a truck that's still on its way, even a late one, or the truck has a live waiting hold, it's sent to a suitable lane, if there is one. |
-| `reroute TRUCK` | Does the same for a driver whose place was spoiled by someone else, or who is waiting. The wake list says when it would help. |
+| `replan TRUCK DEPARTURE` | Changes a departure. If that spoils the place of a truck that's still on its way, even a late one, or the truck has a live waiting hold, it's sent to a suitable lane, if there is one. A live hold that stays lasts `--until TIME`, if that's given, whether earlier or later. An expired one that stays is still expired, and needs a new `hold`. |
+| `reroute TRUCK` | Sends a driver to a suitable lane if their place was spoiled by someone else, or they're waiting. The wake list says when it would help. |
 | `cancel TRUCK` | Gives up a hold. |
 | `leave TRUCK` | Records a departure. If the truck isn't at the front, it lists who to wake, and needs `--woken`. |
 | `pull-up LANE` | Records that the lane's drivers have closed up to its front, which frees the room that others left there, and lets in the trucks that wait for it. If there are any, it ends with the lane's wake list. |
@@ -78,6 +78,7 @@ These hold for every lot and every reading of the clock. They're about the recor
 - **Asking for a lane.** The truck gets an ordinary hold at the back of that very lane, or is refused. It's refused exactly when the lane is unknown, the truck is parked or has a live hold, the lane hasn't the free feet, or the lane isn't suitable and another is.
 - **Waiting.** A truck only waits if `--make-room` was given and no lane has the free feet. Its lane is chosen as described above. While its hold is live, any truck that's new to that lane has to wait too. It can't be confirmed there before a pull-up, and can be after one if it still has the hold. An ordinary hold never becomes a waiting one. `pull-up` makes all the lane's waiting holds ordinary, and extends only the live ones.
 - **Changing lanes.** `reroute` and `replan` move a truck exactly when some lane is suitable, and the truck either has a live waiting hold, or has any hold, even an expired one, behind a truck that leaves later. It then has one ordinary hold, in the suitable lane that wastes least.
+- **Phoning ahead.** If `replan --until` leaves a live hold in its lane, it lasts until exactly that time, keeps its position, and waits if it did. Any other hold that stays keeps its expiry, so an expired one isn't revived.
 - **Not behind a later truck.** `hold`, `reroute` and `replan` never send a truck behind one that leaves later while a lane suits it. But it can still end up there: a truck ahead may put off leaving or get in first, and `park`, `found` and `pull-up` don't look for a better lane.
 - **Found trucks.** `found` leaves the truck with exactly one place, in the lane and at the position that the gate gave. It has the length and departure that the gate gave, or else those on record. Every other parked truck and live hold stays as it was, and in the same order. A lane that's in use gains no free feet when a truck is found there. It's refused exactly when:
   - the lane is unknown, or `--ahead-of` names no other truck that's parked there

@@ -31,7 +31,11 @@ pub type Refusal =
 pub type Place = parked(lane: Int, index: Int) | held(lane: Int, index: Int) | nowhere
 
 // Where a truck goes after its departure has changed, by its lane's position.
-pub type Replanned = stays(lane: Int) | moves(lane: Int, hold: Hold)
+pub type Replanned =
+  | stays(lane: Int)    // It's parked, or its live hold ends when it did.
+  | renewed(lane: Int)  // Its live hold now ends at the time that was given.
+  | expired(lane: Int)  // Its hold had expired, and still has.
+  | moves(lane: Int, hold: Hold)
 
 // What a gate says about a truck that isn't on record, or only by an expired hold.
 pub data Details { length: Feet, departs: Moment }
@@ -546,14 +550,17 @@ fn Lot.bring(edit self, truck: Truck, to: Int, now: Moment) {
 }
 
 // Changes a truck's departure. Its driver has just been heard from, so if they're on their way and
-// there's now a better lane, they're sent there, with a hold that lasts until `expires`.
+// there's now a better lane, they're sent there, with a hold that lasts until `expires`. With
+// `renews`, so does a live hold that stays in its lane.
 pub fn Lot.replan(
   edit self,
   name: Name,
   departs: Moment,
   expires: Moment,
+  renews: Bool,
   now: Moment,
 ) -> Replanned {
+  require now < expires
   claim if fails { self == old self }
   claim match (old self).place_of(name) {
     :nowhere => fails
@@ -562,15 +569,22 @@ pub fn Lot.replan(
       truck = Truck { ..(old @lanes)[at].holds[index].truck, departs }
       if should_move(old @lanes, at, index, truck, now) {
         succeeds and result is :moves(_, hold) and hold == Hold { truck, expires }
+      } else if (old @lanes)[at].holds[index].expires <= now {
+        succeeds and result == :expired(at)
       } else {
-        succeeds and result == :stays(at)
+        succeeds and result == if renews { :renewed(at) } else { :stays(at) }
       }
     }
   }
 
-  claim if succeeds and result is :stays(at) {
+  claim if succeeds and result is :stays(at) | :expired(at) {
     @differs_only_at(old self, at)
-      and @lanes[at].is_after_replanning((old @lanes)[at], name, departs)
+      and @lanes[at].is_after_replanning((old @lanes)[at], name, departs, none)
+  }
+
+  claim if succeeds and result is :renewed(at) {
+    @differs_only_at(old self, at)
+      and @lanes[at].is_after_replanning((old @lanes)[at], name, departs, expires)
   }
 
   claim if succeeds and result is :moves(to, hold) {
@@ -584,14 +598,28 @@ pub fn Lot.replan(
   // The driver isn't left heading for a place behind a later truck while a lane would suit them.
   claim not @is_misdirected(name, now)
 
-  at = match @place_of(name) {
+  // Unless the gate learns that the hold has expired, the driver has a place for as long as it
+  // asked.
+  claim if succeeds and renews and result is not :expired(_) {
+    every moment: Moment { moment >= expires or @has_live_place(name, moment) }
+  }
+
+  place = @place_of(name)
+  at = match place {
     :parked(lane, _) | :held(lane, _) => lane
     :nowhere => fail Refusal.unknown_truck(name)
   }
 
   spec was = self
   @lanes[at].replan(name, departs)
-  if @better_lane(name, now) is none { return :stays(at) }
+  if @better_lane(name, now) is none {
+    :held(_, index) = place else return :stays(at)
+    if not @lanes[at].holds[index].is_live(now) { return :expired(at) }
+    if not renews { return :stays(at) }
+    @lanes[at].renew(index, expires)
+    return :renewed(at)
+  }
+
   spec replanned = self
   (best, hold) = @reroute(name, expires, now)
   proof move_erases_replanning(was, replanned, self, hold, at, best, now)
@@ -614,6 +642,7 @@ proof fn move_erases_replanning(
     was.lanes[from],
     hold.truck.name,
     hold.truck.departs,
+    none,
   )
   require moved.is_after_sending(replanned, hold, to, now)
   claim moved.is_after_sending(was, hold, to, now)

@@ -25,8 +25,10 @@ fn take_step(edit lot: Lot, step: Step, now: Moment) {
       next = ahead_of.map(other => named(other.name))
       _ = lot.found(named(plate.name), named("{lane}"), details, next, now)
     }
-    :replan(plate, stay, until) =>
-      _ = lot.replan(named(plate.name), now + 1h * stay, now + 1h * (until else 1), now)
+    :replan(plate, stay, until) => {
+      ends = now + 1h * (until else 1)
+      _ = lot.replan(named(plate.name), now + 1h * stay, ends, until is not none, now)
+    }
     :reroute(plate) => _ = lot.reroute(named(plate.name), expires, now)
     :cancel(plate) => _ = lot.cancel(named(plate.name))
     :leave(plate, woken) => _ = lot.leave(named(plate.name), woken)

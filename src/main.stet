@@ -29,9 +29,10 @@ data Options {
 type Command =
   // hold a place in the best lane or a given --lane, or --make-room
   | hold(truck: Name, feet: Feet, departure: Text, Booking)
-  | park(truck: Name, lane: Name)  // confirm that a truck has parked
+  | park(truck: Name, lane: Name)             // confirm that a truck has parked
   | found(truck: Name, lane: Name, Sighting)  // record a truck where it really stands
-  | replan(truck: Name, departure: Text, Grace)  // change a truck's departure
+  // change a truck's departure, and when its hold ends
+  | replan(truck: Name, departure: Text, Renewal)
   | reroute(truck: Name, Grace)  // move a hold that waits, or is behind a truck that leaves later
   | cancel(truck: Name)  // give up a hold
   | leave(truck: Name, Leaving)  // record that a truck has left
@@ -46,6 +47,10 @@ data Booking {
   make_room: Bool,  // if no lane has the free feet, wait at the gate for one to pull up
   lane: Name?,  // use this lane, unless it has a truck that leaves later and another is suitable
 } where lane is none or not make_room, "--lane and --make-room can't be given together"
+
+data Renewal {
+  until: Text?,  // when its live hold expires, or its new one if it moves (then 15m by default)
+}
 
 data Grace {
   until: Text = hold_time,  // when a new hold expires
@@ -63,6 +68,7 @@ data Leaving {
 
 Options is cli.Cli { lot as "--lot FOLDER", command as "COMMAND" }
 Booking is cli.Cli { until as "--until TIME", lane as "--lane LANE" }
+Renewal is cli.Cli { until as "--until TIME" }
 Grace is cli.Cli { until as "--until TIME" }
 
 Sighting is cli.Cli {
@@ -100,14 +106,20 @@ fn run(command: Command, folder: Path, local: Zone) -> Text {
       at = lot.found(truck, lane, sighting.details(now, local), sighting.ahead_of, now)
       parked_in(at, truck, lot, now, local)
     })
-    :replan(truck, departure, grace) => storage.change(folder, (edit lot, now) => {
+    :replan(truck, departure, renewal) => storage.change(folder, (edit lot, now) => {
       departs = times.departure(departure, now, local)
-      expires = times.expiry(grace.until, now, local)
-      match lot.replan(truck, departs, expires, now) {
-        :stays(at) => "{truck} now leaves {times.show(departs, local)}.\n"
-          + wording.wake_list(lot, at, now, local)
-        :moves(at, hold) => "{truck} has to change lanes.\n" + sent_to(at, hold, lot, now, local)
+      expires = times.expiry(renewal.until else hold_time, now, local)
+      renews = renewal.until is not none
+      (at, status) = match lot.replan(truck, departs, expires, renews, now) {
+        :stays(at) => (at, "")
+        :renewed(at) => (at, wording.held_until(expires, local))
+        :expired(at) => (at, "Its hold has expired. Use `hold` for a new one.\n")
+        :moves(at, hold) =>
+          return "{truck} has to change lanes.\n" + sent_to(at, hold, lot, now, local)
       }
+
+      "{truck} now leaves {times.show(departs, local)}.\n{status}"
+        + wording.wake_list(lot, at, now, local)
     })
     :reroute(truck, grace) => storage.change(folder, (edit lot, now) => {
       (at, hold) = lot.reroute(truck, times.expiry(grace.until, now, local), now)

@@ -28,6 +28,8 @@ fn failure(exit_code: Int, message: Str) -> CommandResult {
   CommandResult { exit_code, stderr: "nosetail: {message}\n" }
 }
 
+const has_expired = "Its hold has expired. Use `hold` for a new one.\n"
+
 test "lanes are added, listed and removed" with scenarios {
   with_lot(() => {
     expect run_command("add-lane A 90") == failure(1, "there's already a lane A")
@@ -59,6 +61,7 @@ test "the help lists the commands" with scenarios {
   with_lot(() => {
     expect ok("--help").contains(each("hold TRUCK FEET DEPARTURE", "found TRUCK LANE"))
     expect ok("hold --help").contains(each("--make-room", "--lane LANE"))
+    expect ok("replan --help").contains("when its live hold expires")
   })
 }
 
@@ -200,7 +203,7 @@ test "a new plan moves nobody else, and no driver who has no suitable lane" with
 
       """
     move_clock(16m)
-    expect ok("replan Y 03:00") == "Y now leaves 2027-01-09 03:00 UTC.\n"
+    expect ok("replan Y 03:00") == "Y now leaves 2027-01-09 03:00 UTC.\n" + has_expired
 
     // Lane B suits Y once Z's hold has expired too.
     move_clock(5m)
@@ -286,7 +289,7 @@ test "a late driver whose new plan spoils their place is sent to a suitable lane
   with_lot(() => {
     _ = ok("hold X 70 05:00") + ok("park X A") + ok("hold LATE 70 06:00")
     move_clock(16m)
-    expect ok("replan LATE 05:00") == "LATE now leaves 2027-01-09 05:00 UTC.\n"
+    expect ok("replan LATE 05:00") == "LATE now leaves 2027-01-09 05:00 UTC.\n" + has_expired
     expect ok("replan LATE 04:00") == """
       LATE has to change lanes.
       Send LATE to lane B. It leaves 2027-01-09 04:00 UTC.
@@ -885,7 +888,7 @@ test "an expired waiting hold is only moved from behind a later truck" with scen
   with_lot(() => {
     write_lane("A", 150, [truck_json("P", 40, 5)], [waiting_json(truck_json("X", 70, 6), 2026)], 60)
     expect run_command("reroute X").exit_code == 1
-    expect ok("replan X 2099-01-09T05:00") == "X now leaves 2099-01-09 05:00 UTC.\n"
+    expect ok("replan X 2099-01-09T05:00") == "X now leaves 2099-01-09 05:00 UTC.\n" + has_expired
     expect ok("replan X 2099-01-09T04:00").starts_with("X has to change lanes.\nSend X to lane B.")
   })
 }
@@ -1234,6 +1237,13 @@ test "whatever fails, a rerouted truck keeps exactly one hold" with scenarios {
   })
 }
 
+test "a hold is renewed while another gate wants that truck" with scenarios {
+  renewal = "replan X 07:00 --until 23:00"
+  rival = each("replan X 08:00 --until 22:30", "cancel X", "park X A")
+  (first, second) = each((renewal, rival), (rival, renewal))
+  with_mixed_up_lot(() => check_concurrent(first, second, reads: ["show"], busy: ["still locked"]))
+}
+
 // P is parked in lane A, and X is held there. Lane B has room for one more, and LATE's expired
 // hold.
 fn with_mixed_up_lot(scene: fn()) {
@@ -1454,7 +1464,7 @@ fn expect_reply(reply: Str, step: Step, before: Model, model: Model) {
   // A gate that asks for a time, or is dealing with a late driver, is told how the hold stands.
   if step is :replan(_, _, until) and before.holders(rig.lane).any(was => was.name == rig.name) {
     status: Text = if rig.expires <= model.now {
-      "Its hold has expired. Use `hold` for a new one.\n"
+      has_expired
     } else if until is not none {
       "The place is held until {clock_at(rig.expires, " ")} UTC.\n"
     } else {

@@ -81,7 +81,11 @@ pub fn directions(hold: Hold, lane: Lane, local: Zone) -> Text {
   truck = hold.truck
   order = if hold.waiting { "{truck.name} waits for" } else { "Send {truck.name} to" }
   "{order} lane {lane.name}. It leaves {times.show(truck.departs, local)}.\n"
-    + "The place is held until {times.show(hold.expires, local)}.\n"
+    + held_until(hold.expires, local)
+}
+
+pub fn held_until(expires: Moment, local: Zone) -> Text {
+  "The place is held until {times.show(expires, local)}.\n"
 }
 
 // The wake calls for one lane, or for all of them, and the ones that can still be avoided.

@@ -50,6 +50,8 @@ test "$(grep -c '^Lane SPARE would suit' out)" -eq 3001
 gate reroute NEW
 grep -q 'Send NEW to lane SPARE' out
 gate replan NEW 9h
+gate replan NEW 9h --until 2h
+grep -q 'The place is held until' out
 gate park NEW SPARE
 gate leave NEW
 gate remove-lane SPARE
