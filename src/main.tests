@@ -116,6 +116,22 @@ test "what can't be held or parked is refused" with scenarios {
   })
 }
 
+test "an offset that takes a time past the year 9999 is refused, wherever it's typed"
+    with scenarios {
+  with_lot(() => {
+    _ = ok("hold X 70 06:00")
+    command = each(
+      "--lot lot hold Q 70",
+      "hold Q 70 06:00 --until",
+      "found Q A --feet 70 --leaves",
+      "replan X",
+      "replan X 06:00 --until",
+      "reroute X --until",
+    )
+    expect_failure("{command} 9999-12-31T23:59-12:00", 2, "that time is after the year 9999")
+  })
+}
+
 test "a late driver can park only if the place is still free" with scenarios {
   with_lot(() => {
     _ = ok("hold LOSES 150 06:00") + ok("hold KEEPS 220 06:00")
