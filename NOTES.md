@@ -18,11 +18,12 @@ None.
 12. Nobody who is parked or has a live ordinary hold is made to wait, or loses their place.
 13. A truck that asks for a lane is given that lane, or is refused. It's never given another instead.
 14. Only `found --ahead-of` changes the order of trucks that stay parked in a lane.
+15. A time typed with an offset means that very moment, or is refused.
 
 ## Other rules
 - Names are ASCII letters and digits. Case, spaces and hyphens are ignored, so ab-123 is AB123.
 - Departures are rounded down to the minute, and can't be before the current one. Trucks that leave in the same minute aren't in each other's way until that minute comes.
-- A time that the clocks skip or show twice is refused, and so is a date with no time.
+- A time that the clocks skip or show twice is refused, and so is a date with no time, and any time after the year 9999 in UTC.
 - Wasted room and wasted flexibility are multiplied: the feet left behind the truck, times how much later the lane's last departure becomes.
 - If lanes have room but none is suitable, the truck is let in, to the lane with the fewest trucks that leave later.
 - Waste is counted from the present in a lane that's empty, or whose departures have all passed. A tie goes to the tightest fit, then the closest departure, and then the first lane that `show` lists.

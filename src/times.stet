@@ -1,9 +1,9 @@
 // Times as an attendant types and reads them, in the truck stop's time zone.
 import time
-import zone { LocalResult, LocalTime, Zone }
+import zone { LocalResult, LocalTime, ParsedTime, Zone }
 
 // A time as it was typed. What it means depends on the moment at which it's entered.
-type When = after(Duration) | next(time.TimeOfDay) | on(LocalTime) | exactly(Moment)
+type When = after(Duration) | next(time.TimeOfDay) | on(ParsedTime)
 
 pub table Problem | message: Str {
   unreadable      | "a time looks like 06:30, 10h, 9h30m, now or 2027-01-09T06:30"
@@ -22,16 +22,14 @@ fn parse(text: Str) -> When? {
 
   // A date alone would be read as midnight, which is unlikely to be what the driver said.
   if not text.contains(":") { return none }
-  parsed = try zone.parse_iso8601(text)
-  if parsed.moment() is some(moment) { :exactly(moment) } else { :on(parsed.local_time()) }
+  :on(try zone.parse_iso8601(text))
 }
 
 fn resolve(text: Str, now: Moment, local: Zone) -> Moment {
   moment = match parse(text) else fail Problem.unreadable {
     :after(stay) => now + stay
     :next(clock) => next_showing(clock, now.round_down(1m), local)
-    :on(wall) => only_moment(local.to_moment(wall))
-    :exactly(given) => given
+    :on(dated) => only_moment(dated.moment_in(local))
   }
 
   // A lane file can't hold a later time.

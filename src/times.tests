@@ -49,6 +49,42 @@ test "the night when the clocks go back" {
   expect entered("01:30", "2027-11-07T20:00:00-06:00") == "2027-11-08 01:30 CST"
 }
 
+type MinuteOfDay = Int where 0 <= it <= 24 * 60
+type OffsetMinutes = Int where -24 * 60 < it < 24 * 60
+
+fn hours_and_minutes(minutes: Int) -> Text {
+  "{(minutes / 60).zero_pad(2)}:{(minutes % 60).zero_pad(2)}"
+}
+
+test "a time with an offset is that very moment in any zone, or is refused" (
+  minute: MinuteOfDay,
+  offset: OffsetMinutes,
+) {
+  day = each("0000-01-01", "2027-03-14", "2027-11-07", "9999-12-31")
+  local = zone.parse_posix(each("UTC0", "CST6CDT,M3.2.0,M11.1.0", "JST-9")) else panic("a zone")
+  sign = if offset < 0 { "-" } else { "+" }
+  text = "{day}T{hours_and_minutes(minute)}{sign}{hours_and_minutes(offset.abs())}"
+  midnight = time.parse("{day}T00:00:00Z") else panic("that's a time")
+  meant = midnight + 1m * (minute - offset)
+  now = Moment.epoch()
+  if meant < now {
+    expect departure(text, now, local) fails Problem.past
+    expect expiry(text, now, local) fails Problem.expired
+  } else if meant.seconds() >= 253_402_300_800 {  // That's when the year 10000 begins.
+    expect departure(text, now, local) fails Problem.too_far
+    expect expiry(text, now, local) fails Problem.too_far
+  } else {
+    expect departure(text, now, local) == meant and expiry(text, now, local) == meant
+  }
+}
+
+test "the year 9999 ends at midnight UTC" {
+  expect entered(each("9999-12-31T23:59Z", "9999-12-31T11:59-12:00")) == "9999-12-31 17:59 CST"
+  expect entered(
+    each("9999-12-31T24:00Z", "9999-12-31T23:59:60Z", "9999-12-31T12:00-12:00")
+  ) fails Problem.too_far
+}
+
 test "any text gives a departure that isn't past, or is refused" (text: Text, seconds: u32) {
   now = Moment.from_seconds(seconds)
   moment = departure(text, now, Zone.new_utc()) catch _ { return }
