@@ -295,10 +295,13 @@ pub fn Lane.admit(edit self, truck: Truck, now: Moment) {
   }
 
   spec was = self
-  @stranded -= max(truck.length - @room(now), 0)
+  shortfall = max(truck.length - @room(now), 0)
+  prove shortfall <= @stranded
+  @stranded -= shortfall
   @promise(Hold { truck, expires: now }, now)
   @parked.push(@holds.remove(@holds.size - 1).truck)
   prove @holds == was.on_the_way(now)
+  prove @on_the_way(now) == was.on_the_way(now)
 }
 
 // The truck is parked directly ahead of the named one, or else behind all the others.

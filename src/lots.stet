@@ -499,6 +499,7 @@ pub fn Lot.found(
     if not behind.is_empty() { fail Refusal.not_last(name, lane, behind) }
   }
 
+  // Given details, the truck is a newcomer, even if its expired hold is in this lane.
   if details is not none
       or (@lanes[to].find_parked(name) is none and not @lanes[to].confirm(name)) {
     room = @lanes[to].room_to_stand_in(ahead_of, now)
@@ -538,6 +539,7 @@ fn Lot.bring(edit self, truck: Truck, to: Int, now: Moment) {
   claim @keeps_order_of_others(old self, truck.name, now)
   claim @lets_nobody_cut_in(old self, now)
 
+  spec was = @lanes
   match @place_of(truck.name) {
     :parked(at, index) => @lanes[at].depart(index)
     :held(at, index) => @lanes[at].release(index)
@@ -546,6 +548,7 @@ fn Lot.bring(edit self, truck: Truck, to: Int, now: Moment) {
 
   // It has no place now, so the next is its only one.
   prove places(@lanes, truck.name) == 0
+  prove @lanes[to].on_the_way(now) == was[to].on_the_way(now)
   @lanes[to].admit(truck, now)
 }
 
