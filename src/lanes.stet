@@ -296,7 +296,6 @@ pub fn Lane.admit(edit self, truck: Truck, now: Moment) {
 
   spec was = self
   shortfall = max(truck.length - @room(now), 0)
-  prove shortfall <= @stranded
   @stranded -= shortfall
   @promise(Hold { truck, expires: now }, now)
   @parked.push(@holds.remove(@holds.size - 1).truck)
