@@ -18,7 +18,7 @@ None.
 12. Nobody who is parked or has a live ordinary hold is made to wait, or loses their place.
 13. A truck that asks for a lane is given that lane, or is refused. It's never given another instead.
 14. Only `found --ahead-of` changes the order of trucks that stay parked in a lane.
-15. A time typed with an offset means that very moment, or is refused.
+15. A time typed with an offset means that very moment, or is refused. A departure is still rounded down to the minute.
 
 ## Other rules
 - Names are ASCII letters and digits. Case, spaces and hyphens are ignored, so ab-123 is AB123.

@@ -27,7 +27,7 @@ nosetail show
 | `hold TRUCK FEET DEPARTURE` | Chooses a lane, and holds a place for 15 minutes, or `--until TIME`. Include in FEET any gap that the rig needs. With `--make-room`, a truck that no lane has the free feet for waits for a pull-up. With `--lane LANE`, it gets that lane or is refused. |
 | `park TRUCK LANE` | Confirms that the truck has parked. |
 | `found TRUCK LANE` | Records a truck where it really stands: behind the lane's parked trucks, or directly `--ahead-of OTHER`. A truck that isn't on record needs `--feet FEET --leaves TIME`, and one with only an expired hold may be given them. |
-| `replan TRUCK DEPARTURE` | Changes a departure. If that spoils the place of a truck that's still on its way, even a late one, or the truck has a live waiting hold, it's sent to a suitable lane, if there is one. A live hold that stays lasts `--until TIME`, if that's given, whether earlier or later. An expired one that stays is still expired, and needs a new `hold`. |
+| `replan TRUCK DEPARTURE` | Changes a departure. If that spoils the place of a truck that's still on its way, even a late one, or the truck has a live waiting hold, it's sent to a suitable lane, if there is one. A live hold that stays lasts `--until TIME`, if that's given, whether earlier or later. An expired one that stays isn't renewed, and the gate is told to use `hold`. |
 | `reroute TRUCK` | Sends a driver to a suitable lane if their place was spoiled by someone else, or they're waiting. The wake list says when it would help. |
 | `cancel TRUCK` | Gives up a hold. |
 | `leave TRUCK` | Records a departure. If the truck isn't at the front, it lists who to wake, and needs `--woken`. |
@@ -76,7 +76,7 @@ These hold for every lot and every reading of the clock. They're about the recor
 - **One place.** No change can give a truck two places.
 - **The choice.** If any lane has the free feet, `hold` without `--lane` gives an ordinary hold. It takes the suitable lane that wastes least, or if none is suitable, one with the fewest trucks that leave later. It refuses a truck only if it's parked or has a live hold, or no lane has the free feet. With `--make-room`, the feet that a pull-up would free count too.
 - **Asking for a lane.** The truck gets an ordinary hold at the back of that very lane, or is refused. It's refused exactly when the lane is unknown, the truck is parked or has a live hold, the lane hasn't the free feet, or the lane isn't suitable and another is.
-- **Waiting.** A truck only waits if `--make-room` was given and no lane has the free feet. Its lane is chosen as described above. While its hold is live, any truck that's new to that lane has to wait too. It can't be confirmed there before a pull-up, and can be after one if it still has the hold. An ordinary hold never becomes a waiting one. `pull-up` makes all the lane's waiting holds ordinary, and extends only the live ones.
+- **Waiting.** A truck only waits if `--make-room` was given and no lane has the free feet. Its lane is chosen as described above. While its hold is live, any truck that's new to that lane has to wait too. Its hold can't be confirmed before a pull-up, and can be after one if it's still there. An ordinary hold never becomes a waiting one. `pull-up` makes all the lane's waiting holds ordinary, and extends only the live ones.
 - **Changing lanes.** `reroute` and `replan` move a truck exactly when some lane is suitable, and the truck either has a live waiting hold, or has any hold, even an expired one, behind a truck that leaves later. It then has one ordinary hold, in the suitable lane that wastes least.
 - **Phoning ahead.** If `replan --until` leaves a live hold in its lane, it lasts until exactly that time, keeps its position, and waits if it did. Any other hold that stays keeps its expiry, so an expired one isn't revived.
 - **Not behind a later truck.** `hold`, `reroute` and `replan` never send a truck behind one that leaves later while a lane suits it. But it can still end up there: a truck ahead may put off leaving or get in first, and `park`, `found` and `pull-up` don't look for a better lane.
@@ -98,9 +98,9 @@ Apart from saving, the proofs start once the command line and the files have bee
 Files can be edited or restored by hand, so each command checks as it reads them that no lane is overpromised and no truck has two places. If either fails, it stops before it writes anything.
 
 ## What's only tested
-- How ties between lanes are broken, the 15 and 30 minutes, when a refusal names `--make-room`, which reason and lane a refused `--lane` names, and that those two options can't be combined.
-- That each command passes on what was typed, and prints the right lane and wake list. Random nights are compared with a plain model, both in memory and through the real commands and their files. Some begin with a lot that only looks full. The model also tracks where each truck really stands.
+- How ties between lanes are broken, the 15 and 30 minutes, when a refusal names `--make-room`, which reason and lane a refused `--lane` names, that those two options can't be combined, and which trucks a refused `found` names.
+- That each command passes on what was typed, and prints the right lane and wake list. Random nights are compared with a plain model, both in memory and through the real commands and their files. Some begin with a lot that only looks full, and in some every driver phones ahead. The model also tracks where each truck really stands.
 - That the lock lasts until the change is saved, that the saving step is given the right lots and writes or removes the right files, and that a lane file reads back as it was written. A change that a gate was told of survives a power cut, and so does what `show` lists after a failed save.
-- Two gates at once act as if they took turns, and a kill, a power cut or a failing disk leaves all of a change or none. Both are simulated at each file operation of a sample of commands, which includes `found`, `hold --lane`, `hold --make-room` and `pull-up`. Twenty real processes also race for twelve places, twenty for six in stranded room, ten for three in a lane that they ask for, and sixteen to say where four trucks stand.
-- Reading names and times, including the nights when the clocks change, and all the messages.
+- Two gates at once act as if they took turns, and a kill, a power cut or a failing disk leaves all of a change or none. Both are simulated at each file operation of a sample of commands, which includes `found`, `replan --until`, `hold --lane`, `hold --make-room` and `pull-up`. Twenty real processes also race for twelve places, twenty for six in stranded room, ten for three in a lane that they ask for, and sixteen to say where four trucks stand.
+- Reading names and times, including the nights when the clocks change, and all the messages. A time with an offset means that very moment, or is refused, though a departure is then rounded down to the minute.
 - Each command takes under 2 seconds of processor time on a lot of 1,000 lanes, with 7,000 parked trucks and 3,000 holds that are all behind later trucks. So do those that deal with waiting, when all 3,000 wait. `wake` is the slowest, at about 0.1 seconds.
