@@ -1155,6 +1155,61 @@ test "a request that can't be met is refused, and leaves expired holds alone" wi
   })
 }
 
+test "a truck gets the lane that wastes least, and another when it has to leave earlier"
+    with scenarios {
+  with_lot(() => {
+    write_lane("A", 220, [truck_json("P", 70, 9)])
+    write_lane("B", 150, [truck_json("Q", 70, 5)])
+    write_lane("C", 140, [truck_json("R", 70, 11)])
+    write_lane("D", 300)
+    expect ok("hold X 70 2099-01-09T10:00Z --until 2099-01-08T22:00Z") == """
+      Send X to lane B. It leaves 2099-01-09 10:00 UTC.
+      The place is held until 2099-01-08 22:00 UTC.
+
+      """
+    expect ok("replan X 2099-01-09T04:00Z --until 2099-01-08T22:00Z") == """
+      X has to change lanes.
+      Send X to lane D. It leaves 2099-01-09 04:00 UTC.
+      The place is held until 2099-01-08 22:00 UTC.
+
+      """
+    expect ok("park X D") == "X is parked in lane D.\n"
+  })
+}
+
+test "the earliest wake call is first, and a truck that's let out strands its room" with scenarios {
+  with_lot(() => {
+    write_lane("A", 220, [truck_json("P", 70, 9), truck_json("Q", 70, 7), truck_json("R", 70, 10)])
+    write_lane("B", 150, [truck_json("S", 70, 6).replace("2099", "2026"), truck_json("T", 70, 5)])
+    expect ok("wake") == """
+      By 2099-01-09 05:00 UTC, in lane B, wake S (due out) to let out T.
+      By 2099-01-09 07:00 UTC, in lane A, wake P to let out Q.
+
+      """
+    expect_failure("leave Q", 1, "Q isn't at the front. Wake P, and add --woken once it's out")
+    expect ok("leave Q --woken") == "Q has left lane A.\n"
+    expect ok("show") == """
+      Lane A: 10 of 220 ft free, and 70 ft more if its drivers pull up
+        P  70 ft  leaves 2099-01-09 09:00 UTC  parked
+        R  70 ft  leaves 2099-01-09 10:00 UTC  parked
+      Lane B: 10 of 150 ft free
+        S  70 ft  leaves 2026-01-09 06:00 UTC  parked
+        T  70 ft  leaves 2099-01-09 05:00 UTC  parked
+
+      """
+  })
+}
+
+test "an overfull lane file stops a hold, though another lane has room" with scenarios {
+  with_lot(() => {
+    write_lane("A", 139, [truck_json("P", 70, 5), truck_json("Q", 70, 6)])
+    write_lane("B", 300)
+    outcome = run_command("hold X 70 2099-01-09T10:00Z --until 2099-01-08T22:00Z")
+    expect (outcome.exit_code, outcome.stdout) == (3, "")
+    expect outcome.stderr.starts_with("nosetail: A.lane is damaged: ")
+  })
+}
+
 fn lane_file(name: Str, parked_lengths: [Int]) -> Text {
   trucks = parked_lengths.map(
     feet => `{"name":"X","length":` + "{feet}" + `,"departs":"2027-01-09T06:00:00Z"}`
