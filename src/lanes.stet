@@ -169,11 +169,6 @@ pub fn Lane.find_hold(self, name: Name) -> Int? {
   @holds.find_where(hold => hold.truck.name == name)
 }
 
-// The truck has a waiting hold here, live or expired.
-pub fn Lane.keeps_waiting(self, name: Name) -> Bool {
-  @holds.any(hold => hold.truck.name == name and hold.waiting)
-}
-
 pub fn Lane.needs_pull_up(self, now: Moment) -> Bool {
   claim result == @is_awaited(now)
 

@@ -40,6 +40,9 @@ pub type Replanned =
 // What a gate says about a truck that isn't on record, or only by an expired hold.
 pub data Details { length: Feet, departs: Moment }
 
+// What a found truck is to the lane where it stands, with any position in that lane's list.
+type Relation = parked_here(index: Int) | held_here(index: Int) | newcomer
+
 // No command gives a truck two places, but restoring one old lane file could.
 pub data TwoPlaces { truck: Name }
 
@@ -488,44 +491,59 @@ pub fn Lot.found(
   }
 
   to = @find_lane(lane) else fail Refusal.no_such_lane(lane)
-  truck = @identify(name, details, now)
-  if details is none and @lanes[to].keeps_waiting(name) { fail Refusal.still_waiting(name, lane) }
+  (truck, relation) = @identify(name, details, to, now)
+  if relation is :held_here(index) and @lanes[to].holds[index].waiting {
+    fail Refusal.still_waiting(name, lane)
+  }
+
   if ahead_of is some(next) and (next == name or @lanes[to].find_parked(next) is none) {
     fail Refusal.not_a_neighbor(next, lane)
   }
 
-  if ahead_of is none and @lanes[to].find_parked(name) is some(index) {
-    behind = @lanes[to].parked[index + 1..].map(other => other.name)
-    if not behind.is_empty() { fail Refusal.not_last(name, lane, behind) }
-  }
-
-  // Given details, the truck is a newcomer, even if its expired hold is in this lane.
-  if details is not none
-      or (@lanes[to].find_parked(name) is none and not @lanes[to].confirm(name)) {
-    room = @lanes[to].room_to_stand_in(ahead_of, now)
-    if truck.length > room { fail Refusal.does_not_fit(truck, @lanes[to], now) }
-    @bring(truck, to, now)
+  match relation {
+    :parked_here(index) => if ahead_of is none {
+      behind = @lanes[to].parked[index + 1..].map(other => other.name)
+      if not behind.is_empty() { fail Refusal.not_last(name, lane, behind) }
+    }
+    :held_here(_) => _ = @lanes[to].confirm(name)  // Its hold isn't waiting, so this succeeds.
+    :newcomer => {
+      room = @lanes[to].room_to_stand_in(ahead_of, now)
+      if truck.length > room { fail Refusal.does_not_fit(truck, @lanes[to], now) }
+      @bring(truck, to, now)
+    }
   }
 
   if ahead_of is some(next) { @lanes[to].reorder(truck, next) }
   to
 }
 
-// A found truck's length and departure come from the record or from the gate, and never both.
-fn Lot.identify(self, name: Name, details: Details?, now: Moment) -> Truck {
+// Returns the truck that's been found in lane `to`, and what it is to that lane. Its length and
+// departure come from the gate or from the record, and never both.
+fn Lot.identify(self, name: Name, details: Details?, to: Int, now: Moment) -> (Truck, Relation) {
   claim if succeeds {
-    @truck_meant(name, details, now) == result and result.name == name
+    @truck_meant(name, details, now) == result.0 and result.0.name == name
   } else {
     @truck_meant(name, details, now) is none
   }
 
-  match (@place_of(name), details) {
-    (:parked(at, index), none) => @lanes[at].parked[index]
-    (:held(at, index), none) => @lanes[at].holds[index].truck
-    (:nowhere, none) => fail Refusal.needs_details(name)
-    (:parked(..), _) => fail Refusal.on_record(name)
-    (:held(at, index), _) if @lanes[at].holds[index].is_live(now) => fail Refusal.on_record(name)
-    (_, some(given)) => Truck { name, length: given.length, departs: given.departs }
+  place = @place_of(name)
+
+  // A truck that's typed in afresh is a newcomer, even if its expired hold is in this lane.
+  if details is some(given) {
+    if place is :parked(..)
+        or (place is :held(at, index) and @lanes[at].holds[index].is_live(now)) {
+      fail Refusal.on_record(name)
+    }
+
+    return (Truck { name, length: given.length, departs: given.departs }, :newcomer)
+  }
+
+  match place {
+    :parked(at, index) if at == to => (@lanes[at].parked[index], :parked_here(index))
+    :held(at, index) if at == to => (@lanes[at].holds[index].truck, :held_here(index))
+    :parked(at, index) => (@lanes[at].parked[index], :newcomer)
+    :held(at, index) => (@lanes[at].holds[index].truck, :newcomer)
+    :nowhere => fail Refusal.needs_details(name)
   }
 }
 
