@@ -233,9 +233,15 @@ pub fn Lane.promise(edit self, hold: Hold, now: Moment) {
     @places(name) <= (old self).places(name) + Int(name == hold.truck.name)
   }
 
-  if @line(now).is_empty() { @stranded = 0 }
-  @holds.retain(earlier => earlier.is_live(now))
+  @clear_for_newcomer(now)
   @holds.push(hold)
+}
+
+// Ends the expired holds, whose room a newcomer may take. A lane that nobody is using has no
+// stranded room either.
+fn Lane.clear_for_newcomer(edit self, now: Moment) {
+  if @line(now).is_empty() { @stranded = 0 }
+  @holds.retain(hold => hold.is_live(now))
 }
 
 // The truck of the hold at this position has parked at the back, and nothing else has changed.
@@ -278,8 +284,8 @@ pub spec fn Lane.is_after_admitting(self, was: Lane, truck: Truck, now: Moment) 
     and @stranded == was.stranded_beside(truck, now)
 }
 
-// Records a truck that has parked without a hold. It's given a place as any other would be, and
-// takes it at once. If the free feet are too few, the rest of it stands in stranded room.
+// Records a truck that has parked without a hold, which ends the expired holds. If the free feet
+// are too few, the rest of it stands in stranded room.
 pub fn Lane.admit(edit self, truck: Truck, now: Moment) {
   proved require @can_admit(truck, now)
   claim @is_after_admitting(old self, truck, now)
@@ -291,9 +297,9 @@ pub fn Lane.admit(edit self, truck: Truck, now: Moment) {
 
   spec was = self
   shortfall = max(truck.length - @room(now), 0)
+  @clear_for_newcomer(now)
   @stranded -= shortfall
-  @promise(Hold { truck, expires: now }, now)
-  @parked.push(@holds.remove(@holds.size - 1).truck)
+  @parked.push(truck)
   prove @holds == was.on_the_way(now)
   prove @on_the_way(now) == was.on_the_way(now)
 }
