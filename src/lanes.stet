@@ -450,24 +450,14 @@ pub fn Lane.pull_up(edit self, expires: Moment, now: Moment) -> List<Hold> {
   let_in
 }
 
-// The named truck has this departure, if it's here, and its hold has any expiry that's given.
-// Nothing else has changed.
-pub spec fn Lane.is_after_replanning(
-  self,
-  was: Lane,
-  name: Name,
-  departs: Moment,
-  expires: Moment?,
-) -> Bool {
+// The named truck has this departure, if it's here. Nothing else has changed.
+pub spec fn Lane.is_after_replanning(self, was: Lane, name: Name, departs: Moment) -> Bool {
   @stranded == was.stranded
     and @parked.size == was.parked.size
     and @holds.size == was.holds.size
     and (every at, truck in was.parked { @parked[at] == replanned(truck, name, departs) })
     and every at, hold in was.holds {
-      @holds[at].expires
-          == (if hold.truck.name == name and expires is some(given) { given } else { hold.expires })
-        and @holds[at].waiting == hold.waiting
-        and @holds[at].truck == replanned(hold.truck, name, departs)
+      @holds[at] == Hold { ..hold, truck: replanned(hold.truck, name, departs) }
     }
 }
 
@@ -477,15 +467,26 @@ pub spec fn replanned(truck: Truck, name: Name, departs: Moment) -> Truck {
 
 // Changes a truck's departure, whether it's parked or held.
 pub fn Lane.replan(edit self, name: Name, departs: Moment) {
-  claim if (old self).places(name) <= 1 { @is_after_replanning(old self, name, departs, none) }
+  claim if (old self).places(name) <= 1 { @is_after_replanning(old self, name, departs) }
 
   if @find_parked(name) is some(at) { @parked[at].departs = departs }
   if @find_hold(name) is some(at) { @holds[at].truck.departs = departs }
 }
 
+// This is now the hold at this position. Nothing else has changed.
+pub spec fn Lane.is_after_amending(self, was: Lane, at: Int, hold: Hold) -> Bool {
+  @parked == was.parked
+    and @stranded == was.stranded
+    and @holds.size == was.holds.size
+    and every index, earlier in was.holds {
+      @holds[index] == if index == at { hold } else { earlier }
+    }
+}
+
 // Changes when a hold expires. It keeps its position, and waits if it did.
 pub fn Lane.renew(edit self, at: Int, expires: Moment) {
   require 0 <= at < @holds.size
+  claim @is_after_amending(old self, at, Hold { ..(old @holds)[at], expires })
 
   @holds[at].expires = expires
 }

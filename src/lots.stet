@@ -32,9 +32,9 @@ pub type Place = parked(lane: Int, index: Int) | held(lane: Int, index: Int) | n
 
 // Where a truck goes after its departure has changed, by its lane's position.
 pub type Replanned =
-  | stays(lane: Int)    // It's parked, or its live hold ends when it did.
-  | renewed(lane: Int)  // Its live hold now ends at the time that was given.
-  | expired(lane: Int)  // Its hold had expired, and still has.
+  | stays(lane: Int)                     // It's parked, or its live hold ends when it did.
+  | renewed(lane: Int, expires: Moment)  // Its live hold now ends at the time that was given.
+  | expired(lane: Int)                   // Its hold had expired, and still has.
   | moves(lane: Int, hold: Hold)
 
 // What a gate says about a truck that isn't on record, or only by an expired hold.
@@ -571,17 +571,17 @@ fn Lot.bring(edit self, truck: Truck, to: Int, now: Moment) {
 }
 
 // Changes a truck's departure. Its driver has just been heard from, so if they're on their way and
-// there's now a better lane, they're sent there, with a hold that lasts until `expires`. With
-// `renews`, so does a live hold that stays in its lane.
+// there's now a better lane, they're sent there. If `until` is given, that's when the new hold
+// expires, or a live one that stays. Otherwise a new hold lasts until `default_expiry`.
 pub fn Lot.replan(
   edit self,
   name: Name,
   departs: Moment,
-  expires: Moment,
-  renews: Bool,
+  until: Moment?,
+  default_expiry: Moment,
   now: Moment,
 ) -> Replanned {
-  require now < expires
+  require now < (until else default_expiry)
   claim if fails { self == old self }
   claim match (old self).place_of(name) {
     :nowhere => fails
@@ -589,23 +589,31 @@ pub fn Lot.replan(
     :held(at, index) => {
       truck = Truck { ..(old @lanes)[at].holds[index].truck, departs }
       if should_move(old @lanes, at, index, truck, now) {
-        succeeds and result is :moves(_, hold) and hold == Hold { truck, expires }
+        succeeds
+          and result is :moves(_, hold)
+          and hold == Hold { truck, expires: until else default_expiry }
       } else if (old @lanes)[at].holds[index].expires <= now {
         succeeds and result == :expired(at)
       } else {
-        succeeds and result == if renews { :renewed(at) } else { :stays(at) }
+        succeeds and result == if until is some(given) { :renewed(at, given) } else { :stays(at) }
       }
     }
   }
 
   claim if succeeds and result is :stays(at) | :expired(at) {
     @differs_only_at(old self, at)
-      and @lanes[at].is_after_replanning((old @lanes)[at], name, departs, none)
+      and @lanes[at].is_after_replanning((old @lanes)[at], name, departs)
   }
 
-  claim if succeeds and result is :renewed(at) {
+  claim if succeeds and result is :renewed(at, expires) {
     @differs_only_at(old self, at)
-      and @lanes[at].is_after_replanning((old @lanes)[at], name, departs, expires)
+      and (old self).place_of(name) is :held(same, index)
+      and same == at
+      and {
+        earlier = (old @lanes)[at].holds[index]
+        renewed = Hold { ..earlier, truck: Truck { ..earlier.truck, departs }, expires }
+        @lanes[at].is_after_amending((old @lanes)[at], index, renewed)
+      }
   }
 
   claim if succeeds and result is :moves(to, hold) {
@@ -621,8 +629,8 @@ pub fn Lot.replan(
 
   // Unless the gate learns that the hold has expired, the driver has a place for as long as it
   // asked.
-  claim if succeeds and renews and result is not :expired(_) {
-    every moment: Moment { moment >= expires or @has_live_place(name, moment) }
+  claim if succeeds and until is some(given) and result is not :expired(_) {
+    every moment: Moment { moment >= given or @has_live_place(name, moment) }
   }
 
   place = @place_of(name)
@@ -633,18 +641,21 @@ pub fn Lot.replan(
 
   spec was = self
   @lanes[at].replan(name, departs)
-  if @better_lane(name, now) is none {
-    :held(_, index) = place else return :stays(at)
-    if not @lanes[at].holds[index].is_live(now) { return :expired(at) }
-    if not renews { return :stays(at) }
+  :held(_, index) = place else return :stays(at)
+  if Survey(@lanes, now).better_lane(at, index) is some(to) {
+    hold = Hold { truck: @lanes[at].holds[index].truck, expires: until else default_expiry }
+    spec replanned = self
+    @send(hold, to, now)
+    proof move_erases_replanning(was, replanned, self, hold, at, to, now)
+    :moves(to, hold)
+  } else if not @lanes[at].holds[index].is_live(now) {
+    :expired(at)
+  } else if until is some(expires) {
     @lanes[at].renew(index, expires)
-    return :renewed(at)
+    :renewed(at, expires)
+  } else {
+    :stays(at)
   }
-
-  spec replanned = self
-  (best, hold) = @reroute(name, expires, now)
-  proof move_erases_replanning(was, replanned, self, hold, at, best, now)
-  :moves(best, hold)
 }
 
 // Once a truck has moved, nothing shows that its old hold was replanned first.
@@ -663,7 +674,6 @@ proof fn move_erases_replanning(
     was.lanes[from],
     hold.truck.name,
     hold.truck.departs,
-    none,
   )
   require moved.is_after_sending(replanned, hold, to, now)
   claim moved.is_after_sending(was, hold, to, now)
@@ -675,14 +685,8 @@ proof fn move_erases_replanning(
   prove after.holds.find_where(other => other.truck.name == name) == index
 }
 
-// If a truck is waiting, or on its way to a place behind one that leaves later, and some lane is
-// suitable, returns the best such lane's position.
-fn Lot.better_lane(self, name: Name, now: Moment) -> Int? {
-  :held(at, index) = @place_of(name) else return none
-  Survey(@lanes, now).better_lane(at, index)
-}
-
-// Moves a truck's hold to its better lane, and returns that lane's position and the new hold.
+// If a truck is waiting, or on its way to a place behind one that leaves later, moves its hold to
+// the best suitable lane. Returns that lane's position and the new hold.
 pub fn Lot.reroute(edit self, name: Name, expires: Moment, now: Moment) -> (Int, Hold) {
   claim if fails { self == old self }
   claim if (old self).place_of(name) is :held(at, index) {
@@ -701,7 +705,7 @@ pub fn Lot.reroute(edit self, name: Name, expires: Moment, now: Moment) -> (Int,
   claim not @is_misdirected(name, now)
 
   :held(at, index) = @place_of(name) else fail Refusal.no_better_lane(name)
-  best = @better_lane(name, now) else fail Refusal.no_better_lane(name)
+  best = Survey(@lanes, now).better_lane(at, index) else fail Refusal.no_better_lane(name)
   hold = Hold { truck: @lanes[at].holds[index].truck, expires, waiting: false }
   @send(hold, best, now)
   (best, hold)

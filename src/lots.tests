@@ -26,8 +26,8 @@ fn take_step(edit lot: Lot, step: Step, now: Moment) {
       _ = lot.found(named(plate.name), named("{lane}"), details, next, now)
     }
     :replan(plate, stay, until) => {
-      ends = now + 1h * (until else 1)
-      _ = lot.replan(named(plate.name), now + 1h * stay, ends, until is not none, now)
+      ends = until.map(hours => now + 1h * hours)
+      _ = lot.replan(named(plate.name), now + 1h * stay, ends, now + 1h, now)
     }
     :reroute(plate) => _ = lot.reroute(named(plate.name), expires, now)
     :cancel(plate) => _ = lot.cancel(named(plate.name))

@@ -108,11 +108,11 @@ fn run(command: Command, folder: Path, local: Zone) -> Text {
     })
     :replan(truck, departure, renewal) => storage.change(folder, (edit lot, now) => {
       departs = times.departure(departure, now, local)
-      expires = times.expiry(renewal.until else hold_time, now, local)
-      renews = renewal.until is not none
-      (at, status) = match lot.replan(truck, departs, expires, renews, now) {
+      until = renewal.until.map(typed => times.expiry(typed, now, local))
+      default_expiry = times.expiry(hold_time, now, local)
+      (at, status) = match lot.replan(truck, departs, until, default_expiry, now) {
         :stays(at) => (at, "")
-        :renewed(at) => (at, wording.held_until(expires, local))
+        :renewed(at, expires) => (at, wording.held_until(expires, local))
         :expired(at) => (at, "Its hold has expired. Use `hold` for a new one.\n")
         :moves(at, hold) =>
           return "{truck} has to change lanes.\n" + sent_to(at, hold, lot, now, local)
