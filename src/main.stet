@@ -4,8 +4,8 @@ import io
 import settings
 import system
 import zone { Zone }
-import ./lanes { Feet, Hold, Truck }
-import ./lots { Details, Lot, Refusal }
+import ./lanes { Feet, Truck }
+import ./lots { Details, Refusal }
 import ./names { Name }
 import ./storage
 import ./times
@@ -96,65 +96,50 @@ fn run(command: Command, folder: Path, local: Zone) -> Text {
         lot.hold(truck, expires, booking.waits_until(now, local), now)
       }
 
-      sent_to(at, hold, lot, now, local)
+      wording.sent(at, hold, lot, now, local)
     })
     :park(truck, lane) => storage.change(folder, (edit lot, now) => {
       at = lot.park(truck, lane)
-      parked_in(at, truck, lot, now, local)
+      wording.parked(at, truck, lot, now, local)
     })
     :found(truck, lane, sighting) => storage.change(folder, (edit lot, now) => {
       at = lot.found(truck, lane, sighting.details(now, local), sighting.ahead_of, now)
-      parked_in(at, truck, lot, now, local)
+      wording.parked(at, truck, lot, now, local)
     })
     :replan(truck, departure, renewal) => storage.change(folder, (edit lot, now) => {
       departs = times.departure(departure, now, local)
       until = renewal.until.map(typed => times.expiry(typed, now, local))
       default_expiry = times.expiry(hold_time, now, local)
-      (at, status) = match lot.replan(truck, departs, until, default_expiry, now) {
-        :stays(at) => (at, "")
-        :renewed(at, expires) => (at, wording.held_until(expires, local))
-        :expired(at) => (at, "Its hold has expired. Use `hold` for a new one.\n")
-        :moves(at, hold) =>
-          return "{truck} has to change lanes.\n" + sent_to(at, hold, lot, now, local)
-      }
-
-      "{truck} now leaves {times.show(departs, local)}.\n{status}"
-        + wording.wake_list(lot, at, now, local)
+      outcome = lot.replan(truck, departs, until, default_expiry, now)
+      wording.replanned(outcome, truck, departs, lot, now, local)
     })
     :reroute(truck, grace) => storage.change(folder, (edit lot, now) => {
       (at, hold) = lot.reroute(truck, times.expiry(grace.until, now, local), now)
-      sent_to(at, hold, lot, now, local)
+      wording.sent(at, hold, lot, now, local)
     })
     :cancel(truck) => storage.change(folder, (edit lot, _) => {
       at = lot.cancel(truck)
-      "{truck} no longer has a hold in lane {lot.lanes[at].name}.\n"
+      wording.canceled(truck, lot.lanes[at])
     })
     :leave(truck, leaving) => storage.change(folder, (edit lot, _) => {
       at = lot.leave(truck, leaving.woken)
-      "{truck} has left lane {lot.lanes[at].name}.\n"
+      wording.left(truck, lot.lanes[at])
     })
     :pull_up(lane) => storage.change(folder, (edit lot, now) => {
       (at, let_in) = lot.pull_up(lane, times.expiry(hold_time, now, local), now)
-      heading = wording.heading(lot.lanes[at], now)
-      if let_in.is_empty() { return heading }
-      heading
-        + let_in.map(hold => wording.directions(hold, lot.lanes[at], local)).join("")
-        + wording.wake_list(lot, at, now, local)
+      wording.pulled_up(at, let_in, lot, now, local)
     })
-    :wake => {
-      list = wording.wake_list(storage.view(folder), none, Clock.now(), local)
-      if list.is_empty() { "Nobody needs to be woken.\n" } else { list }
-    }
+    :wake => wording.all_wake_calls(storage.view(folder), Clock.now(), local)
     :add_lane(lane, feet) => {
       storage.create(folder)
       storage.change(folder, (edit lot, _) => {
         lot.add_lane(lane, feet)
-        "Added lane {lane}, of {feet} ft.\n"
+        wording.lane_added(lane, feet)
       })
     }
     :remove_lane(lane) => storage.change(folder, (edit lot, now) => {
       lot.remove_lane(lane, now)
-      "Removed lane {lane}.\n"
+      wording.lane_removed(lane)
     })
     :show => wording.overview(storage.view(folder), Clock.now(), local)
   }
@@ -166,14 +151,6 @@ fn Booking.waits_until(self, now: Moment, local: Zone) -> Moment? {
 
 fn Sighting.details(self, now: Moment, local: Zone) -> Details? {
   Details { length: try @feet, departs: times.departure(try @leaves, now, local) }
-}
-
-fn sent_to(at: Int, hold: Hold, lot: Lot, now: Moment, local: Zone) -> Text {
-  wording.directions(hold, lot.lanes[at], local) + wording.wake_list(lot, at, now, local)
-}
-
-fn parked_in(at: Int, truck: Name, lot: Lot, now: Moment, local: Zone) -> Text {
-  "{truck} is parked in lane {lot.lanes[at].name}.\n" + wording.wake_list(lot, at, now, local)
 }
 
 fn stop(exit: Exit, message: Str) -> u8 {

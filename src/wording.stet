@@ -1,12 +1,61 @@
-// What a gate's screen says.
+// What a gate's screen says when a command is carried out, or refused.
 import unicode
 import zone { Zone }
 import ./choice { Survey }
-import ./lanes { Hold, Lane, Truck }
-import ./lots { Lot, Refusal }
+import ./lanes { Feet, Hold, Lane, Truck }
+import ./lots { Lot, Refusal, Replanned }
 import ./names { Name }
 import ./times
 import ./waking { WakeCall }
+
+pub fn sent(at: Int, hold: Hold, lot: Lot, now: Moment, local: Zone) -> Text {
+  directions(hold, lot.lanes[at], local) + wake_list(lot, at, now, local)
+}
+
+pub fn parked(at: Int, truck: Name, lot: Lot, now: Moment, local: Zone) -> Text {
+  "{truck} is parked in lane {lot.lanes[at].name}.\n" + wake_list(lot, at, now, local)
+}
+
+pub fn replanned(
+  outcome: Replanned,
+  truck: Name,
+  departs: Moment,
+  lot: Lot,
+  now: Moment,
+  local: Zone,
+) -> Text {
+  (at, status) = match outcome {
+    :moves(to, hold) => return "{truck} has to change lanes.\n" + sent(to, hold, lot, now, local)
+    :stays(at) => (at, "")
+    :renewed(at, expires) => (at, held_until(expires, local))
+    :expired(at) => (at, "Its hold has expired. Use `hold` for a new one.\n")
+  }
+
+  "{truck} now leaves {times.show(departs, local)}.\n{status}" + wake_list(lot, at, now, local)
+}
+
+pub fn canceled(truck: Name, lane: Lane) -> Text {
+  "{truck} no longer has a hold in lane {lane.name}.\n"
+}
+
+pub fn left(truck: Name, lane: Lane) -> Text { "{truck} has left lane {lane.name}.\n" }
+
+pub fn pulled_up(at: Int, let_in: [Hold], lot: Lot, now: Moment, local: Zone) -> Text {
+  lane = lot.lanes[at]
+  if let_in.is_empty() { return heading(lane, now) }
+  heading(lane, now)
+    + let_in.map(hold => directions(hold, lane, local)).join("")
+    + wake_list(lot, at, now, local)
+}
+
+pub fn all_wake_calls(lot: Lot, now: Moment, local: Zone) -> Text {
+  list = wake_list(lot, none, now, local)
+  if list.is_empty() { "Nobody needs to be woken.\n" } else { list }
+}
+
+pub fn lane_added(lane: Name, length: Feet) -> Text { "Added lane {lane}, of {length} ft.\n" }
+
+pub fn lane_removed(lane: Name) -> Text { "Removed lane {lane}.\n" }
 
 pub fn refusal(reason: Refusal) -> Text {
   match reason {
@@ -77,19 +126,19 @@ fn shortage(truck: Truck, lane: Lane, now: Moment) -> Text {
   text
 }
 
-pub fn directions(hold: Hold, lane: Lane, local: Zone) -> Text {
+fn directions(hold: Hold, lane: Lane, local: Zone) -> Text {
   truck = hold.truck
   order = if hold.waiting { "{truck.name} waits for" } else { "Send {truck.name} to" }
   "{order} lane {lane.name}. It leaves {times.show(truck.departs, local)}.\n"
     + held_until(hold.expires, local)
 }
 
-pub fn held_until(expires: Moment, local: Zone) -> Text {
+fn held_until(expires: Moment, local: Zone) -> Text {
   "The place is held until {times.show(expires, local)}.\n"
 }
 
 // The wake calls for one lane, or for all of them, and the ones that can still be avoided.
-pub fn wake_list(lot: Lot, only: Int?, now: Moment, local: Zone) -> Text {
+fn wake_list(lot: Lot, only: Int?, now: Moment, local: Zone) -> Text {
   (first, end) = if only is some(at) { (at, at + 1) } else { (0, lot.lanes.size) }
   var text = lot.lanes[first..end].filter_map(lane => pull_up_line(lane, now)).join("")
   text += wake_lines(lot.lanes[first..end], now, local)
@@ -151,7 +200,7 @@ pub fn overview(lot: Lot, now: Moment, local: Zone) -> Text {
   lot.lanes.map(lane => heading(lane, now) + trucks_in(lane, now, local)).join("")
 }
 
-pub fn heading(lane: Lane, now: Moment) -> Text {
+fn heading(lane: Lane, now: Moment) -> Text {
   "Lane {lane.name}: {lane.room(now)} of {lane.length} ft free{stranded_room(lane, now)}\n"
 }
 
