@@ -1,6 +1,19 @@
 // Chooses the lane for a truck.
 import ./lanes { Lane, Truck }
 
+// How well a lane would do for a truck. The lowest rank is the best, and ranks are compared field
+// by field, so this is the order of preference. Of equal lanes, the first wins.
+data Rank {
+  is_too_short: Bool,
+  later_trucks: Int,        // those ahead that leave later, whose drivers would have to be woken
+  drivers_to_pull_up: Int,  // those who would be woken to let it in, if it has to wait
+  waste: i128,              // the feet left behind it, times `lost_flexibility`
+  feet: Int,                // the room that the lane has for it, so that the tightest fit wins
+  lost_flexibility: Int,    // how many microseconds later the lane's last departure becomes
+}
+
+Rank is Ordered
+
 // The lane has room, and nobody who is in it or on the way to it leaves after this truck.
 pub spec fn is_suitable(lane: Lane, truck: Truck, now: Moment) -> Bool {
   truck.length <= lane.free_feet(now)
@@ -87,20 +100,25 @@ fn Opening.new(lane: Lane, now: Moment) -> Opening {
 
 fn Opening.wakings(self, truck: Truck) -> Int { @departures.count(other => other > truck.departs) }
 
-// The lowest rank is the best.
-fn Opening.rank(self, truck: Truck) -> (Bool, Int, i128, Int, Int) {
+fn Opening.rank(self, truck: Truck) -> Rank {
   lost_flexibility = max(truck.departs - @open_from, 0s).micros()
-  wasted = (i128(@room) - truck.length) * lost_flexibility
-  (@room < truck.length, @wakings(truck), wasted, @room, lost_flexibility)
+  Rank {
+    is_too_short: @room < truck.length,
+    later_trucks: @wakings(truck),
+    drivers_to_pull_up: 0,
+    waste: (i128(@room) - truck.length) * lost_flexibility,
+    feet: @room,
+    lost_flexibility,
+  }
 }
 
 proof fn rank_follows_the_rules(opening: Opening, lane: Lane, truck: Truck, now: Moment) {
   require opening.describes(lane, now)
   claim opening.room == lane.free_feet(now)
   claim opening.wakings(truck) == wakings(lane, truck, now)
-  claim opening.rank(truck).0 == (lane.free_feet(now) < truck.length)
-  claim opening.rank(truck).1 == wakings(lane, truck, now)
-  claim opening.rank(truck).2 == waste(lane, truck, now)
+  claim opening.rank(truck).is_too_short == (lane.free_feet(now) < truck.length)
+  claim opening.rank(truck).later_trucks == wakings(lane, truck, now)
+  claim opening.rank(truck).waste == waste(lane, truck, now)
 
   live = lane.on_the_way(now)
   prove opening.wakings(truck)
@@ -144,17 +162,16 @@ spec fn is_no_worse_to_wait_for(lane: Lane, other: Lane, truck: Truck, now: Mome
   }
 }
 
-// The lane's rank as it would be after a pull-up, with the drivers to wake put ahead of the waste.
-fn waiting_rank(lane: Lane, truck: Truck, now: Moment) -> (Bool, Int, Int, i128, Int, Int) {
-  claim result.0 == (lane.feet_after_pull_up(now) < truck.length)
-  claim result.1 == wakings(lane, truck, now)
-  claim result.2 == pull_up_wakings(lane, now)
-  claim result.3 == waste_after_pull_up(lane, truck, now)
+// The lane's rank as it would be after a pull-up.
+fn waiting_rank(lane: Lane, truck: Truck, now: Moment) -> Rank {
+  claim result.is_too_short == (lane.feet_after_pull_up(now) < truck.length)
+  claim result.later_trucks == wakings(lane, truck, now)
+  claim result.drivers_to_pull_up == pull_up_wakings(lane, now)
+  claim result.waste == waste_after_pull_up(lane, truck, now)
 
   opening = Opening { ..Opening(lane, now), room: lane.room_after_pull_up(now) }
-  (is_too_short, later, wasted, room, lost_flexibility) = opening.rank(truck)
-  drivers = if lane.needs_pull_up(now) { 0 } else { opening.departures.size }
-  (is_too_short, later, drivers, wasted, room, lost_flexibility)
+  drivers_to_pull_up = if lane.needs_pull_up(now) { 0 } else { opening.departures.size }
+  Rank { ..opening.rank(truck), drivers_to_pull_up }
 }
 
 // Returns the position of the best lane to wait for, or none if no pull-up would make room.
