@@ -492,6 +492,9 @@ pub fn Lot.found(
 
   to = @find_lane(lane) else fail Refusal.no_such_lane(lane)
   (truck, relation) = @identify(name, details, to, now)
+  spec was = @lanes[to]
+  prove is_new == (relation is :newcomer)
+  prove is_new or was.places(name) == 1
   if relation is :held_here(index) and @lanes[to].holds[index].waiting {
     fail Refusal.still_waiting(name, lane)
   }
@@ -505,25 +508,50 @@ pub fn Lot.found(
       behind = @lanes[to].parked[index + 1..].map(other => other.name)
       if not behind.is_empty() { fail Refusal.not_last(name, lane, behind) }
     }
-    :held_here(_) => _ = @lanes[to].confirm(name)  // Its hold isn't waiting, so this succeeds.
+    :held_here(index) => {
+      _ = @lanes[to].confirm(name)  // Its hold isn't waiting, so this succeeds.
+      prove @lanes[to].is_after_parking(was, index)
+      proof parking_frees_nothing(was, @lanes[to], index, now)
+    }
     :newcomer => {
       room = @lanes[to].room_to_stand_in(ahead_of, now)
       if truck.length > room { fail Refusal.does_not_fit(truck, @lanes[to], now) }
       @bring(truck, to, now)
+      prove was.is_unused(now) or @lanes[to].free_feet(now) <= was.free_feet(now)
     }
   }
 
+  prove @lanes[to].is_after_finding(was, truck, is_new, now)
+  prove was.is_unused(now) or @lanes[to].free_feet(now) <= was.free_feet(now)
+  prove places(@lanes, name) == 1
+  prove @lets_nobody_cut_in(old self, now)
   if ahead_of is some(next) { @lanes[to].reorder(truck, next) }
   to
+}
+
+proof fn parking_frees_nothing(was: Lane, after: Lane, at: Int, now: Moment) {
+  require after.is_after_parking(was, at)
+    and after.length == was.length
+    and not was.holds[at].waiting
+  claim was.is_unused(now) or after.free_feet(now) <= was.free_feet(now)
 }
 
 // Returns the truck that's been found in lane `to`, and what it is to that lane. Its length and
 // departure come from the gate or from the record, and never both.
 fn Lot.identify(self, name: Name, details: Details?, to: Int, now: Moment) -> (Truck, Relation) {
+  proved require 0 <= to < @lanes.size
   claim if succeeds {
     @truck_meant(name, details, now) == result.0 and result.0.name == name
   } else {
     @truck_meant(name, details, now) is none
+  }
+
+  claim if succeeds {
+    match result.1 {
+      :parked_here(index) => details is none and @place_of(name) == :parked(to, index)
+      :held_here(index) => details is none and @place_of(name) == :held(to, index)
+      :newcomer => details is not none or @lanes[to].places(name) == 0
+    }
   }
 
   place = @place_of(name)
@@ -642,6 +670,13 @@ pub fn Lot.replan(
   spec was = self
   @lanes[at].replan(name, departs)
   :held(_, index) = place else return :stays(at)
+
+  // Whether the truck should move doesn't depend on the departure that its hold used to have.
+  spec changed = Truck { ..was.lanes[at].holds[index].truck, departs }
+  prove @lanes[at].holds[index].truck == changed
+  prove should_move(@lanes, at, index, changed, now)
+    == should_move(was.lanes, at, index, changed, now)
+
   if Survey(@lanes, now).better_lane(at, index) is some(to) {
     hold = Hold { truck: @lanes[at].holds[index].truck, expires: until else default_expiry }
     spec replanned = self
