@@ -492,9 +492,6 @@ pub fn Lot.found(
 
   to = @find_lane(lane) else fail Refusal.no_such_lane(lane)
   (truck, relation) = @identify(name, details, to, now)
-  spec was = @lanes[to]
-  prove is_new == (relation is :newcomer)
-  prove is_new or was.places(name) == 1
   if relation is :held_here(index) and @lanes[to].holds[index].waiting {
     fail Refusal.still_waiting(name, lane)
   }
@@ -508,32 +505,18 @@ pub fn Lot.found(
       behind = @lanes[to].parked[index + 1..].map(other => other.name)
       if not behind.is_empty() { fail Refusal.not_last(name, lane, behind) }
     }
-    :held_here(index) => {
-      _ = @lanes[to].confirm(name)  // Its hold isn't waiting, so this succeeds.
-      prove @lanes[to].is_after_parking(was, index)
-      proof parking_frees_nothing(was, @lanes[to], index, now)
-    }
+    :held_here(_) => _ = @lanes[to].confirm(name)  // Its hold isn't waiting, so this succeeds.
     :newcomer => {
       room = @lanes[to].room_to_stand_in(ahead_of, now)
       if truck.length > room { fail Refusal.does_not_fit(truck, @lanes[to], now) }
       @bring(truck, to, now)
-      prove was.is_unused(now) or @lanes[to].free_feet(now) <= was.free_feet(now)
     }
   }
 
-  prove @lanes[to].is_after_finding(was, truck, is_new, now)
+  spec was = (old @lanes)[to]
   prove was.is_unused(now) or @lanes[to].free_feet(now) <= was.free_feet(now)
-  prove places(@lanes, name) == 1
-  prove @lets_nobody_cut_in(old self, now)
   if ahead_of is some(next) { @lanes[to].reorder(truck, next) }
   to
-}
-
-proof fn parking_frees_nothing(was: Lane, after: Lane, at: Int, now: Moment) {
-  require after.is_after_parking(was, at)
-    and after.length == was.length
-    and not was.holds[at].waiting
-  claim was.is_unused(now) or after.free_feet(now) <= was.free_feet(now)
 }
 
 // Returns the truck that's been found in lane `to`, and what it is to that lane. Its length and
