@@ -87,7 +87,7 @@ test "drivers who have to pull up anyway count as none, while a live hold waits 
   var crowded = stranded_lane("B", 200, [4, 5, 6])
   departs = each(7, 11)
   hold = Hold { truck: rig("FIRST", 70, departs), expires: hour(1), waiting: true }
-  if crowded.room_after_pull_up(hour(0)) >= 70 { crowded.promise(hold, hour(0)) }
+  if crowded.feet_after_pull_up(hour(0)) >= 70 { crowded.promise(hold, hour(0)) }
   lanes = [stranded_lane("A", 70, [9]), crowded]
   expect awaited(lanes) == if departs == 7 { "B" } else { "A" }
   expect awaited(lanes, now: hour(1)) == "A"

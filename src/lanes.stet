@@ -65,7 +65,8 @@ pub fn Lane.new(name: Name, length: Feet) -> Lane {
   Lane { name, length, parked: [], holds: [], stranded: 0 }
 }
 
-// The terms that claims use. They share no code with what they judge.
+// The terms that claims use. They share no code with what they judge. One that's named `x_spec`
+// says what the method `x` has to return.
 pub spec fn Lane.on_the_way(self, now: Moment) -> [Hold] {
   @holds.filter(hold => now < hold.expires)
 }
@@ -74,7 +75,7 @@ pub spec fn Lane.is_unused(self, now: Moment) -> Bool {
   @parked.is_empty() and @on_the_way(now).is_empty()
 }
 
-pub spec fn Lane.is_awaited(self, now: Moment) -> Bool {
+pub spec fn Lane.is_awaited_spec(self, now: Moment) -> Bool {
   any hold in @holds { hold.waiting and now < hold.expires }
 }
 
@@ -82,7 +83,7 @@ pub spec fn Lane.waiting_holds(self, now: Moment) -> [Hold] {
   @holds.filter(hold => hold.waiting and now < hold.expires)
 }
 
-pub spec fn Lane.expected_order(self, now: Moment) -> [Truck] {
+pub spec fn Lane.expected_order_spec(self, now: Moment) -> [Truck] {
   @parked + @on_the_way(now).map(hold => hold.truck)
 }
 
@@ -118,38 +119,43 @@ pub spec fn Lane.coming_besides(self, name: Name, now: Moment) -> [Hold] {
 // How far from the front the last parked truck may end.
 pub spec fn Lane.occupied_feet(self) -> Int { @stranded + @parked.sum(truck => truck.length) }
 
-pub spec fn Lane.free_feet(self, now: Moment) -> Int {
+pub spec fn Lane.free_feet_spec(self, now: Moment) -> Int {
   if @is_unused(now) { return @length }
-  if @is_awaited(now) { return 0 }
+  if @is_awaited_spec(now) { return 0 }
   @length - @occupied_feet() - @on_the_way(now).sum(hold => hold.truck.length)
 }
 
-pub spec fn Lane.feet_after_pull_up(self, now: Moment) -> Int {
+pub spec fn Lane.feet_after_pull_up_spec(self, now: Moment) -> Int {
   @length - @parked.sum(truck => truck.length) - @on_the_way(now).sum(hold => hold.truck.length)
 }
 
 // The feet that a newcomer may be found in. One that's ahead of another truck may have backed into
 // stranded room.
-pub spec fn Lane.feet_to_stand_in(self, ahead_of: Name?, now: Moment) -> Int {
-  if ahead_of is none or @is_awaited(now) { @free_feet(now) } else { @free_feet(now) + @stranded }
+pub spec fn Lane.feet_to_stand_in_spec(self, ahead_of: Name?, now: Moment) -> Int {
+  if ahead_of is none or @is_awaited_spec(now) {
+    @free_feet_spec(now)
+  } else {
+    @free_feet_spec(now) + @stranded
+  }
 }
 
 // A newcomer takes the free feet first, and the rest from the stranded ones.
 pub spec fn Lane.stranded_beside(self, truck: Truck, now: Moment) -> Int {
-  if @is_unused(now) { 0 } else { @stranded - max(truck.length - @free_feet(now), 0) }
+  if @is_unused(now) { 0 } else { @stranded - max(truck.length - @free_feet_spec(now), 0) }
 }
 
 pub spec fn Lane.can_promise(self, hold: Hold, now: Moment) -> Bool {
-  hold.truck.length <= if hold.waiting { @feet_after_pull_up(now) } else { @free_feet(now) }
+  hold.truck.length
+    <= if hold.waiting { @feet_after_pull_up_spec(now) } else { @free_feet_spec(now) }
 }
 
 pub spec fn Lane.can_admit(self, truck: Truck, now: Moment) -> Bool {
-  not @is_awaited(now) and truck.length <= @feet_after_pull_up(now)
+  not @is_awaited_spec(now) and truck.length <= @feet_after_pull_up_spec(now)
 }
 
 // The trucks that a newcomer would be behind: those that are parked, and then those on their way.
-pub fn Lane.line(self, now: Moment) -> List<Truck> {
-  claim result == @expected_order(now)
+pub fn Lane.expected_order(self, now: Moment) -> List<Truck> {
+  claim result == @expected_order_spec(now)
 
   @parked + @holds.filter(hold => hold.is_live(now)).map(hold => hold.truck)
 }
@@ -169,24 +175,26 @@ pub fn Lane.find_hold(self, name: Name) -> Int? {
   @holds.find_where(hold => hold.truck.name == name)
 }
 
-pub fn Lane.needs_pull_up(self, now: Moment) -> Bool {
-  claim result == @is_awaited(now)
+// A live hold waits for this lane to pull up.
+pub fn Lane.is_awaited(self, now: Moment) -> Bool {
+  claim result == @is_awaited_spec(now)
 
   @holds.any(hold => hold.is_waiting(now))
 }
 
 // The hold at this position is for a place behind a truck that leaves after `departs`. That's so
 // even if it has expired, since it can still be confirmed.
-pub spec fn Lane.is_behind_later(self, at: Int, departs: Moment, now: Moment) -> Bool {
+pub spec fn Lane.is_behind_later_spec(self, at: Int, departs: Moment, now: Moment) -> Bool {
   0 <= at < @holds.size
     and ((any ahead in @parked { ahead.departs > departs }) or any earlier in 0..at {
       now < @holds[earlier].expires and @holds[earlier].truck.departs > departs
     })
 }
 
-pub fn Lane.is_spoiled(self, index: Int, now: Moment) -> Bool {
+// The hold at this position is for a place behind a truck that leaves later.
+pub fn Lane.is_behind_later(self, index: Int, now: Moment) -> Bool {
   require 0 <= index < @holds.size
-  claim result == @is_behind_later(index, @holds[index].truck.departs, now)
+  claim result == @is_behind_later_spec(index, @holds[index].truck.departs, now)
 
   departs = @holds[index].truck.departs
   @parked.any(ahead => ahead.departs > departs)
@@ -194,27 +202,29 @@ pub fn Lane.is_spoiled(self, index: Int, now: Moment) -> Bool {
 }
 
 // How many feet can still be promised without a pull-up.
-pub fn Lane.room(self, now: Moment) -> Int {
+pub fn Lane.free_feet(self, now: Moment) -> Int {
   claim 0 <= result <= @length
-  claim result == @free_feet(now)
+  claim result == @free_feet_spec(now)
 
-  if @needs_pull_up(now) { return 0 }
-  line = @line(now)
-  if line.is_empty() { @length } else { @length - @stranded - line.sum(truck => truck.length) }
+  if @is_awaited(now) { return 0 }
+  order = @expected_order(now)
+  if order.is_empty() { @length } else { @length - @stranded - order.sum(truck => truck.length) }
 }
 
-pub fn Lane.room_after_pull_up(self, now: Moment) -> Int {
-  claim @free_feet(now) <= result <= @length
-  claim result == @feet_after_pull_up(now)
+pub fn Lane.feet_after_pull_up(self, now: Moment) -> Int {
+  claim @free_feet_spec(now) <= result <= @length
+  claim result == @feet_after_pull_up_spec(now)
 
-  @length - @line(now).sum(truck => truck.length)
+  @length - @expected_order(now).sum(truck => truck.length)
 }
 
 // How long a newcomer can be, if it's found ahead of the named truck or else behind them all.
-pub fn Lane.room_to_stand_in(self, ahead_of: Name?, now: Moment) -> Int {
-  claim if ahead_of is none or not @parked.is_empty() { result == @feet_to_stand_in(ahead_of, now) }
+pub fn Lane.feet_to_stand_in(self, ahead_of: Name?, now: Moment) -> Int {
+  claim if ahead_of is none or not @parked.is_empty() {
+    result == @feet_to_stand_in_spec(ahead_of, now)
+  }
 
-  if ahead_of is none or @needs_pull_up(now) { @room(now) } else { @room_after_pull_up(now) }
+  if ahead_of is none or @is_awaited(now) { @free_feet(now) } else { @feet_after_pull_up(now) }
 }
 
 // The hold is behind the live ones, and the expired ones are gone. Stranded room only comes back if
@@ -240,7 +250,7 @@ pub fn Lane.promise(edit self, hold: Hold, now: Moment) {
 // Ends the expired holds, whose room a newcomer may take. A lane that nobody is using has no
 // stranded room either.
 fn Lane.clear_for_newcomer(edit self, now: Moment) {
-  if @line(now).is_empty() { @stranded = 0 }
+  if @expected_order(now).is_empty() { @stranded = 0 }
   @holds.retain(hold => hold.is_live(now))
 }
 
@@ -296,7 +306,7 @@ pub fn Lane.admit(edit self, truck: Truck, now: Moment) {
   }
 
   spec was = self
-  shortfall = max(truck.length - @room(now), 0)
+  shortfall = max(truck.length - @free_feet(now), 0)
   @clear_for_newcomer(now)
   @stranded -= shortfall
   @parked.push(truck)
@@ -497,7 +507,7 @@ pub fn late_driver_is_refused(take lane: Lane, late: Name, newcomer: Hold, now: 
   require every hold in lane.holds { hold.truck.name != late or hold.expires <= now }
   require newcomer.truck.name != late
   require newcomer.truck.length
-    <= if newcomer.waiting { lane.room_after_pull_up(now) } else { lane.room(now) }
+    <= if newcomer.waiting { lane.feet_after_pull_up(now) } else { lane.free_feet(now) }
   claim result
 
   lane.promise(newcomer, now)

@@ -167,7 +167,7 @@ pub fn Lot.remove_lane(edit self, name: Name, now: Moment) {
   }
 
   at = @find_lane(name) else fail Refusal.no_such_lane(name)
-  if not @lanes[at].line(now).is_empty() { fail Refusal.lane_in_use(name) }
+  if not @lanes[at].expected_order(now).is_empty() { fail Refusal.lane_in_use(name) }
   _ = @lanes.remove(at)
 }
 
@@ -203,7 +203,7 @@ pub spec fn Lot.keeps_others(self, was: Lot, name: Name, now: Moment) -> Bool {
 // A truck that's new to a lane that a live hold waits for can only be waiting too.
 pub spec fn Lot.lets_nobody_cut_in(self, was: Lot, now: Moment) -> Bool {
   @lanes.size == was.lanes.size and every at, lane in was.lanes {
-    if lane.is_awaited(now) { @lanes[at].only_adds_waiting(lane) }
+    if lane.is_awaited_spec(now) { @lanes[at].only_adds_waiting(lane) }
   }
 }
 
@@ -233,7 +233,7 @@ pub fn Lot.hold(
   waits_until: Moment?,
   now: Moment,
 ) -> (Int, Hold) {
-  spec is_full = every lane in old @lanes { lane.free_feet(now) < truck.length }
+  spec is_full = every lane in old @lanes { lane.free_feet_spec(now) < truck.length }
   claim if fails { self == old self }
   claim if succeeds { @is_after_sending(old self, result.1, result.0, now) }
   claim @keeps_others(old self, truck.name, now)
@@ -252,7 +252,10 @@ pub fn Lot.hold(
     is_suitable((old @lanes)[result.0], truck, now)
   }
 
-  spec no_pull_up_helps = every lane in old @lanes { lane.feet_after_pull_up(now) < truck.length }
+  spec no_pull_up_helps = every lane in old @lanes {
+    lane.feet_after_pull_up_spec(now) < truck.length
+  }
+
   claim fails
     == ((is_full and (waits_until is none or no_pull_up_helps))
       or match (old self).place_of(truck.name) {
@@ -288,7 +291,7 @@ pub fn Lot.hold_in(
   claim succeeds
     == ((old self).find_lane(lane) is some(at)
       and not (old self).has_live_place(truck.name, now)
-      and truck.length <= (old @lanes)[at].free_feet(now)
+      and truck.length <= (old @lanes)[at].free_feet_spec(now)
       and (is_suitable((old @lanes)[at], truck, now) or none_suits))
 
   // The truck gets an ordinary hold in that very lane, or nothing changes.
@@ -307,8 +310,8 @@ pub fn Lot.hold_in(
 
   to = @find_lane(lane) else fail Refusal.no_such_lane(lane)
   @refuse_second_place(truck.name, now)
-  if truck.length > @lanes[to].room(now) { fail Refusal.does_not_fit(truck, @lanes[to], now) }
-  if @lanes[to].line(now).any(ahead => ahead.departs > truck.departs)
+  if truck.length > @lanes[to].free_feet(now) { fail Refusal.does_not_fit(truck, @lanes[to], now) }
+  if @lanes[to].expected_order(now).any(ahead => ahead.departs > truck.departs)
       and Survey(@lanes, now).suitable_lane(truck) is some(other) {
     fail Refusal.behind_later(truck.name, lane, @lanes[other].name)
   }
@@ -368,8 +371,8 @@ proof fn sending_lets_nobody_cut_in(was: Lot, sent: Lot, hold: Hold, to: Int, no
   claim sent.lets_nobody_cut_in(was, now)
 
   // Such a lane has no free feet, so no ordinary hold fits.
-  prove if was.lanes[to].is_awaited(now) { hold.waiting }
-  prove if was.lanes[to].is_awaited(now) { sent.lanes[to].only_adds_waiting(was.lanes[to]) }
+  prove if was.lanes[to].is_awaited_spec(now) { hold.waiting }
+  prove if was.lanes[to].is_awaited_spec(now) { sent.lanes[to].only_adds_waiting(was.lanes[to]) }
 }
 
 // Confirms that a truck has parked, and returns its lane's position. The gate names the lane, since
@@ -446,7 +449,7 @@ pub fn Lot.found(
     == ((old self).find_lane(lane) is some(at)
       and (old self).truck_meant(name, details, now) is some(meant)
       and (if is_new {
-        meant.length <= (old @lanes)[at].feet_to_stand_in(ahead_of, now)
+        meant.length <= (old @lanes)[at].feet_to_stand_in_spec(ahead_of, now)
       } else {
         every hold in (old @lanes)[at].holds { hold.truck.name != name or not hold.waiting }
       })
@@ -482,7 +485,7 @@ pub fn Lot.found(
 
   // Recording a truck offers the next one no room behind it that wasn't on offer before.
   claim if succeeds and not (old @lanes)[result].is_unused(now) {
-    @lanes[result].free_feet(now) <= (old @lanes)[result].free_feet(now)
+    @lanes[result].free_feet_spec(now) <= (old @lanes)[result].free_feet_spec(now)
   }
 
   // If it took room, no late driver is left with a hold to confirm there.
@@ -507,14 +510,14 @@ pub fn Lot.found(
     }
     :held_here(_) => _ = @lanes[to].confirm(name)  // Its hold isn't waiting, so this succeeds.
     :newcomer => {
-      room = @lanes[to].room_to_stand_in(ahead_of, now)
-      if truck.length > room { fail Refusal.does_not_fit(truck, @lanes[to], now) }
+      feet = @lanes[to].feet_to_stand_in(ahead_of, now)
+      if truck.length > feet { fail Refusal.does_not_fit(truck, @lanes[to], now) }
       @bring(truck, to, now)
     }
   }
 
   spec was = (old @lanes)[to]
-  prove was.is_unused(now) or @lanes[to].free_feet(now) <= was.free_feet(now)
+  prove was.is_unused(now) or @lanes[to].free_feet_spec(now) <= was.free_feet_spec(now)
   if ahead_of is some(next) { @lanes[to].reorder(truck, next) }
   to
 }
@@ -562,7 +565,7 @@ fn Lot.identify(self, name: Name, details: Details?, to: Int, now: Moment) -> (T
 // that it had.
 fn Lot.bring(edit self, truck: Truck, to: Int, now: Moment) {
   proved require 0 <= to < @lanes.size and @lanes[to].can_admit(truck, now)
-  proved require every other in @lanes[to].expected_order(now) { other.name != truck.name }
+  proved require every other in @lanes[to].expected_order_spec(now) { other.name != truck.name }
   claim @is_after_moving(old self, truck.name, to)
   claim @lanes[to].is_after_admitting((old @lanes)[to], truck, now)
   claim @keeps_order_of_others(old self, truck.name, now)

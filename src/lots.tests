@@ -43,9 +43,9 @@ fn expect_agreement(lot: Lot, model: Model) {
   survey = Survey(lot.lanes, now)
   for at, lane in lot.lanes {
     queue = model.queue(at)
-    expect lane.room(now) == model.free(at)
-    expect lane.room_after_pull_up(now) == model.free_after_pull_up(at)
-    expect lane.line(now).map(truck => (truck.name, truck.departs))
+    expect lane.free_feet(now) == model.free(at)
+    expect lane.feet_after_pull_up(now) == model.free_after_pull_up(at)
+    expect lane.expected_order(now).map(truck => (truck.name, truck.departs))
       == queue.map(rig => (rig.name, hour(rig.leaves)))
     expect waking.calls(lane, now)
         .flat_map(call => call.in_the_way.map(truck => (call.leaving.name, truck.name)))

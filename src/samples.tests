@@ -14,7 +14,7 @@ pub fn rig(name: Str, length: Feet, departs: Int) -> Truck {
 pub fn lane_of(name: Str, length: Feet, parked: [Truck] = [], held: [Truck] = []) -> Lane {
   var lane = Lane(named(name), length)
   for truck in parked + held {
-    if truck.length > lane.room(hour(0)) { panic("a test's trucks fit in its lane") }
+    if truck.length > lane.free_feet(hour(0)) { panic("a test's trucks fit in its lane") }
     lane.promise(Hold { truck, expires: hour(1) }, hour(0))
   }
 

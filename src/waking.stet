@@ -5,9 +5,9 @@ import ./lanes { Lane, Truck }
 pub data WakeCall { leaving: Truck, in_the_way: List<Truck> }
 
 // The trucks ahead of this position that leave later, or are due out, from the front.
-pub spec fn blockers(line: [Truck], at: Int, now: Moment) -> [Truck] {
-  if not (0 <= at < line.size) { return [] }
-  line[..at].filter(ahead => not (now < ahead.departs <= line[at].departs))
+pub spec fn blockers(order: [Truck], at: Int, now: Moment) -> [Truck] {
+  if not (0 <= at < order.size) { return [] }
+  order[..at].filter(ahead => not (now < ahead.departs <= order[at].departs))
 }
 
 // A truck that's still here after its departure can't be counted on to go by itself.
@@ -17,7 +17,7 @@ fn is_in_the_way(ahead: Truck, leaving: Truck, now: Moment) -> Bool {
 
 // Trucks that are on their way are expected to park in the order in which they were sent.
 pub fn calls(lane: Lane, now: Moment) -> List<WakeCall> {
-  spec order = lane.expected_order(now)
+  spec order = lane.expected_order_spec(now)
 
   // There's one call for each truck that has blockers, and it lists exactly those.
   spec blocked = range_list(0, order.size).filter(at => not blockers(order, at, now).is_empty())
@@ -47,10 +47,10 @@ pub fn calls(lane: Lane, now: Moment) -> List<WakeCall> {
     }
   }
 
-  line = lane.line(now)
+  trucks = lane.expected_order(now)
   var found = List<WakeCall>()
-  for at, leaving in line {
-    in_the_way = line[..at].filter(ahead => is_in_the_way(ahead, leaving, now))
+  for at, leaving in trucks {
+    in_the_way = trucks[..at].filter(ahead => is_in_the_way(ahead, leaving, now))
     if not in_the_way.is_empty() { found.push(WakeCall { leaving, in_the_way }) }
   }
 

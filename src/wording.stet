@@ -119,7 +119,7 @@ fn suggest_waiting(lane: Lane, now: Moment) -> Text {
 // Says what takes up the lane's room, so that the gate can free some.
 fn shortage(truck: Truck, lane: Lane, now: Moment) -> Text {
   var text =
-    "{truck.name} needs {truck.length} ft, but lane {lane.name} has {lane.room(now)} ft free"
+    "{truck.name} needs {truck.length} ft, but lane {lane.name} has {lane.free_feet(now)} ft free"
   text += stranded_room(lane, now)
   holders = lane.holds.filter(hold => hold.is_live(now)).map(hold => hold.truck.name.text())
   if not holders.is_empty() { text += ". Room there is held for {holders.join(", ")}" }
@@ -157,7 +157,7 @@ fn wake_list(lot: Lot, only: Int?, now: Moment, local: Zone) -> Text {
 }
 
 fn pull_up_line(lane: Lane, now: Moment) -> Text? {
-  if not lane.needs_pull_up(now) { return none }
+  if not lane.is_awaited(now) { return none }
   waiting = waking.to_let_in(lane, now).map(truck => truck.name.text()).join(", ")
   drivers = mentions(waking.to_pull_up(lane, now), lane, now)
   if drivers.is_empty() {
@@ -201,11 +201,11 @@ pub fn overview(lot: Lot, now: Moment, local: Zone) -> Text {
 }
 
 fn heading(lane: Lane, now: Moment) -> Text {
-  "Lane {lane.name}: {lane.room(now)} of {lane.length} ft free{stranded_room(lane, now)}\n"
+  "Lane {lane.name}: {lane.free_feet(now)} of {lane.length} ft free{stranded_room(lane, now)}\n"
 }
 
 fn stranded_room(lane: Lane, now: Moment) -> Text {
-  more = lane.room_after_pull_up(now) - lane.room(now)
+  more = lane.feet_after_pull_up(now) - lane.free_feet(now)
   if more == 0 { "" } else { ", and {more} ft more if its drivers pull up" }
 }
 
