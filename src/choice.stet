@@ -241,6 +241,6 @@ pub fn Survey.better_lane(self, at: Int, index: Int) -> Int? {
   }
 
   hold = @lanes[at].holds[index]
-  if not (hold.is_waiting(@now) or @lanes[at].is_behind_later(index, @now)) { return none }
+  if not (hold.is_live_and_waiting(@now) or @lanes[at].is_behind_later(index, @now)) { return none }
   @suitable_lane(hold.truck)
 }

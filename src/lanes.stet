@@ -18,7 +18,7 @@ pub fn Hold.is_live(self, now: Moment) -> Bool {
   now < @expires
 }
 
-pub fn Hold.is_waiting(self, now: Moment) -> Bool { @waiting and @is_live(now) }
+pub fn Hold.is_live_and_waiting(self, now: Moment) -> Bool { @waiting and @is_live(now) }
 
 pub type Lane {
   pub readonly name: Name,
@@ -79,7 +79,7 @@ pub spec fn Lane.is_awaited_spec(self, now: Moment) -> Bool {
   any hold in @holds { hold.waiting and now < hold.expires }
 }
 
-pub spec fn Lane.waiting_holds(self, now: Moment) -> [Hold] {
+pub spec fn Lane.live_waiting_holds(self, now: Moment) -> [Hold] {
   @holds.filter(hold => hold.waiting and now < hold.expires)
 }
 
@@ -179,7 +179,7 @@ pub fn Lane.find_hold(self, name: Name) -> Int? {
 pub fn Lane.is_awaited(self, now: Moment) -> Bool {
   claim result == @is_awaited_spec(now)
 
-  @holds.any(hold => hold.is_waiting(now))
+  @holds.any(hold => hold.is_live_and_waiting(now))
 }
 
 // The hold at this position is for a place behind a truck that leaves after `departs`. That's so
@@ -444,7 +444,7 @@ pub spec fn Lane.is_after_pulling_up(self, was: Lane, expires: Moment, now: Mome
 // the live holds that were waiting, which now last at least until `expires`.
 pub fn Lane.pull_up(edit self, expires: Moment, now: Moment) -> List<Hold> {
   claim @is_after_pulling_up(old self, expires, now)
-  claim result == (old self).waiting_holds(now).map(hold => pulled_up(hold, expires, now))
+  claim result == (old self).live_waiting_holds(now).map(hold => pulled_up(hold, expires, now))
 
   var let_in = List<Hold>()
   for edit hold in @holds {

@@ -786,7 +786,8 @@ pub fn Lot.pull_up(edit self, lane: Name, expires: Moment, now: Moment) -> (Int,
   claim if (old self).find_lane(lane) is some(at) {
     succeeds
       and result.0 == at
-      and result.1 == (old @lanes)[at].waiting_holds(now).map(hold => pulled_up(hold, expires, now))
+      and result.1
+        == (old @lanes)[at].live_waiting_holds(now).map(hold => pulled_up(hold, expires, now))
       and @differs_only_at(old self, at)
       and @lanes[at].is_after_pulling_up((old @lanes)[at], expires, now)
   } else {

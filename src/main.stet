@@ -28,54 +28,55 @@ data Options {
 
 type Command =
   // hold a place in the best lane or a given --lane, or --make-room
-  | hold(truck: Name, feet: Feet, departure: Text, Booking)
-  | park(truck: Name, lane: Name)             // confirm that a truck has parked
-  | found(truck: Name, lane: Name, Sighting)  // record a truck where it really stands
+  | hold(truck: Name, feet: Feet, departure: Text, HoldOptions)
+  | park(truck: Name, lane: Name)                 // confirm that a truck has parked
+  | found(truck: Name, lane: Name, FoundOptions)  // record a truck where it really stands
   // change a truck's departure, and when its hold ends
-  | replan(truck: Name, departure: Text, Renewal)
-  | reroute(truck: Name, Grace)  // move a hold that waits, or is behind a truck that leaves later
+  | replan(truck: Name, departure: Text, ReplanOptions)
+  // move a hold that waits, or is behind a truck that leaves later
+  | reroute(truck: Name, RerouteOptions)
   | cancel(truck: Name)  // give up a hold
-  | leave(truck: Name, Leaving)  // record that a truck has left
+  | leave(truck: Name, LeaveOptions)  // record that a truck has left
   | pull_up(lane: Name)  // record that a lane's drivers have closed up, and let waiting trucks in
   | wake  // list the drivers who must be woken, and when
   | add_lane(lane: Name, feet: Feet)  // add an empty lane
   | remove_lane(lane: Name)  // remove an empty lane
   | show  // list the lanes and their trucks
 
-data Booking {
+data HoldOptions {
   until: Text?,  // when the hold expires (15m by default, or 30m if the truck has to wait)
   make_room: Bool,  // if no lane has the free feet, wait at the gate for one to pull up
   lane: Name?,  // use this lane, unless it has a truck that leaves later and another is suitable
 } where lane is none or not make_room, "--lane and --make-room can't be given together"
 
-data Renewal {
+data ReplanOptions {
   until: Text?,  // when its live hold expires, or its new one if it moves (then 15m by default)
 }
 
-data Grace {
+data RerouteOptions {
   until: Text = hold_time,  // when a new hold expires
 }
 
-data Sighting {
+data FoundOptions {
   ahead_of: Name?,  // the parked truck that's directly behind it, if there is one
   feet: Feet?,      // its length, unless it's parked or has a live hold
   leaves: Text?,    // its departure, unless it's parked or has a live hold
 } where (feet is none) == (leaves is none), "--feet and --leaves have to be given together"
 
-data Leaving {
+data LeaveOptions {
   woken: Bool,  // the drivers ahead have let it out, and are back in their places
 }
 
 Options is cli.Cli { lot as "--lot FOLDER", command as "COMMAND" }
-Booking is cli.Cli { until as "--until TIME", lane as "--lane LANE" }
-Renewal is cli.Cli { until as "--until TIME" }
-Grace is cli.Cli { until as "--until TIME" }
+HoldOptions is cli.Cli { until as "--until TIME", lane as "--lane LANE" }
+ReplanOptions is cli.Cli { until as "--until TIME" }
+RerouteOptions is cli.Cli { until as "--until TIME" }
 
-Sighting is cli.Cli {
+FoundOptions is cli.Cli {
   ahead_of as "--ahead-of OTHER", feet as "--feet FEET", leaves as "--leaves TIME"
 }
 
-Leaving is cli.Cli
+LeaveOptions is cli.Cli
 
 table Exit    | code: u8 {
   refused     | 1
@@ -87,13 +88,13 @@ table Exit    | code: u8 {
 // Carries out the command, and returns what to print.
 fn run(command: Command, folder: Path, local: Zone) -> Text {
   match command {
-    :hold(name, length, departure, booking) => storage.change(folder, (edit lot, now) => {
+    :hold(name, length, departure, options) => storage.change(folder, (edit lot, now) => {
       truck = Truck { name, length, departs: times.departure(departure, now, local) }
-      expires = times.expiry(booking.until else hold_time, now, local)
-      (at, hold) = if booking.lane is some(lane) {
+      expires = times.expiry(options.until else hold_time, now, local)
+      (at, hold) = if options.lane is some(lane) {
         lot.hold_in(lane, truck, expires, now)
       } else {
-        lot.hold(truck, expires, booking.waits_until(now, local), now)
+        lot.hold(truck, expires, options.waits_until(now, local), now)
       }
 
       wording.sent(at, hold, lot, now, local)
@@ -102,27 +103,27 @@ fn run(command: Command, folder: Path, local: Zone) -> Text {
       at = lot.park(truck, lane)
       wording.parked(at, truck, lot, now, local)
     })
-    :found(truck, lane, sighting) => storage.change(folder, (edit lot, now) => {
-      at = lot.found(truck, lane, sighting.details(now, local), sighting.ahead_of, now)
+    :found(truck, lane, options) => storage.change(folder, (edit lot, now) => {
+      at = lot.found(truck, lane, options.details(now, local), options.ahead_of, now)
       wording.parked(at, truck, lot, now, local)
     })
-    :replan(truck, departure, renewal) => storage.change(folder, (edit lot, now) => {
+    :replan(truck, departure, options) => storage.change(folder, (edit lot, now) => {
       departs = times.departure(departure, now, local)
-      until = renewal.until.map(typed => times.expiry(typed, now, local))
+      until = options.until.map(typed => times.expiry(typed, now, local))
       default_expiry = times.expiry(hold_time, now, local)
       outcome = lot.replan(truck, departs, until, default_expiry, now)
       wording.replanned(outcome, truck, departs, lot, now, local)
     })
-    :reroute(truck, grace) => storage.change(folder, (edit lot, now) => {
-      (at, hold) = lot.reroute(truck, times.expiry(grace.until, now, local), now)
+    :reroute(truck, options) => storage.change(folder, (edit lot, now) => {
+      (at, hold) = lot.reroute(truck, times.expiry(options.until, now, local), now)
       wording.sent(at, hold, lot, now, local)
     })
     :cancel(truck) => storage.change(folder, (edit lot, _) => {
       at = lot.cancel(truck)
       wording.canceled(truck, lot.lanes[at])
     })
-    :leave(truck, leaving) => storage.change(folder, (edit lot, _) => {
-      at = lot.leave(truck, leaving.woken)
+    :leave(truck, options) => storage.change(folder, (edit lot, _) => {
+      at = lot.leave(truck, options.woken)
       wording.left(truck, lot.lanes[at])
     })
     :pull_up(lane) => storage.change(folder, (edit lot, now) => {
@@ -145,11 +146,11 @@ fn run(command: Command, folder: Path, local: Zone) -> Text {
   }
 }
 
-fn Booking.waits_until(self, now: Moment, local: Zone) -> Moment? {
+fn HoldOptions.waits_until(self, now: Moment, local: Zone) -> Moment? {
   if @make_room { times.expiry(@until else waiting_time, now, local) } else { none }
 }
 
-fn Sighting.details(self, now: Moment, local: Zone) -> Details? {
+fn FoundOptions.details(self, now: Moment, local: Zone) -> Details? {
   Details { length: try @feet, departs: times.departure(try @leaves, now, local) }
 }
 

@@ -69,7 +69,7 @@ pub fn to_pull_up(lane: Lane, now: Moment) -> List<Truck> {
 
 // The trucks that a pull-up would let in, from the front.
 pub fn to_let_in(lane: Lane, now: Moment) -> List<Truck> {
-  claim result == lane.waiting_holds(now).map(hold => hold.truck)
+  claim result == lane.live_waiting_holds(now).map(hold => hold.truck)
 
-  lane.holds.filter(hold => hold.is_waiting(now)).map(hold => hold.truck)
+  lane.holds.filter(hold => hold.is_live_and_waiting(now)).map(hold => hold.truck)
 }
