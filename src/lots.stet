@@ -1,7 +1,10 @@
 // All of a truck stop's lanes, and what a gate can do with them. The time is always passed in.
+// lots/specs.stet defines the terms that its claims use.
 import ./choice { Survey, is_best, is_best_to_wait_for, is_suitable, lane_to_wait_for, should_move }
 import ./lanes { Feet, Hold, Lane, Truck, pulled_up }
 import ./names { Name }
+
+part lots/specs, lots/proofs
 
 pub type Refusal =
   | lane_exists(lane: Name)
@@ -45,8 +48,6 @@ type Relation = parked_here(index: Int) | held_here(index: Int) | newcomer
 
 // No command gives a truck two places, but restoring one old lane file could.
 pub data TwoPlaces { truck: Name }
-
-pub spec fn places(lanes: [Lane], name: Name) -> Int { lanes.sum(lane => lane.places(name)) }
 
 pub type Lot { pub readonly lanes: List<Lane> }
   // No truck has two places.
@@ -108,26 +109,6 @@ pub fn Lot.find_lane(self, name: Name) -> Int? {
   @lanes.find_where(lane => lane.name == name)
 }
 
-pub spec fn Lot.is_parked(self, name: Name, at: Int, index: Int) -> Bool {
-  0 <= at < @lanes.size
-    and 0 <= index < @lanes[at].parked.size
-    and @lanes[at].parked[index].name == name
-}
-
-pub spec fn Lot.is_held(self, name: Name, at: Int, index: Int) -> Bool {
-  0 <= at < @lanes.size
-    and 0 <= index < @lanes[at].holds.size
-    and @lanes[at].holds[index].truck.name == name
-}
-
-pub spec fn Lot.differs_only_at(self, was: Lot, at: Int) -> Bool {
-  0 <= at < was.lanes.size
-    and @lanes.size == was.lanes.size
-    and @lanes[at].name == was.lanes[at].name
-    and @lanes[at].length == was.lanes[at].length
-    and every other, lane in was.lanes { other == at or @lanes[other] == lane }
-}
-
 pub fn Lot.place_of(self, name: Name) -> Place {
   claim match result {
     :parked(at, index) => @is_parked(name, at, index)
@@ -169,58 +150,6 @@ pub fn Lot.remove_lane(edit self, name: Name, now: Moment) {
   at = @find_lane(name) else fail Refusal.no_such_lane(name)
   if not @lanes[at].expected_order(now).is_empty() { fail Refusal.lane_in_use(name) }
   _ = @lanes.remove(at)
-}
-
-// The truck's one place is this hold, at the back of lane `to`. All that any other lane has lost is
-// the truck's earlier hold.
-pub spec fn Lot.is_after_sending(self, was: Lot, hold: Hold, to: Int, now: Moment) -> Bool {
-  0 <= to < was.lanes.size
-    and @lanes.size == was.lanes.size
-    and @lanes[to].is_after_promising(was.lanes[to], hold, now)
-    and (every at, lane in was.lanes {
-      @lanes[at].name == lane.name and @lanes[at].length == lane.length
-    })
-    and every at, lane in was.lanes {
-      if at != to {
-        if lane.holds.find_where(other => other.truck.name == hold.truck.name) is some(index) {
-          @lanes[at].is_after_releasing(lane, index)
-        } else {
-          @lanes[at] == lane
-        }
-      }
-    }
-}
-
-// Every other truck that's parked, or has a live hold, still has that place.
-pub spec fn Lot.keeps_others(self, was: Lot, name: Name, now: Moment) -> Bool {
-  @lanes.size == was.lanes.size and every at, lane in was.lanes {
-    @lanes[at].keeps_parked(lane) and every hold in lane.holds {
-      hold.truck.name == name or hold.expires <= now or @lanes[at].holds.has(hold)
-    }
-  }
-}
-
-// A truck that's new to a lane that a live hold waits for can only be waiting too.
-pub spec fn Lot.lets_nobody_cut_in(self, was: Lot, now: Moment) -> Bool {
-  @lanes.size == was.lanes.size and every at, lane in was.lanes {
-    if lane.is_awaited_spec(now) { @lanes[at].only_adds_waiting(lane) }
-  }
-}
-
-// The harm that rule 2 forbids: `park` would take this truck's hold, and it would then stand behind
-// a truck that leaves later, though some lane suits it.
-pub spec fn Lot.is_misdirected(self, name: Name, now: Moment) -> Bool {
-  any lane in @lanes {
-    any index, hold in lane.holds {
-      hold.truck.name == name
-        and (any other in @lanes { is_suitable(other, hold.truck, now) })
-        and ((any ahead in lane.parked { ahead.departs > hold.truck.departs })
-          or any earlier in 0..index {
-            now < lane.holds[earlier].expires
-              and lane.holds[earlier].truck.departs > hold.truck.departs
-          })
-    }
-  }
 }
 
 // Holds a place in the best lane, and returns that lane's position and the hold. It replaces the
@@ -328,15 +257,6 @@ pub fn Lot.hold_in(
   (to, hold)
 }
 
-// The truck is parked, or has a live hold.
-pub spec fn Lot.has_live_place(self, name: Name, now: Moment) -> Bool {
-  match @place_of(name) {
-    :parked(..) => true
-    :held(at, index) => now < @lanes[at].holds[index].expires
-    :nowhere => false
-  }
-}
-
 fn Lot.refuse_second_place(self, name: Name, now: Moment) {
   claim fails == @has_live_place(name, now)
 
@@ -366,15 +286,6 @@ fn Lot.send(edit self, hold: Hold, to: Int, now: Moment) {
   proof sending_lets_nobody_cut_in(old self, self, hold, to, now)
 }
 
-proof fn sending_lets_nobody_cut_in(was: Lot, sent: Lot, hold: Hold, to: Int, now: Moment) {
-  require sent.is_after_sending(was, hold, to, now) and was.lanes[to].can_promise(hold, now)
-  claim sent.lets_nobody_cut_in(was, now)
-
-  // Such a lane has no free feet, so no ordinary hold fits.
-  prove if was.lanes[to].is_awaited_spec(now) { hold.waiting }
-  prove if was.lanes[to].is_awaited_spec(now) { sent.lanes[to].only_adds_waiting(was.lanes[to]) }
-}
-
 // Confirms that a truck has parked, and returns its lane's position. The gate names the lane, since
 // a driver whose first hold ran out may still have gone there.
 pub fn Lot.park(edit self, name: Name, lane: Name) -> Int {
@@ -398,38 +309,6 @@ pub fn Lot.park(edit self, name: Name, lane: Name) -> Int {
     :held(same, _) if same == at => fail Refusal.still_waiting(name, lane)
     :held(other, _) => fail Refusal.held_elsewhere(name, @lanes[other].name, lane)
     :nowhere => fail Refusal.nothing_to_confirm(name, lane)
-  }
-}
-
-// The truck that a gate means, or none if it said too much or too little. An expired hold may be
-// from an earlier visit, so what the gate says outranks it.
-pub spec fn Lot.truck_meant(self, name: Name, details: Details?, now: Moment) -> Truck? {
-  if details is some(given) {
-    if @has_live_place(name, now) { return none }
-    return Truck { name, length: given.length, departs: given.departs }
-  }
-
-  match @place_of(name) {
-    :parked(at, index) => @lanes[at].parked[index]
-    :held(at, index) => @lanes[at].holds[index].truck
-    :nowhere => none
-  }
-}
-
-// All that any lane but `to` has lost is the truck's place.
-pub spec fn Lot.is_after_moving(self, was: Lot, name: Name, to: Int) -> Bool {
-  @lanes.size == was.lanes.size and every at, lane in was.lanes {
-    @lanes[at].name == lane.name
-      and @lanes[at].length == lane.length
-      and (at == to or @lanes[at].is_after_losing(lane, name))
-  }
-}
-
-// Every other parked truck and live hold is as it was, and in the same order.
-pub spec fn Lot.keeps_order_of_others(self, was: Lot, name: Name, now: Moment) -> Bool {
-  @lanes.size == was.lanes.size and every at, lane in was.lanes {
-    @lanes[at].parked_besides(name) == lane.parked_besides(name)
-      and @lanes[at].coming_besides(name, now) == lane.coming_besides(name, now)
   }
 }
 
@@ -677,33 +556,6 @@ pub fn Lot.replan(
   } else {
     :stays(at)
   }
-}
-
-// Once a truck has moved, nothing shows that its old hold was replanned first.
-proof fn move_erases_replanning(
-  was: Lot,
-  replanned: Lot,
-  moved: Lot,
-  hold: Hold,
-  from: Int,
-  to: Int,
-  now: Moment,
-) {
-  require replanned.differs_only_at(was, from) and from != to
-  require was.place_of(hold.truck.name) is :held(at, _) and at == from
-  require replanned.lanes[from].is_after_replanning(
-    was.lanes[from],
-    hold.truck.name,
-    hold.truck.departs,
-  )
-  require moved.is_after_sending(replanned, hold, to, now)
-  claim moved.is_after_sending(was, hold, to, now)
-
-  name = hold.truck.name
-  :held(_, index) = was.place_of(name) else return
-  (before, after) = (was.lanes[from], replanned.lanes[from])
-  prove before.holds.without(index) == after.holds.without(index)
-  prove after.holds.find_where(other => other.truck.name == name) == index
 }
 
 // If a truck is waiting, or on its way to a place behind one that leaves later, moves its hold to
