@@ -3,32 +3,9 @@
 import ./choice { Survey, is_best, is_best_to_wait_for, is_suitable, lane_to_wait_for, should_move }
 import ./lanes { Feet, Hold, Lane, Truck, pulled_up }
 import ./names { Name }
+import ./refusals { Refusal }
 
 part lots/specs, lots/proofs
-
-pub type Refusal =
-  | lane_exists(lane: Name)
-  | no_such_lane(lane: Name)
-  | lane_in_use(lane: Name)
-  | no_room(truck: Name, length: Feet)
-  | only_by_waiting(truck: Truck, lane: Lane, now: Moment)
-  | already_parked(truck: Name, lane: Name)
-  | already_held(truck: Name, lane: Name)
-  | held_elsewhere(truck: Name, lane: Name, asked: Name)
-  | parked_elsewhere(truck: Name, lane: Name, asked: Name)
-  | nothing_to_confirm(truck: Name, asked: Name)
-  | still_waiting(truck: Name, lane: Name)
-  | no_hold(truck: Name)
-  | unknown_truck(truck: Name)
-  | no_better_lane(truck: Name)
-  | not_parked(truck: Name)
-  | blocked(truck: Name, ahead: List<Name>)
-  | needs_details(truck: Name)
-  | on_record(truck: Name)
-  | not_a_neighbor(other: Name, lane: Name)
-  | not_last(truck: Name, lane: Name, behind: List<Name>)
-  | does_not_fit(truck: Truck, lane: Lane, now: Moment)
-  | behind_later(truck: Name, asked: Name, suitable: Name)
 
 // Where a truck is, or is going: a position in the lot's lanes, and one in that lane's list.
 pub type Place = parked(lane: Int, index: Int) | held(lane: Int, index: Int) | nowhere

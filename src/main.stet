@@ -5,8 +5,9 @@ import settings
 import system
 import zone { Zone }
 import ./lanes { Feet, Truck }
-import ./lots { Details, Refusal }
+import ./lots { Details }
 import ./names { Name }
+import ./refusals { Refusal }
 import ./storage
 import ./times
 import ./wording

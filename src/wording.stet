@@ -3,8 +3,9 @@ import unicode
 import zone { Zone }
 import ./choice { Survey }
 import ./lanes { Feet, Hold, Lane, Truck }
-import ./lots { Lot, Refusal, Replanned }
+import ./lots { Lot, Replanned }
 import ./names { Name }
+import ./refusals { Refusal }
 import ./times
 import ./waking { WakeCall }
 
@@ -59,14 +60,33 @@ pub fn lane_removed(lane: Name) -> Text { "Removed lane {lane}.\n" }
 
 pub fn refusal(reason: Refusal) -> Text {
   match reason {
-    :lane_exists(lane) => "there's already a lane {lane}"
     :no_such_lane(lane) => "there's no lane {lane}"
+    :lane_exists(lane) => "there's already a lane {lane}"
     :lane_in_use(lane) => "lane {lane} has trucks in it or on their way to it"
+
+    :already_parked(truck, lane) => "{truck} is already parked in lane {lane}"
+    :already_held(truck, lane) => "{truck} already has a hold in lane {lane}"
+
+    :unknown_truck(truck) => "{truck} isn't parked here, and has no hold"
+    :no_hold(truck) =>
+      "{truck} has no hold. If one expired, its place has gone, so it needs a new one"
+    :not_parked(truck) => "{truck} isn't parked here"
+
     :no_room(truck, length) => "no lane has {length} ft free for {truck}"
     :only_by_waiting(truck, lane, now) =>
       "{refusal(:no_room(truck.name, truck.length))}. {suggest_waiting(lane, now)}"
-    :already_parked(truck, lane) => "{truck} is already parked in lane {lane}"
-    :already_held(truck, lane) => "{truck} already has a hold in lane {lane}"
+    :does_not_fit(truck, lane, now) => shortage(truck, lane, now)
+
+    :behind_later(truck, asked, suitable) =>
+      "in lane {asked}, {truck} would be behind a truck that leaves later. "
+        + "Lane {suitable} would suit it"
+    :no_better_lane(truck) =>
+      "{truck} isn't on its way to a place that another lane would improve on"
+    :blocked(truck, ahead) => {
+      drivers = ahead.map(name => name.text()).join(", ")
+      "{truck} isn't at the front. Wake {drivers}, and add --woken once it's out"
+    }
+
     :held_elsewhere(truck, lane, asked) =>
       "{truck}'s hold is in lane {lane}, so it has to park there. {suggest_found(truck, asked)}"
     :parked_elsewhere(truck, lane, asked) =>
@@ -76,16 +96,7 @@ pub fn refusal(reason: Refusal) -> Text {
     :still_waiting(truck, lane) =>
       "{truck} has to wait for room in lane {lane}. Once its drivers have closed up to the front, "
         + "use `pull-up {lane}`"
-    :no_hold(truck) =>
-      "{truck} has no hold. If one expired, its place has gone, so it needs a new one"
-    :unknown_truck(truck) => "{truck} isn't parked here, and has no hold"
-    :no_better_lane(truck) =>
-      "{truck} isn't on its way to a place that another lane would improve on"
-    :not_parked(truck) => "{truck} isn't parked here"
-    :blocked(truck, ahead) => {
-      drivers = ahead.map(name => name.text()).join(", ")
-      "{truck} isn't at the front. Wake {drivers}, and add --woken once it's out"
-    }
+
     :needs_details(truck) => "{truck} isn't on record, so give its --feet and --leaves"
     :on_record(truck) => "{truck} is on record already, so leave out --feet and --leaves"
     :not_a_neighbor(other, lane) => "{other} isn't another truck that's parked in lane {lane}"
@@ -94,10 +105,6 @@ pub fn refusal(reason: Refusal) -> Text {
       "{refusal(:already_parked(truck, lane))}, ahead of {others}. "
         + "To change the order, use --ahead-of"
     }
-    :does_not_fit(truck, lane, now) => shortage(truck, lane, now)
-    :behind_later(truck, asked, suitable) =>
-      "in lane {asked}, {truck} would be behind a truck that leaves later. "
-        + "Lane {suitable} would suit it"
   }
 }
 
