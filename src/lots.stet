@@ -164,11 +164,7 @@ pub fn Lot.hold(
 
   claim fails
     == ((is_full and (waits_until is none or no_pull_up_helps))
-      or match (old self).place_of(truck.name) {
-        :parked(..) => true
-        :held(at, index) => now < (old @lanes)[at].holds[index].expires
-        :nowhere => false
-      })
+      or (old self).has_live_place(truck.name, now))
 
   @refuse_second_place(truck.name, now)
   (to, hold) = if Survey(@lanes, now).best_lane(truck) is some(best) {
