@@ -4,7 +4,9 @@ import server/scenarios {
   CommandResult, check_all_or_nothing, check_concurrent, move_clock, power_loss, read_file,
   run_command, set_disk_fault, write_file,
 }
-import ./model { Event, Model, Plate, Rig, Stay, Step, Tens, crowded_night, hold_hours, lane_feet }
+import ./model {
+  Event, Model, Plate, Stay, Step, Tens, clock_at, crowded_night, hold_hours, lane_feet,
+}
 
 // Runs a scene on a machine whose lot has lanes A and B, of 150 and 220 ft, at 21:00.
 fn with_lot(scene: fn()) {
@@ -1443,11 +1445,6 @@ test "the lanes and the wake list can still be read on a failing disk, with a wa
   })
 }
 
-// A model's hours, counted from the start of a day. A test stays within the month.
-fn clock_at(hour: Int, between: Str = "T") -> Text {
-  "2027-01-{(1 + hour / 24).zero_pad(2)}{between}{(hour % 24).zero_pad(2)}:00"
-}
-
 // What an attendant types for a step, or none if it only lets time pass.
 fn typed(step: Step, now: Int) -> Text? {
   until = "--until {clock_at(now + hold_hours)}"
@@ -1471,42 +1468,6 @@ fn typed(step: Step, now: Int) -> Text? {
     :pull_up(lane) => "pull-up {lane}"
     :wait_an_hour => none
   }
-}
-
-fn Model.mention(self, rig: Rig) -> Text {
-  if rig.tail is none { return "{rig.name} (on its way)" }
-  if rig.leaves <= @now { "{rig.name} (due out)" } else { "{rig.name}" }
-}
-
-fn Model.wake_list(self, lanes: [Int]) -> Text {
-  var text = ""
-  for lane in lanes {
-    waiting = @waiting(lane).map(rig => "{rig.name}").join(", ")
-    if waiting.is_empty() { continue }
-    drivers = @pulling_up(lane).map(rig => @mention(rig)).join(", ")
-    task = if drivers.is_empty() {
-      "use `pull-up {lane}` to"
-    } else {
-      "wake {drivers} to pull up and"
-    }
-
-    text += "Now, in lane {lane}, {task} let in {waiting}.\n"
-  }
-
-  for rig in lanes.flat_map(lane => @queue(lane)).sorted_by(rig => rig.leaves) {
-    drivers = @blockers(rig).map(other => @mention(other)).join(", ")
-    if drivers.is_empty() { continue }
-    due = clock_at(rig.leaves, " ")
-    text += "By {due} UTC, in lane {rig.lane}, wake {drivers} to let out {@mention(rig)}.\n"
-  }
-
-  for rig in lanes.flat_map(lane => @coming(lane)) {
-    better = @better_lane(rig) else continue
-    text += "Lane {better} would suit {rig.name}. "
-    text += "If you can reach the driver, use `reroute {rig.name}`.\n"
-  }
-
-  text
 }
 
 // A driver is told the lane that's on record, and the gate sees that lane's wake calls.

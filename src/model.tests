@@ -54,9 +54,7 @@ pub fn Model.queue(self, lane: Int) -> List<Rig> { @parked(lane) + @coming(lane)
 
 pub fn Model.waiting(self, lane: Int) -> List<Rig> { @coming(lane).filter(rig => rig.at_gate) }
 
-pub fn Model.pulling_up(self, lane: Int) -> List<Rig> {
-  @queue(lane).filter(rig => not rig.at_gate)
-}
+fn Model.pulling_up(self, lane: Int) -> List<Rig> { @queue(lane).filter(rig => not rig.at_gate) }
 
 pub fn Model.free_after_pull_up(self, lane: Int) -> Int {
   var after = copy self
@@ -296,6 +294,48 @@ pub fn Model.apply(edit self, step: Step) -> Bool {
   }
 
   true
+}
+
+// A model's hours, counted from the start of a day. A test stays within the month.
+pub fn clock_at(hour: Int, between: Str = "T") -> Text {
+  "2027-01-{(1 + hour / 24).zero_pad(2)}{between}{(hour % 24).zero_pad(2)}:00"
+}
+
+fn Model.mention(self, rig: Rig) -> Text {
+  if rig.tail is none { return "{rig.name} (on its way)" }
+  if rig.leaves <= @now { "{rig.name} (due out)" } else { "{rig.name}" }
+}
+
+// What `wake` should print for these lanes, if anybody has to be woken.
+pub fn Model.wake_list(self, lanes: [Int]) -> Text {
+  var text = ""
+  for lane in lanes {
+    waiting = @waiting(lane).map(rig => "{rig.name}").join(", ")
+    if waiting.is_empty() { continue }
+    drivers = @pulling_up(lane).map(rig => @mention(rig)).join(", ")
+    task = if drivers.is_empty() {
+      "use `pull-up {lane}` to"
+    } else {
+      "wake {drivers} to pull up and"
+    }
+
+    text += "Now, in lane {lane}, {task} let in {waiting}.\n"
+  }
+
+  for rig in lanes.flat_map(lane => @queue(lane)).sorted_by(rig => rig.leaves) {
+    drivers = @blockers(rig).map(other => @mention(other)).join(", ")
+    if drivers.is_empty() { continue }
+    due = clock_at(rig.leaves, " ")
+    text += "By {due} UTC, in lane {rig.lane}, wake {drivers} to let out {@mention(rig)}.\n"
+  }
+
+  for rig in lanes.flat_map(lane => @coming(lane)) {
+    better = @better_lane(rig) else continue
+    text += "Lane {better} would suit {rig.name}. "
+    text += "If you can reach the driver, use `reroute {rig.name}`.\n"
+  }
+
+  text
 }
 
 // Steps that are drawn one at a time would seldom park a truck, or find one ahead of another.
