@@ -4,6 +4,9 @@ import server/scenarios {
   CommandResult, check_all_or_nothing, check_concurrent, move_clock, power_loss, read_file,
   run_command, set_disk_fault, write_file,
 }
+import ./end_to_end/lane_files {
+  held, lane_json, overdue_truck, truck, waiting, write_lane, write_pending,
+}
 import ./model {
   Event, Model, Plate, Stay, Step, Tens, clock_at, crowded_night, hold_hours, lane_feet,
 }
@@ -250,8 +253,8 @@ test "a replanned hold that stays is renewed if it's live, and else said to have
     with scenarios {
   with_lot(() => {
     _ = ok("remove-lane B")
-    holds = [hold_json(truck_json("Y", 70, 11), 2026), hold_json(truck_json("X", 70, 12))]
-    write_lane("A", 220, [truck_json("P", 70, 10)], holds)
+    holds = [held(truck("Y", 70, 11), :expired), held(truck("X", 70, 12))]
+    write_lane("A", 220, [truck("P", 70, 10)], holds)
     expect ok("--lot lot replan X 2099-01-09T09:00Z --until 2099-01-08T23:30Z") == """
       X now leaves 2099-01-09 09:00 UTC.
       The place is held until 2099-01-08 23:30 UTC.
@@ -277,8 +280,8 @@ test "a replanned hold that stays is renewed if it's live, and else said to have
 test "a renewed hold keeps its position, and still waits" with scenarios {
   with_lot(() => {
     _ = ok("remove-lane B")
-    holds = ["X", "Y"].map(name => waiting_json(truck_json(name, 40, 6)))
-    write_lane("A", 150, [truck_json("P", 40, 5)], holds, stranded: 100)
+    holds = ["X", "Y"].map(name => waiting(truck(name, 40, 6)))
+    write_lane("A", 150, [truck("P", 40, 5)], holds, stranded: 100)
     _ = ok("replan X 2099-01-09T06:00 --until 2h")
     expect ok("show") == """
       Lane A: 0 of 150 ft free, and 30 ft more if its drivers pull up
@@ -346,7 +349,7 @@ test "a canceled hold frees its room" with scenarios {
 
 test "trucks leave from the front, or after those ahead are woken" with scenarios {
   with_lot(() => {
-    for truck in ["W", "X", "Y", "Z"] { _ = ok("hold {truck} 35 05:00") + ok("park {truck} A") }
+    for name in ["W", "X", "Y", "Z"] { _ = ok("hold {name} 35 05:00") + ok("park {name} A") }
     expect run_command("leave Y")
       == failure(1, "Y isn't at the front. Wake W, X, and add --woken once it's out")
     expect ok("leave Y --woken") == "Y has left lane A.\n"
@@ -355,40 +358,6 @@ test "trucks leave from the front, or after those ahead are woken" with scenario
       .starts_with("Lane A: 10 of 150 ft free, and 70 ft more if its drivers pull up\n")
     expect ok("pull-up A") == "Lane A: 80 of 150 ft free\n"
   })
-}
-
-// These four write a lane file by hand. Its trucks leave at an hour on 2099-01-09.
-fn truck_json(name: Str, feet: Int, hour: Int) -> Text {
-  `{"name": "`
-    + name
-    + `", "length": `
-    + "{feet}"
-    + `, "departs": "2099-01-09T`
-    + hour.zero_pad(2)
-    + `:00:00.000Z"}`
-}
-
-fn hold_json(truck: Str, expiry_year: Int = 2099) -> Text {
-  `{"truck": ` + truck + `, "expires": "` + "{expiry_year}" + `-01-08T22:00:00.000Z"}`
-}
-
-fn waiting_json(truck: Str, expiry_year: Int = 2099) -> Text {
-  `{"waiting": true, ` + hold_json(truck, expiry_year).trim_prefix(`{`)
-}
-
-fn write_lane(name: Str, feet: Int, parked: [Text] = [], holds: [Text] = [], stranded: Int = 0) {
-  contents = `{"name": "`
-    + name
-    + `", "length": `
-    + "{feet}"
-    + `, "parked": [`
-    + parked.join(", ")
-    + `], "holds": [`
-    + holds.join(", ")
-    + `], "stranded": `
-    + "{stranded}"
-    + "}\n"
-  write_file("lot/{name}.lane", contents)
 }
 
 // Runs a command that has to fail with this message, and leave the lane files as they were.
@@ -402,8 +371,8 @@ fn expect_failure(arguments: Str, exit_code: Int, message: Str) {
 test "a truck that pulled into the wrong lane is recorded there, and gives up its hold"
     with scenarios {
   with_lot(() => {
-    write_lane("A", 150, holds: [hold_json(truck_json("X", 70, 5), each(2099, 2026))])
-    write_lane("B", 150, parked: [truck_json("P", 70, 7)])
+    write_lane("A", 150, holds: [held(truck("X", 70, 5), each(:live, :expired))])
+    write_lane("B", 150, parked: [truck("P", 70, 7)])
     expect ok("--lot lot found X B") == """
       X is parked in lane B.
       By 2099-01-09 05:00 UTC, in lane B, wake P to let out X.
@@ -435,11 +404,8 @@ test "a found truck keeps an overdue departure" with scenarios {
 
 test "a truck that's found in its own lane needs no room, and ends nobody's hold" with scenarios {
   with_lot(() => {
-    holds = [
-      hold_json(truck_json("X", 40, 6), each(2099, 2026)),
-      hold_json(truck_json("LATE", 30, 9), 2026),
-    ]
-    write_lane("A", 150, [truck_json("P", 40, 7), truck_json("Q", 30, 5)], holds, stranded: 10)
+    holds = [held(truck("X", 40, 6), each(:live, :expired)), held(truck("LATE", 30, 9), :expired)]
+    write_lane("A", 150, [truck("P", 40, 7), truck("Q", 30, 5)], holds, stranded: 10)
     _ = ok("found X A")
 
     // This is the README's way to move a truck to the back.
@@ -458,11 +424,13 @@ test "a truck that's found in its own lane needs no room, and ends nobody's hold
 
 test "a found truck that doesn't fit is refused, with what takes up the room" with scenarios {
   with_lot(() => {
-    write_lane("A", 150, parked: [truck_json("X", 70, 5)])
-    holds = [("H1", 2099), ("LATE", 2026), ("H2", 2099)].map(
-      ((name, year)) => hold_json(truck_json(name, 40, 8), year)
-    )
-    write_lane("B", 220, [truck_json("P", 60, 4)], holds, stranded: 20)
+    write_lane("A", 150, parked: [truck("X", 70, 5)])
+    holds = [
+      held(truck("H1", 40, 8)),
+      held(truck("LATE", 40, 8), :expired),
+      held(truck("H2", 40, 8)),
+    ]
+    write_lane("B", 220, [truck("P", 60, 4)], holds, stranded: 20)
     expect_failure(
       "found X B",
       1,
@@ -477,8 +445,8 @@ test "a found truck that doesn't fit is refused, with what takes up the room" wi
 
 test "stranded room doesn't count against a found truck once the lane is unused" with scenarios {
   with_lot(() => {
-    write_lane("A", 150, holds: [hold_json(truck_json("LATE", 70, 8), 2026)], stranded: 70)
-    write_lane("B", 400, parked: [truck_json("LONG", 151, 5), truck_json("X", 150, 6)])
+    write_lane("A", 150, holds: [held(truck("LATE", 70, 8), :expired)], stranded: 70)
+    write_lane("B", 400, parked: [truck("LONG", 151, 5), truck("X", 150, 6)])
     expect_failure("found LONG A", 1, "LONG needs 151 ft, but lane A has 150 ft free")
     _ = ok("found X A")
     expect ok("show").starts_with("Lane A: 0 of 150 ft free\n")
@@ -508,14 +476,14 @@ test "a length and a departure are refused for a truck that's parked or has a li
     write_lane(
       "A",
       150,
-      [truck_json("P", 40, 5)],
-      [hold_json(truck_json("LIVE", 40, 6)), hold_json(truck_json("LATE", 40, 7), 2026)],
+      [truck("P", 40, 5)],
+      [held(truck("LIVE", 40, 6)), held(truck("LATE", 40, 7), :expired)],
     )
-    truck = each("P", "LIVE")
+    name = each("P", "LIVE")
     expect_failure(
-      "found {truck} {each("A", "B")} --feet 40 --leaves 06:00",
+      "found {name} {each("A", "B")} --feet 40 --leaves 06:00",
       1,
-      "{truck} is on record already, so leave out --feet and --leaves",
+      "{name} is on record already, so leave out --feet and --leaves",
     )
   })
 }
@@ -523,8 +491,8 @@ test "a length and a departure are refused for a truck that's parked or has a li
 test "a truck with only an expired hold is recorded as typed" with scenarios {
   with_lot(() => {
     _ = ok("remove-lane B")
-    old_truck = truck_json("L", 40, 6).replace("2099", "2026")
-    write_lane("A", 150, holds: [each(hold_json(old_truck, 2026), waiting_json(old_truck, 2026))])
+    old_truck = overdue_truck("L", 40, 6)
+    write_lane("A", 150, holds: [each(held(old_truck, :expired), waiting(old_truck, :expired))])
     expect ok("--lot lot found L A --feet 75 --leaves 2099-01-09T10:00Z")
       == "L is parked in lane A.\n"
     expect ok("--lot lot show")
@@ -535,9 +503,9 @@ test "a truck with only an expired hold is recorded as typed" with scenarios {
 
 test "a truck that's typed in afresh needs room, even in its expired hold's lane" with scenarios {
   with_lot(() => {
-    holds = ["L", "LATE"].map(name => hold_json(truck_json(name, 40, 6), 2026))
-    write_lane("A", 150, [truck_json("P", 70, 5)], holds)
-    write_lane("B", 150, [truck_json("Q", 70, 5)])
+    holds = ["L", "LATE"].map(name => held(truck(name, 40, 6), :expired))
+    write_lane("A", 150, [truck("P", 70, 5)], holds)
+    write_lane("B", 150, [truck("Q", 70, 5)])
     lane = each("A", "B")
     expect_failure(
       "found L {lane} --feet 81 --leaves 2099-01-09T10:00Z",
@@ -569,7 +537,7 @@ test "a found truck's length and departure come together, and are read as `hold`
 
 test "a stranger can't take the room of a driver who is on the way" with scenarios {
   with_lot(() => {
-    write_lane("A", 220, [truck_json("P", 70, 6)], [hold_json(truck_json("COMING1", 100, 8))])
+    write_lane("A", 220, [truck("P", 70, 6)], [held(truck("COMING1", 100, 8))])
     expect_failure(
       "--lot lot found N A --feet 51 --leaves 2099-01-09T07:00Z",
       1,
@@ -581,8 +549,8 @@ test "a stranger can't take the room of a driver who is on the way" with scenari
 
 test "a truck is recorded between two others, and a late driver's place goes" with scenarios {
   with_lot(() => {
-    parked = [truck_json("P", 70, 6), truck_json("Q", 70, 8)]
-    write_lane("A", 220, parked, [hold_json(truck_json("LATE", 70, 9), 2026)])
+    parked = [truck("P", 70, 6), truck("Q", 70, 8)]
+    write_lane("A", 220, parked, [held(truck("LATE", 70, 9), :expired)])
     expect ok("--lot lot found N A --feet 80 --leaves 2099-01-09T07:00Z --ahead-of Q")
       == "N is parked in lane A.\n"
 
@@ -596,8 +564,8 @@ test "a truck is recorded between two others, and a late driver's place goes" wi
 test "a lane's order is corrected, and a parked truck that's found elsewhere strands its room"
     with scenarios {
   with_lot(() => {
-    write_lane("A", 220, [truck_json("P", 70, 8), truck_json("Q", 70, 6), truck_json("R", 70, 9)])
-    write_lane("B", 150, holds: [hold_json(truck_json("H", 70, 7))])
+    write_lane("A", 220, [truck("P", 70, 8), truck("Q", 70, 6), truck("R", 70, 9)])
+    write_lane("B", 150, holds: [held(truck("H", 70, 7))])
     write_lane("C", 75)
     expect ok("--lot lot found Q A --ahead-of P") == "Q is parked in lane A.\n"
     expect ok("--lot lot found P B") == """
@@ -621,17 +589,17 @@ test "a lane's order is corrected, and a parked truck that's found elsewhere str
 
 test "a truck goes directly ahead of the one that's named, wherever it was" with scenarios {
   with_lot(() => {
-    parked = ["P", "Q", "R"].map(name => truck_json(name, 20, 6))
-    write_lane("A", 150, parked, [hold_json(truck_json("H", 20, 6))])
-    write_lane("B", 150, [truck_json("X", 20, 6)])
-    (truck, other, order) = each(
+    parked = ["P", "Q", "R"].map(name => truck(name, 20, 6))
+    write_lane("A", 150, parked, [held(truck("H", 20, 6))])
+    write_lane("B", 150, [truck("X", 20, 6)])
+    (name, other, order) = each(
       ("P", "R", "QPRH"),
       ("P", "Q", "PQRH"),
       ("R", "P", "RPQH"),
       ("H", "Q", "PHQR"),
       ("X", "P", "XPQRH"),
     )
-    _ = ok("found {truck} A --ahead-of {other}")
+    _ = ok("found {name} A --ahead-of {other}")
     rows = ok("show").cut_text("Lane B").0.lines()[1..].map(row => "{row.trim().cut(' ').0}")
     expect rows.join("") == order
   })
@@ -639,12 +607,12 @@ test "a truck goes directly ahead of the one that's named, wherever it was" with
 
 test "seeing a truck where it's parked doesn't move it, or lose a wake call" with scenarios {
   with_lot(() => {
-    write_lane("A", 220, [truck_json("P", 70, 1), truck_json("Q", 70, 9), truck_json("R", 70, 5)])
-    for (truck, behind) in [("Q", "R"), ("P", "Q, R")] {
+    write_lane("A", 220, [truck("P", 70, 1), truck("Q", 70, 9), truck("R", 70, 5)])
+    for (name, behind) in [("Q", "R"), ("P", "Q, R")] {
       expect_failure(
-        "--lot lot found {truck} A",
+        "--lot lot found {name} A",
         1,
-        "{truck} is already parked in lane A, ahead of {behind}. "
+        "{name} is already parked in lane A, ahead of {behind}. "
           + "To change the order, use --ahead-of",
       )
     }
@@ -658,18 +626,18 @@ test "seeing a truck where it's parked doesn't move it, or lose a wake call" wit
 
 test "--ahead-of has to name another truck that's parked in that lane" with scenarios {
   with_lot(() => {
-    write_lane("A", 150, [truck_json("P", 20, 6)], [hold_json(truck_json("H", 20, 6))])
-    write_lane("B", 150, [truck_json("X", 20, 6)])
-    (truck, other) = each(("P", "P"), ("H", "H"), ("X", "X"), ("X", "H"), ("H", "X"), ("H", "Z"))
+    write_lane("A", 150, [truck("P", 20, 6)], [held(truck("H", 20, 6))])
+    write_lane("B", 150, [truck("X", 20, 6)])
+    (name, other) = each(("P", "P"), ("H", "H"), ("X", "X"), ("X", "H"), ("H", "X"), ("H", "Z"))
     message = "{other} isn't another truck that's parked in lane A"
-    expect_failure("found {truck} A --ahead-of {other}", 1, message)
+    expect_failure("found {name} A --ahead-of {other}", 1, message)
   })
 }
 
 test "a truck that has backed into stranded room is recorded there" with scenarios {
   with_lot(() => {
     _ = ok("remove-lane B")
-    write_lane("A", 290, [truck_json("R", 70, 8), truck_json("S", 70, 9)], stranded: 140)
+    write_lane("A", 290, [truck("R", 70, 8), truck("S", 70, 9)], stranded: 140)
     expect ok("--lot lot found N A --ahead-of R --feet 70 --leaves 2099-01-09T05:00Z")
       == "N is parked in lane A.\n"
     expect ok("--lot lot show") == """
@@ -686,8 +654,8 @@ test "a truck that has backed into stranded room is recorded there" with scenari
 test "a truck that's found ahead of another takes the free feet first, and no live hold's"
     with scenarios {
   with_lot(() => {
-    holds = [hold_json(truck_json("H", 40, 9)), waiting_json(truck_json("LATE", 40, 9), 2026)]
-    write_lane("A", 220, [truck_json("R", 70, 8)], holds, stranded: 80)
+    holds = [held(truck("H", 40, 9)), waiting(truck("LATE", 40, 9), :expired)]
+    write_lane("A", 220, [truck("R", 70, 8)], holds, stranded: 80)
     room = "lane A has 30 ft free, and 80 ft more if its drivers pull up. Room there is held for H"
     expect_failure("found N A --feet 31 --leaves 5h", 1, "N needs 31 ft, but {room}")
     expect_failure("found N A --feet 111 --leaves 5h --ahead-of R", 1, "N needs 111 ft, but {room}")
@@ -697,7 +665,7 @@ test "a truck that's found ahead of another takes the free feet first, and no li
       (110, "0 of 220 ft free"),
     )
     if each(false, true) {
-      write_lane("B", 220, [truck_json("N", feet, 5)])
+      write_lane("B", 220, [truck("N", feet, 5)])
       _ = ok("found N A --ahead-of R")
     } else {
       _ = ok("found N A --ahead-of R --feet {feet} --leaves 5h")
@@ -711,7 +679,7 @@ test "a truck that's found ahead of another takes the free feet first, and no li
 
 test "a found truck can't have stranded room while a live hold waits for the lane" with scenarios {
   with_lot(() => {
-    write_lane("A", 290, [truck_json("R", 70, 8)], [waiting_json(truck_json("X", 70, 9))], 210)
+    write_lane("A", 290, [truck("R", 70, 8)], [waiting(truck("X", 70, 9))], stranded: 210)
     expect_failure(
       "found N A --ahead-of R --feet 70 --leaves 5h",
       1,
@@ -723,9 +691,9 @@ test "a found truck can't have stranded room while a live hold waits for the lan
 
 test "a lane that a live hold waits for has no free feet" with scenarios {
   with_lot(() => {
-    write_lane("A", 150, [truck_json("P", 40, 5)], [waiting_json(truck_json("X", 70, 6))], 60)
-    write_lane("B", 110, [truck_json("Q", 40, 5)], [waiting_json(truck_json("Y", 70, 6))], 60)
-    write_lane("C", 150, [truck_json("R", 40, 5)], [waiting_json(truck_json("Z", 70, 6), 2026)], 60)
+    write_lane("A", 150, [truck("P", 40, 5)], [waiting(truck("X", 70, 6))], stranded: 60)
+    write_lane("B", 110, [truck("Q", 40, 5)], [waiting(truck("Y", 70, 6))], stranded: 60)
+    write_lane("C", 150, [truck("R", 40, 5)], [waiting(truck("Z", 70, 6), :expired)], stranded: 60)
     expect ok("show") == """
       Lane A: 0 of 150 ft free, and 40 ft more if its drivers pull up
         P  40 ft  leaves 2099-01-09 05:00 UTC  parked
@@ -750,11 +718,8 @@ test "a lane that a live hold waits for has no free feet" with scenarios {
 
 test "a waiting hold isn't confirmed in its lane, even once those ahead have gone" with scenarios {
   with_lot(() => {
-    holds = [
-      hold_json(truck_json("H", 20, 5)),
-      waiting_json(truck_json("X", 70, 6), each(2099, 2026)),
-    ]
-    write_lane("A", 150, [truck_json("P", 40, 5)], holds, stranded: 60)
+    holds = [held(truck("H", 20, 5)), waiting(truck("X", 70, 6), each(:live, :expired))]
+    write_lane("A", 150, [truck("P", 40, 5)], holds, stranded: 60)
     if each(false, true) { _ = ok("cancel H") + ok("leave P") }
     expect_failure(
       each("park X A", "found X A", "found X A --ahead-of P"),
@@ -768,12 +733,12 @@ test "a waiting hold isn't confirmed in its lane, even once those ahead have gon
 test "a pull-up lets in the trucks that wait, and gives each at least 15 minutes" with scenarios {
   with_lot(() => {
     holds = [
-      hold_json(truck_json("H", 20, 9), 2027).replace("22:00", "21:05"),
-      waiting_json(truck_json("X", 20, 6)),
-      waiting_json(truck_json("LATE", 20, 6), 2026),
-      waiting_json(truck_json("Y", 20, 7), 2027).replace("22:00", "21:05"),
+      held(truck("H", 20, 9), :in_five_minutes),
+      waiting(truck("X", 20, 6)),
+      waiting(truck("LATE", 20, 6), :expired),
+      waiting(truck("Y", 20, 7), :in_five_minutes),
     ]
-    write_lane("A", 150, [truck_json("P", 40, 5)], holds, stranded: 80)
+    write_lane("A", 150, [truck("P", 40, 5)], holds, stranded: 80)
     expect ok("pull-up A") == """
       Lane A: 50 of 150 ft free
       Send X to lane A. It leaves 2099-01-09 06:00 UTC.
@@ -802,8 +767,8 @@ test "a pull-up lets in the trucks that wait, and gives each at least 15 minutes
 
 test "a pull-up that lets a truck in ends with the wake list of that lane alone" with scenarios {
   with_lot(() => {
-    write_lane("A", 150, [truck_json("P", 70, 12)], [waiting_json(truck_json("X", 70, 8))], 75)
-    write_lane("B", 150, [truck_json("Q", 70, 12), truck_json("R", 70, 6)])
+    write_lane("A", 150, [truck("P", 70, 12)], [waiting(truck("X", 70, 8))], stranded: 75)
+    write_lane("B", 150, [truck("Q", 70, 12), truck("R", 70, 6)])
     expect ok("--lot lot pull-up A") == """
       Lane A: 10 of 150 ft free
       Send X to lane A. It leaves 2099-01-09 08:00 UTC.
@@ -816,17 +781,17 @@ test "a pull-up that lets a truck in ends with the wake list of that lane alone"
 
 test "a pull-up that lets nobody in prints no wake list" with scenarios {
   with_lot(() => {
-    late = truck_json("LATE", 40, 8)
-    hold = each(hold_json(late, 2026), waiting_json(late, 2026))
-    write_lane("A", 150, [truck_json("P", 40, 12), truck_json("Q", 40, 6)], [hold], stranded: 30)
+    late = truck("LATE", 40, 8)
+    hold = each(held(late, :expired), waiting(late, :expired))
+    write_lane("A", 150, [truck("P", 40, 12), truck("Q", 40, 6)], [hold], stranded: 30)
     expect ok("pull-up A") == "Lane A: 70 of 150 ft free\n"
   })
 }
 
 test "a waiting hold makes a departing truck strand its room" with scenarios {
   with_lot(() => {
-    parked = [truck_json("P", 40, 7), truck_json("Q", 30, 5)]
-    write_lane("A", 150, parked, [waiting_json(truck_json("X", 70, 8))], stranded: 60)
+    parked = [truck("P", 40, 7), truck("Q", 30, 5)]
+    write_lane("A", 150, parked, [waiting(truck("X", 70, 8))], stranded: 60)
     _ = ok("leave Q --woken") + ok("cancel X")
     expect ok("show")
       .starts_with("Lane A: 20 of 150 ft free, and 90 ft more if its drivers pull up\n")
@@ -835,22 +800,22 @@ test "a waiting hold makes a departing truck strand its room" with scenarios {
 
 test "a wake list begins with the pull-ups that live holds wait for" with scenarios {
   with_lot(() => {
-    parked = [truck_json("DUE", 20, 5).replace("2099", "2026"), truck_json("P", 20, 5)]
+    parked = [overdue_truck("DUE", 20, 5), truck("P", 20, 5)]
     holds = [
-      hold_json(truck_json("GONE", 20, 5), 2026),
-      hold_json(truck_json("H", 20, 5)),
-      waiting_json(truck_json("X", 20, 7)),
-      waiting_json(truck_json("LATE", 20, 6), 2026),
-      waiting_json(truck_json("Y", 20, 6)),
+      held(truck("GONE", 20, 5), :expired),
+      held(truck("H", 20, 5)),
+      waiting(truck("X", 20, 7)),
+      waiting(truck("LATE", 20, 6), :expired),
+      waiting(truck("Y", 20, 6)),
     ]
     write_lane("A", 150, parked, holds, stranded: 70)
-    write_lane("B", 150, holds: [waiting_json(truck_json("Z", 70, 6))], stranded: 100)
+    write_lane("B", 150, holds: [waiting(truck("Z", 70, 6))], stranded: 100)
     write_lane(
       "10",
       150,
-      [truck_json("Q", 40, 5)],
-      [waiting_json(truck_json("W", 70, 6), 2026)],
-      100,
+      [truck("Q", 40, 5)],
+      [waiting(truck("W", 70, 6), :expired)],
+      stranded: 100,
     )
     expect ok("wake") == """
       Now, in lane A, wake DUE (due out), P, H (on its way) to pull up and let in X, Y.
@@ -868,7 +833,7 @@ test "a wake list begins with the pull-ups that live holds wait for" with scenar
 
 test "a waiting truck is moved to a suitable lane, though it's behind nobody later" with scenarios {
   with_lot(() => {
-    write_lane("A", 150, [truck_json("P", 40, 5)], [waiting_json(truck_json("X", 70, 6))], 60)
+    write_lane("A", 150, [truck("P", 40, 5)], [waiting(truck("X", 70, 6))], stranded: 60)
     expect ok("wake") == """
       Now, in lane A, wake P to pull up and let in X.
       Lane B would suit X. If you can reach the driver, use `reroute X`.
@@ -887,10 +852,10 @@ test "a waiting truck is moved to a suitable lane, though it's behind nobody lat
 test "no truck is moved to a lane that's unsuitable, or where it would have to wait"
     with scenarios {
   with_lot(() => {
-    hold = each(waiting_json(truck_json("X", 70, 6)), hold_json(truck_json("X", 70, 6)))
-    write_lane("A", 150, [truck_json("P", 40, 7)], [hold], stranded: 40)
-    write_lane("B", 220, [truck_json("Q", 40, 5)], stranded: 150)
-    write_lane("C", 220, [truck_json("R", 40, 7)])
+    hold = each(waiting(truck("X", 70, 6)), held(truck("X", 70, 6)))
+    write_lane("A", 150, [truck("P", 40, 7)], [hold], stranded: 40)
+    write_lane("B", 220, [truck("Q", 40, 5)], stranded: 150)
+    write_lane("C", 220, [truck("R", 40, 7)])
     shown = ok("show")
     expect_failure(
       "reroute X",
@@ -904,7 +869,7 @@ test "no truck is moved to a lane that's unsuitable, or where it would have to w
 
 test "an expired waiting hold is only moved from behind a later truck" with scenarios {
   with_lot(() => {
-    write_lane("A", 150, [truck_json("P", 40, 5)], [waiting_json(truck_json("X", 70, 6), 2026)], 60)
+    write_lane("A", 150, [truck("P", 40, 5)], [waiting(truck("X", 70, 6), :expired)], stranded: 60)
     expect run_command("reroute X").exit_code == 1
     expect ok("replan X 2099-01-09T05:00") == "X now leaves 2099-01-09 05:00 UTC.\n" + has_expired
     expect ok("replan X 2099-01-09T04:00").starts_with("X has to change lanes.\nSend X to lane B.")
@@ -913,7 +878,7 @@ test "an expired waiting hold is only moved from behind a later truck" with scen
 
 test "a waiting hold is given up by `cancel`, or when its truck is found elsewhere" with scenarios {
   with_lot(() => {
-    write_lane("A", 150, [truck_json("P", 40, 5)], [waiting_json(truck_json("X", 70, 6))], 60)
+    write_lane("A", 150, [truck("P", 40, 5)], [waiting(truck("X", 70, 6))], stranded: 60)
     _ = ok(each("cancel X", "found X B"))
     expect ok("show").cut_text("Lane B").0 == """
       Lane A: 50 of 150 ft free, and 60 ft more if its drivers pull up
@@ -926,8 +891,8 @@ test "a waiting hold is given up by `cancel`, or when its truck is found elsewhe
 test "a lane file can't promise stranded room to an ordinary hold, or too much to a waiting one"
     with scenarios {
   with_lot(() => {
-    hold = each(hold_json(truck_json("X", 51, 6)), waiting_json(truck_json("X", 111, 6)))
-    write_lane("A", 150, [truck_json("P", 40, 5)], [hold], stranded: 60)
+    hold = each(held(truck("X", 51, 6)), waiting(truck("X", 111, 6)))
+    write_lane("A", 150, [truck("P", 40, 5)], [hold], stranded: 60)
     outcome = run_command("show")
     expect outcome.exit_code == 3 and outcome.stderr.starts_with("nosetail: A.lane is damaged: ")
   })
@@ -942,8 +907,8 @@ test "an ordinary hold is saved as it was before holds could wait" with scenario
 
 test "room is made when the lot only looks full" with scenarios {
   with_lot(() => {
-    write_lane("A", 285, [truck_json("P", 70, 6), truck_json("Q", 70, 7)], stranded: 140)
-    write_lane("B", 375, [truck_json("R", 70, 9)], stranded: 300)
+    write_lane("A", 285, [truck("P", 70, 6), truck("Q", 70, 7)], stranded: 140)
+    write_lane("B", 375, [truck("R", 70, 9)], stranded: 300)
     until = "--until 2099-01-08T22:00Z"
     expect_failure(
       "--lot lot hold Y 70 2099-01-09T10:00Z {until}",
@@ -991,8 +956,8 @@ test "room is made when the lot only looks full" with scenarios {
 test "a waiting hold joins the back of its lane, and ends the expired holds there" with scenarios {
   with_lot(() => {
     _ = ok("remove-lane B")
-    holds = [hold_json(truck_json("H", 70, 13)), hold_json(truck_json("L", 70, 14), 2026)]
-    write_lane("A", 300, [truck_json("P", 70, 12)], holds, stranded: 75)
+    holds = [held(truck("H", 70, 13)), held(truck("L", 70, 14), :expired)]
+    write_lane("A", 300, [truck("P", 70, 12)], holds, stranded: 75)
     expect ok("--lot lot hold N 160 2099-01-09T08:00Z --until 2099-01-08T22:00Z --make-room") == """
       N waits for lane A. It leaves 2099-01-09 08:00 UTC.
       The place is held until 2099-01-08 22:00 UTC.
@@ -1008,8 +973,8 @@ test "a waiting hold joins the back of its lane, and ends the expired holds ther
 test "--make-room makes no difference if any lane has the free feet, even an unsuitable one"
     with scenarios {
   with_lot(() => {
-    write_lane("A", 150, [truck_json("P", 40, 5)], stranded: 100)
-    write_lane("B", 220, [truck_json("Q", 40, 9)], stranded: 110)
+    write_lane("A", 150, [truck("P", 40, 5)], stranded: 100)
+    write_lane("B", 220, [truck("Q", 40, 9)], stranded: 110)
     expect ok("hold X 70 2099-01-09T06:00 {each("", "--make-room")}") == """
       Send X to lane B. It leaves 2099-01-09 06:00 UTC.
       The place is held until 2027-01-08 21:15 UTC.
@@ -1022,7 +987,7 @@ test "--make-room makes no difference if any lane has the free feet, even an uns
 test "a truck waits for 30 minutes, and only --make-room adds another behind it" with scenarios {
   with_lot(() => {
     _ = ok("remove-lane B")
-    write_lane("A", 150, [truck_json("P", 40, 5)], stranded: 60)
+    write_lane("A", 150, [truck("P", 40, 5)], stranded: 60)
     expect ok("hold X 70 06:00 --make-room").contains("is held until 2027-01-08 21:30 UTC.")
     expect_failure("hold X 10 06:00 --make-room", 1, "X already has a hold in lane A")
     expect_failure("hold P 10 06:00 --make-room", 1, "P is already parked in lane A")
@@ -1039,9 +1004,9 @@ test "a truck waits for 30 minutes, and only --make-room adds another behind it"
 
 test "a truck gets the lane that it asks for, even if another would waste less" with scenarios {
   with_lot(() => {
-    write_lane("A", 225, [truck_json("P", 70, 6)])
+    write_lane("A", 225, [truck("P", 70, 6)])
     write_lane("B", 300)
-    write_lane("C", 173, [truck_json("R", 70, 5)], stranded: 60)
+    write_lane("C", 173, [truck("R", 70, 5)], stranded: 60)
     until = "--until 2099-01-08T22:00Z"
     expect ok("--lot lot hold X 70 2099-01-09T08:00Z {until} --lane B") == """
       Send X to lane B. It leaves 2099-01-09 08:00 UTC.
@@ -1070,8 +1035,8 @@ test "a truck gets the lane that it asks for, even if another would waste less" 
 
 test "asking for a lane ends its expired holds, and the truck's own" with scenarios {
   with_lot(() => {
-    write_lane("A", 150, [truck_json("P", 70, 6)], [hold_json(truck_json("L", 70, 7), 2026)])
-    write_lane("B", 150, [truck_json("R", 70, 7)], [hold_json(truck_json("N", 80, 8), 2026)])
+    write_lane("A", 150, [truck("P", 70, 6)], [held(truck("L", 70, 7), :expired)])
+    write_lane("B", 150, [truck("R", 70, 7)], [held(truck("N", 80, 8), :expired)])
     expect ok("--lot lot hold N 80 2099-01-09T08:00Z --until 2099-01-08T22:00Z --lane a") == """
       Send N to lane A. It leaves 2099-01-09 08:00 UTC.
       The place is held until 2099-01-08 22:00 UTC.
@@ -1091,8 +1056,8 @@ test "asking for a lane ends its expired holds, and the truck's own" with scenar
 test "if no lane is suitable, a truck gets the one it asks for, and isn't tied to it"
     with scenarios {
   with_lot(() => {
-    write_lane("A", 300, [truck_json("P", 70, 12), truck_json("Q", 70, 13)])
-    write_lane("B", 150, [truck_json("R", 70, 12)])
+    write_lane("A", 300, [truck("P", 70, 12), truck("Q", 70, 13)])
+    write_lane("B", 150, [truck("R", 70, 12)])
     expect ok("--lot lot hold X 70 2099-01-09T08:00Z --until 2099-01-08T22:00Z --lane A") == """
       Send X to lane A. It leaves 2099-01-09 08:00 UTC.
       The place is held until 2099-01-08 22:00 UTC.
@@ -1135,8 +1100,8 @@ test "a later truck whose hold has expired doesn't stand in the way of a request
 
 test "a request that can't be met is refused, and leaves expired holds alone" with scenarios {
   with_lot(() => {
-    write_lane("A", 150, [truck_json("P", 40, 5)], [waiting_json(truck_json("W", 70, 6))], 60)
-    holds = [hold_json(truck_json("H", 70, 6)), hold_json(truck_json("LATE", 70, 7), 2026)]
+    write_lane("A", 150, [truck("P", 40, 5)], [waiting(truck("W", 70, 6))], stranded: 60)
+    holds = [held(truck("H", 70, 6)), held(truck("LATE", 70, 7), :expired)]
     write_lane("B", 220, holds: holds)
     (arguments, message) = each(
       ("LATE 10 06:00 --lane C", "there's no lane C"),
@@ -1160,9 +1125,9 @@ test "a request that can't be met is refused, and leaves expired holds alone" wi
 test "a truck gets the lane that wastes least, and another when it has to leave earlier"
     with scenarios {
   with_lot(() => {
-    write_lane("A", 220, [truck_json("P", 70, 9)])
-    write_lane("B", 150, [truck_json("Q", 70, 5)])
-    write_lane("C", 140, [truck_json("R", 70, 11)])
+    write_lane("A", 220, [truck("P", 70, 9)])
+    write_lane("B", 150, [truck("Q", 70, 5)])
+    write_lane("C", 140, [truck("R", 70, 11)])
     write_lane("D", 300)
     expect ok("hold X 70 2099-01-09T10:00Z --until 2099-01-08T22:00Z") == """
       Send X to lane B. It leaves 2099-01-09 10:00 UTC.
@@ -1181,8 +1146,8 @@ test "a truck gets the lane that wastes least, and another when it has to leave 
 
 test "the earliest wake call is first, and a truck that's let out strands its room" with scenarios {
   with_lot(() => {
-    write_lane("A", 220, [truck_json("P", 70, 9), truck_json("Q", 70, 7), truck_json("R", 70, 10)])
-    write_lane("B", 150, [truck_json("S", 70, 6).replace("2099", "2026"), truck_json("T", 70, 5)])
+    write_lane("A", 220, [truck("P", 70, 9), truck("Q", 70, 7), truck("R", 70, 10)])
+    write_lane("B", 150, [overdue_truck("S", 70, 6), truck("T", 70, 5)])
     expect ok("wake") == """
       By 2099-01-09 05:00 UTC, in lane B, wake S (due out) to let out T.
       By 2099-01-09 07:00 UTC, in lane A, wake P to let out Q.
@@ -1204,7 +1169,7 @@ test "the earliest wake call is first, and a truck that's let out strands its ro
 
 test "an overfull lane file stops a hold, though another lane has room" with scenarios {
   with_lot(() => {
-    write_lane("A", 139, [truck_json("P", 70, 5), truck_json("Q", 70, 6)])
+    write_lane("A", 139, [truck("P", 70, 5), truck("Q", 70, 6)])
     write_lane("B", 300)
     outcome = run_command("hold X 70 2099-01-09T10:00Z --until 2099-01-08T22:00Z")
     expect (outcome.exit_code, outcome.stdout) == (3, "")
@@ -1212,20 +1177,18 @@ test "an overfull lane file stops a hold, though another lane has room" with sce
   })
 }
 
-fn lane_file(name: Str, parked_lengths: [Int]) -> Text {
-  trucks = parked_lengths.map(
-    feet => `{"name":"X","length":` + "{feet}" + `,"departs":"2027-01-09T06:00:00Z"}`
-  )
-  `{"name":"` + name + `","length":150,"stranded":0,"holds":[],"parked":[` + trucks.join(",") + "]}"
-}
-
 test "a damaged lane file stops every command, and is left alone" with scenarios {
   with_lot(() => {
-    write_file("lot/A.lane", lane_file("A", [150]))
+    write_lane("A", 150, [truck("X", 150, 6)])
     expect ok("show").starts_with("Lane A: 0 of 150 ft free")
 
-    huge = Int.max_value()
-    contents = each("", lane_file("B", []), lane_file("A", [151]), lane_file("A", [huge, huge]))
+    huge = truck("X", Int.max_value(), 6)
+    contents = each(
+      "",
+      lane_json("B", 150),
+      lane_json("A", 150, [truck("X", 151, 6)]),
+      lane_json("A", 150, [huge, huge]),
+    )
     write_file("lot/A.lane", contents)
     outcome = run_command(each("show", "add-lane A 150", "hold Y 70 06:00"))
     expect outcome.exit_code == 3 and outcome.stderr.starts_with("nosetail: A.lane is damaged: ")
@@ -1235,8 +1198,8 @@ test "a damaged lane file stops every command, and is left alone" with scenarios
 
 test "a truck that's in two lane files is reported" with scenarios {
   with_lot(() => {
-    write_file("lot/A.lane", lane_file("A", [70]))
-    write_file("lot/B.lane", lane_file("B", [70]))
+    write_lane("A", 150, [truck("X", 70, 6)])
+    write_lane("B", 150, [truck("X", 70, 6)])
     expect run_command("show") == failure(3, "a lane file is damaged: X has two places")
   })
 }
@@ -1244,8 +1207,7 @@ test "a truck that's in two lane files is reported" with scenarios {
 test "a change that a dead gate left pending is seen, and is finished before the next"
     with scenarios {
   with_lot(() => {
-    lanes = [lane_file("A", [70]), lane_file("B", [])].join(",")
-    write_file("lot/pending.json", `{"lanes":[` + lanes + "]}")
+    write_pending([lane_json("A", 150, [truck("X", 70, 6)]), lane_json("B", 150)])
     expect ok("show").starts_with("Lane A: 80 of 150 ft free")
     _ = ok("leave X")
     expect ok("show") == "Lane A: 150 of 150 ft free\nLane B: 150 of 150 ft free\n"
@@ -1256,9 +1218,10 @@ test "a change that a dead gate left pending is seen, and is finished before the
 test "a pending change isn't finished over a damaged file, or if it gives a truck two places"
     with scenarios {
   with_lot(() => {
-    (damaged, contents) = each(("lot/A.lane", "not a lane"), ("lot/B.lane", lane_file("B", [70])))
+    (damaged, contents) =
+      each(("lot/A.lane", "not a lane"), ("lot/B.lane", lane_json("B", 150, [truck("X", 70, 6)])))
     write_file(damaged, contents)
-    write_file("lot/pending.json", `{"lanes":[` + lane_file("A", [70]) + "]}")
+    write_pending([lane_json("A", 150, [truck("X", 70, 6)])])
     files = ["lot/A.lane", "lot/B.lane", "lot/pending.json"]
     before = files.map(file => read_file(file))
     expect run_command("hold Y 70 06:00").exit_code == 3
@@ -1351,14 +1314,8 @@ test "whatever fails, a found truck has its old place or its new one" with scena
 // expired, and only a pull-up would make room there for more than 30 ft.
 fn with_stranded_lot(scene: fn()) {
   with_lot(() => {
-    write_lane("A", 150, [truck_json("P", 40, 5)], [waiting_json(truck_json("X", 70, 6))], 60)
-    write_lane(
-      "B",
-      220,
-      [truck_json("Q", 90, 5)],
-      [hold_json(truck_json("LATE", 30, 6), 2026)],
-      100,
-    )
+    write_lane("A", 150, [truck("P", 40, 5)], [waiting(truck("X", 70, 6))], stranded: 60)
+    write_lane("B", 220, [truck("Q", 90, 5)], [held(truck("LATE", 30, 6), :expired)], stranded: 100)
     scene()
   })
 }
