@@ -77,6 +77,16 @@ test "the lot's folder has to be named, and has to exist" with scenarios {
   })
 }
 
+test "--lot names the folder, even if NOSETAIL_LOT names another" with scenarios {
+  with_lot(() => {
+    _ = ok("--lot annex add-lane C 90") + ok("--lot annex found X C --feet 70 --leaves 06:00")
+    expect ok("--lot annex show")
+      == "Lane C: 20 of 90 ft free\n  X  70 ft  leaves 2027-01-09 06:00 UTC  parked\n"
+    expect ok(each("show", "--lot lot show"))
+      == "Lane A: 150 of 150 ft free\nLane B: 220 of 220 ft free\n"
+  })
+}
+
 test "a truck is held, and then parked" with scenarios {
   with_lot(() => {
     expect ok("hold ab-123 70 06:30") == """
@@ -126,7 +136,7 @@ test "an offset that takes a time past the year 9999 is refused, wherever it's t
   with_lot(() => {
     _ = ok("hold X 70 06:00")
     command = each(
-      "--lot lot hold Q 70",
+      "hold Q 70",
       "hold Q 70 06:00 --until",
       "found Q A --feet 70 --leaves",
       "replan X",
@@ -255,13 +265,13 @@ test "a replanned hold that stays is renewed if it's live, and else said to have
     _ = ok("remove-lane B")
     holds = [held(truck("Y", 70, 11), :expired), held(truck("X", 70, 12))]
     write_lane("A", 220, [truck("P", 70, 10)], holds)
-    expect ok("--lot lot replan X 2099-01-09T09:00Z --until 2099-01-08T23:30Z") == """
+    expect ok("replan X 2099-01-09T09:00Z --until 2099-01-08T23:30Z") == """
       X now leaves 2099-01-09 09:00 UTC.
       The place is held until 2099-01-08 23:30 UTC.
       By 2099-01-09 09:00 UTC, in lane A, wake P to let out X (on its way).
 
       """
-    expect ok("--lot lot replan Y 2099-01-09T13:00Z {each("--until 2099-01-08T23:30Z", "")}") == """
+    expect ok("replan Y 2099-01-09T13:00Z {each("--until 2099-01-08T23:30Z", "")}") == """
       Y now leaves 2099-01-09 13:00 UTC.
       Its hold has expired. Use `hold` for a new one.
       By 2099-01-09 09:00 UTC, in lane A, wake P to let out X (on its way).
@@ -373,12 +383,12 @@ test "a truck that pulled into the wrong lane is recorded there, and gives up it
   with_lot(() => {
     write_lane("A", 150, holds: [held(truck("X", 70, 5), each(:live, :expired))])
     write_lane("B", 150, parked: [truck("P", 70, 7)])
-    expect ok("--lot lot found X B") == """
+    expect ok("found X B") == """
       X is parked in lane B.
       By 2099-01-09 05:00 UTC, in lane B, wake P to let out X.
 
       """
-    expect ok("--lot lot show") == """
+    expect ok("show") == """
       Lane A: 150 of 150 ft free
       Lane B: 10 of 150 ft free
         P  70 ft  leaves 2099-01-09 07:00 UTC  parked
@@ -493,9 +503,8 @@ test "a truck with only an expired hold is recorded as typed" with scenarios {
     _ = ok("remove-lane B")
     old_truck = overdue_truck("L", 40, 6)
     write_lane("A", 150, holds: [each(held(old_truck, :expired), waiting(old_truck, :expired))])
-    expect ok("--lot lot found L A --feet 75 --leaves 2099-01-09T10:00Z")
-      == "L is parked in lane A.\n"
-    expect ok("--lot lot show")
+    expect ok("found L A --feet 75 --leaves 2099-01-09T10:00Z") == "L is parked in lane A.\n"
+    expect ok("show")
       == "Lane A: 75 of 150 ft free\n  L  75 ft  leaves 2099-01-09 10:00 UTC  parked\n"
     expect_failure("hold NEXT 110 06:00", 1, "no lane has 110 ft free for NEXT")
   })
@@ -539,7 +548,7 @@ test "a stranger can't take the room of a driver who is on the way" with scenari
   with_lot(() => {
     write_lane("A", 220, [truck("P", 70, 6)], [held(truck("COMING1", 100, 8))])
     expect_failure(
-      "--lot lot found N A --feet 51 --leaves 2099-01-09T07:00Z",
+      "found N A --feet 51 --leaves 2099-01-09T07:00Z",
       1,
       "N needs 51 ft, but lane A has 50 ft free. Room there is held for COMING1",
     )
@@ -551,12 +560,12 @@ test "a truck is recorded between two others, and a late driver's place goes" wi
   with_lot(() => {
     parked = [truck("P", 70, 6), truck("Q", 70, 8)]
     write_lane("A", 220, parked, [held(truck("LATE", 70, 9), :expired)])
-    expect ok("--lot lot found N A --feet 80 --leaves 2099-01-09T07:00Z --ahead-of Q")
+    expect ok("found N A --feet 80 --leaves 2099-01-09T07:00Z --ahead-of Q")
       == "N is parked in lane A.\n"
 
     // Setting the clock back doesn't revive the hold.
     move_clock(each(0s, -24h * 400))
-    outcome = run_command("--lot lot park LATE A")
+    outcome = run_command("park LATE A")
     expect (outcome.exit_code, outcome.stdout) == (1, "") and outcome.stderr.contains("found")
   })
 }
@@ -567,14 +576,14 @@ test "a lane's order is corrected, and a parked truck that's found elsewhere str
     write_lane("A", 220, [truck("P", 70, 8), truck("Q", 70, 6), truck("R", 70, 9)])
     write_lane("B", 150, holds: [held(truck("H", 70, 7))])
     write_lane("C", 75)
-    expect ok("--lot lot found Q A --ahead-of P") == "Q is parked in lane A.\n"
-    expect ok("--lot lot found P B") == """
+    expect ok("found Q A --ahead-of P") == "Q is parked in lane A.\n"
+    expect ok("found P B") == """
       P is parked in lane B.
       By 2099-01-09 07:00 UTC, in lane B, wake P to let out H (on its way).
       Lane C would suit H. If you can reach the driver, use `reroute H`.
 
       """
-    expect ok("--lot lot show") == """
+    expect ok("show") == """
       Lane A: 10 of 220 ft free, and 70 ft more if its drivers pull up
         Q  70 ft  leaves 2099-01-09 06:00 UTC  parked
         R  70 ft  leaves 2099-01-09 09:00 UTC  parked
@@ -610,7 +619,7 @@ test "seeing a truck where it's parked doesn't move it, or lose a wake call" wit
     write_lane("A", 220, [truck("P", 70, 1), truck("Q", 70, 9), truck("R", 70, 5)])
     for (name, behind) in [("Q", "R"), ("P", "Q, R")] {
       expect_failure(
-        "--lot lot found {name} A",
+        "found {name} A",
         1,
         "{name} is already parked in lane A, ahead of {behind}. "
           + "To change the order, use --ahead-of",
@@ -638,9 +647,9 @@ test "a truck that has backed into stranded room is recorded there" with scenari
   with_lot(() => {
     _ = ok("remove-lane B")
     write_lane("A", 290, [truck("R", 70, 8), truck("S", 70, 9)], stranded: 140)
-    expect ok("--lot lot found N A --ahead-of R --feet 70 --leaves 2099-01-09T05:00Z")
+    expect ok("found N A --ahead-of R --feet 70 --leaves 2099-01-09T05:00Z")
       == "N is parked in lane A.\n"
-    expect ok("--lot lot show") == """
+    expect ok("show") == """
       Lane A: 0 of 290 ft free, and 80 ft more if its drivers pull up
         N  70 ft  leaves 2099-01-09 05:00 UTC  parked
         R  70 ft  leaves 2099-01-09 08:00 UTC  parked
@@ -769,7 +778,7 @@ test "a pull-up that lets a truck in ends with the wake list of that lane alone"
   with_lot(() => {
     write_lane("A", 150, [truck("P", 70, 12)], [waiting(truck("X", 70, 8))], stranded: 75)
     write_lane("B", 150, [truck("Q", 70, 12), truck("R", 70, 6)])
-    expect ok("--lot lot pull-up A") == """
+    expect ok("pull-up A") == """
       Lane A: 10 of 150 ft free
       Send X to lane A. It leaves 2099-01-09 08:00 UTC.
       The place is held until 2099-01-08 22:00 UTC.
@@ -911,25 +920,25 @@ test "room is made when the lot only looks full" with scenarios {
     write_lane("B", 375, [truck("R", 70, 9)], stranded: 300)
     until = "--until 2099-01-08T22:00Z"
     expect_failure(
-      "--lot lot hold Y 70 2099-01-09T10:00Z {until}",
+      "hold Y 70 2099-01-09T10:00Z {until}",
       1,
       "no lane has 70 ft free for Y. With --make-room, it can wait for lane B, if you wake R to pull up",
     )
-    expect ok("--lot lot hold Y 70 2099-01-09T10:00Z {until} --make-room") == """
+    expect ok("hold Y 70 2099-01-09T10:00Z {until} --make-room") == """
       Y waits for lane B. It leaves 2099-01-09 10:00 UTC.
       The place is held until 2099-01-08 22:00 UTC.
       Now, in lane B, wake R to pull up and let in Y.
 
       """
-    expect ok("--lot lot hold X 75 2099-01-09T08:00Z {until} --make-room") == """
+    expect ok("hold X 75 2099-01-09T08:00Z {until} --make-room") == """
       X waits for lane A. It leaves 2099-01-09 08:00 UTC.
       The place is held until 2099-01-08 22:00 UTC.
       Now, in lane A, wake P, Q to pull up and let in X.
 
       """
-    outcome = run_command("--lot lot park X A")
+    outcome = run_command("park X A")
     expect (outcome.exit_code, outcome.stdout) == (1, "") and outcome.stderr.contains("pull-up")
-    expect ok("--lot lot show") == """
+    expect ok("show") == """
       Lane A: 0 of 285 ft free, and 70 ft more if its drivers pull up
         P  70 ft  leaves 2099-01-09 06:00 UTC  parked
         Q  70 ft  leaves 2099-01-09 07:00 UTC  parked
@@ -939,13 +948,13 @@ test "room is made when the lot only looks full" with scenarios {
         Y  70 ft  leaves 2099-01-09 10:00 UTC  waiting until 2099-01-08 22:00 UTC
 
       """
-    expect ok("--lot lot pull-up A") == """
+    expect ok("pull-up A") == """
       Lane A: 70 of 285 ft free
       Send X to lane A. It leaves 2099-01-09 08:00 UTC.
       The place is held until 2099-01-08 22:00 UTC.
 
       """
-    expect ok("--lot lot reroute Y {until}") == """
+    expect ok("reroute Y {until}") == """
       Send Y to lane A. It leaves 2099-01-09 10:00 UTC.
       The place is held until 2099-01-08 22:00 UTC.
 
@@ -958,7 +967,7 @@ test "a waiting hold joins the back of its lane, and ends the expired holds ther
     _ = ok("remove-lane B")
     holds = [held(truck("H", 70, 13)), held(truck("L", 70, 14), :expired)]
     write_lane("A", 300, [truck("P", 70, 12)], holds, stranded: 75)
-    expect ok("--lot lot hold N 160 2099-01-09T08:00Z --until 2099-01-08T22:00Z --make-room") == """
+    expect ok("hold N 160 2099-01-09T08:00Z --until 2099-01-08T22:00Z --make-room") == """
       N waits for lane A. It leaves 2099-01-09 08:00 UTC.
       The place is held until 2099-01-08 22:00 UTC.
       Now, in lane A, wake P, H (on its way) to pull up and let in N.
@@ -1008,20 +1017,20 @@ test "a truck gets the lane that it asks for, even if another would waste less" 
     write_lane("B", 300)
     write_lane("C", 173, [truck("R", 70, 5)], stranded: 60)
     until = "--until 2099-01-08T22:00Z"
-    expect ok("--lot lot hold X 70 2099-01-09T08:00Z {until} --lane B") == """
+    expect ok("hold X 70 2099-01-09T08:00Z {until} --lane B") == """
       Send X to lane B. It leaves 2099-01-09 08:00 UTC.
       The place is held until 2099-01-08 22:00 UTC.
 
       """
     expect_failure(
-      "--lot lot hold Y 70 2099-01-09T09:00Z {until} --lane C",
+      "hold Y 70 2099-01-09T09:00Z {until} --lane C",
       1,
       "Y needs 70 ft, but lane C has 43 ft free, and 60 ft more if its drivers pull up",
     )
-    outcome = run_command("--lot lot hold Y 70 2099-01-09T09:00Z {until} --lane A --make-room")
+    outcome = run_command("hold Y 70 2099-01-09T09:00Z {until} --lane A --make-room")
     expect (outcome.exit_code, outcome.stdout) == (2, "")
     expect outcome.stderr.contains("--lane and --make-room can't be given together")
-    expect ok("--lot lot show") == """
+    expect ok("show") == """
       Lane A: 155 of 225 ft free
         P  70 ft  leaves 2099-01-09 06:00 UTC  parked
       Lane B: 230 of 300 ft free
@@ -1037,12 +1046,12 @@ test "asking for a lane ends its expired holds, and the truck's own" with scenar
   with_lot(() => {
     write_lane("A", 150, [truck("P", 70, 6)], [held(truck("L", 70, 7), :expired)])
     write_lane("B", 150, [truck("R", 70, 7)], [held(truck("N", 80, 8), :expired)])
-    expect ok("--lot lot hold N 80 2099-01-09T08:00Z --until 2099-01-08T22:00Z --lane a") == """
+    expect ok("hold N 80 2099-01-09T08:00Z --until 2099-01-08T22:00Z --lane a") == """
       Send N to lane A. It leaves 2099-01-09 08:00 UTC.
       The place is held until 2099-01-08 22:00 UTC.
 
       """
-    expect ok("--lot lot show") == """
+    expect ok("show") == """
       Lane A: 0 of 150 ft free
         P  70 ft  leaves 2099-01-09 06:00 UTC  parked
         N  80 ft  leaves 2099-01-09 08:00 UTC  held until 2099-01-08 22:00 UTC
@@ -1058,7 +1067,7 @@ test "if no lane is suitable, a truck gets the one it asks for, and isn't tied t
   with_lot(() => {
     write_lane("A", 300, [truck("P", 70, 12), truck("Q", 70, 13)])
     write_lane("B", 150, [truck("R", 70, 12)])
-    expect ok("--lot lot hold X 70 2099-01-09T08:00Z --until 2099-01-08T22:00Z --lane A") == """
+    expect ok("hold X 70 2099-01-09T08:00Z --until 2099-01-08T22:00Z --lane A") == """
       Send X to lane A. It leaves 2099-01-09 08:00 UTC.
       The place is held until 2099-01-08 22:00 UTC.
       By 2099-01-09 08:00 UTC, in lane A, wake P, Q to let out X (on its way).
