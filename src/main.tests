@@ -1259,14 +1259,22 @@ table Action  | arguments: Str {
   show        | "show"
 }
 
+// Runs the second command in each pause of the first. If the first is paused for longer than the
+// second will wait, the second gives up and is run again.
+fn check_interrupting(first: Str, second: Str) {
+  check_concurrent(first, second, reads: ["show"], busy: ["still locked"])
+}
+
+// Lets each of two commands interrupt the other.
+fn check_race(command: Str, rival: Str) {
+  (first, second) = each((command, rival), (rival, command))
+  check_interrupting(first, second)
+}
+
 test "two gates at once act as if they took turns" with scenarios {
   first = each(Action.all)
   second = each(Action.all)
-
-  // If one is paused for longer than the other will wait, the other gives up and is run again.
-  with_busy_lot(() => check_concurrent(first.arguments, second.arguments, reads: ["show"], busy: [
-    "still locked",
-  ]))
+  with_busy_lot(() => check_interrupting(first.arguments, second.arguments))
 }
 
 test "whatever fails, a command does all of its work or none" with scenarios {
@@ -1285,8 +1293,7 @@ test "whatever fails, a rerouted truck keeps exactly one hold" with scenarios {
 test "a hold is renewed while another gate wants that truck" with scenarios {
   renewal = "replan X 07:00 --until 23:00"
   rival = each("replan X 08:00 --until 22:30", "cancel X", "park X A")
-  (first, second) = each((renewal, rival), (rival, renewal))
-  with_mixed_up_lot(() => check_concurrent(first, second, reads: ["show"], busy: ["still locked"]))
+  with_mixed_up_lot(() => check_race(renewal, rival))
 }
 
 // P is parked in lane A, and X is held there. Lane B has room for one more, and LATE's expired
@@ -1310,8 +1317,7 @@ table Finding | arguments: Str {
 test "a truck is found while another gate wants that truck or its room" with scenarios {
   finding = each(Finding.all).arguments
   rival = each("found X A", "found X B", "park LATE B", "hold N 70 08:00 --until 22:00")
-  (first, second) = each((finding, rival), (rival, finding))
-  with_mixed_up_lot(() => check_concurrent(first, second, reads: ["show"], busy: ["still locked"]))
+  with_mixed_up_lot(() => check_race(finding, rival))
 }
 
 test "whatever fails, a found truck has its old place or its new one" with scenarios {
@@ -1343,8 +1349,7 @@ test "room is made while another gate wants it" with scenarios {
     "park X A",
     "park LATE B",
   )
-  (first, second) = each((making, rival), (rival, making))
-  with_stranded_lot(() => check_concurrent(first, second, reads: ["show"], busy: ["still locked"]))
+  with_stranded_lot(() => check_race(making, rival))
 }
 
 test "whatever fails, a truck starts or stops waiting wholly or not at all" with scenarios {
@@ -1359,8 +1364,7 @@ const backing_in = "found LATE B --ahead-of Q --feet 100 --leaves 06:00"
 
 test "a truck is found in stranded room while another gate wants it" with scenarios {
   rival = each("hold R 100 06:00 --until 22:00 --make-room", "pull-up B", "park LATE B")
-  (first, second) = each((backing_in, rival), (rival, backing_in))
-  with_stranded_lot(() => check_concurrent(first, second, reads: ["show"], busy: ["still locked"]))
+  with_stranded_lot(() => check_race(backing_in, rival))
 }
 
 test "whatever fails, a truck is recorded in stranded room wholly or not at all" with scenarios {
@@ -1377,8 +1381,7 @@ test "a lane is asked for while another gate wants that truck or its room" with 
     "replan X 08:00 --until 22:00",
     "park LATE B",
   )
-  (first, second) = each((request, rival), (rival, request))
-  with_mixed_up_lot(() => check_concurrent(first, second, reads: ["show"], busy: ["still locked"]))
+  with_mixed_up_lot(() => check_race(request, rival))
 }
 
 test "whatever fails, a truck that asks for a lane has its old hold or its new one" with scenarios {
