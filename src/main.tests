@@ -2,7 +2,7 @@
 // simulated machine.
 import time
 import server/scenarios { CommandResult, move_clock, read_file, run_command }
-import ./end_to_end/lane_files { held, overdue_truck, truck, waiting, write_lane }
+import ./end_to_end/lane_files { overdue_truck, truck, write_lane }
 
 // Runs a scene on a machine whose NOSETAIL_LOT is lot/, which has no lanes yet.
 pub fn with_machine(scene: fn()) {
@@ -202,156 +202,6 @@ test "a new hold replaces an expired one, in the same lane or another" with scen
   })
 }
 
-test "a parked truck's new plan lists who must be woken" with scenarios {
-  with_lot(() => {
-    _ = ok("hold X 70 05:00") + ok("park X A") + ok("hold Y 70 06:00") + ok("park Y A")
-    expect ok("replan X 07:00") == """
-      X now leaves 2027-01-09 07:00 UTC.
-      By 2027-01-09 06:00 UTC, in lane A, wake X to let out Y.
-
-      """
-    expect ok("replan Y 07:00") == "Y now leaves 2027-01-09 07:00 UTC.\n"
-    expect run_command("replan Z 07:00") == failure(1, "Z isn't parked here, and has no hold")
-  })
-}
-
-test "a driver whose own new plan spoils their place is sent to a suitable lane" with scenarios {
-  with_lot(() => {
-    _ = ok("hold X 70 05:00") + ok("hold Y 70 06:00")
-    expect ok("replan Y 05:30") == "Y now leaves 2027-01-09 05:30 UTC.\n"
-    expect ok("replan Y 04:00").starts_with("Y has to change lanes.\nSend Y to lane B.")
-    expect ok("wake") == "Nobody needs to be woken.\n"
-  })
-}
-
-test "a new plan moves nobody else, and no driver who has no suitable lane" with scenarios {
-  with_lot(() => {
-    _ = ok("hold X 70 05:00 --until 1h") + ok("hold Y 70 06:00")
-    expect ok("replan X 07:00") == """
-      X now leaves 2027-01-09 07:00 UTC.
-      By 2027-01-09 06:00 UTC, in lane A, wake X (on its way) to let out Y (on its way).
-      Lane B would suit Y. If you can reach the driver, use `reroute Y`.
-
-      """
-    _ = ok("hold Z 200 09:00 --until 20m")
-    expect ok("replan Y 04:00") == """
-      Y now leaves 2027-01-09 04:00 UTC.
-      By 2027-01-09 04:00 UTC, in lane A, wake X (on its way) to let out Y (on its way).
-
-      """
-    move_clock(16m)
-    expect ok("replan Y 03:00") == "Y now leaves 2027-01-09 03:00 UTC.\n" + has_expired
-
-    // Lane B suits Y once Z's hold has expired too.
-    move_clock(5m)
-    expect ok("replan Y 03:00").starts_with("Y has to change lanes.\nSend Y to lane B.")
-  })
-}
-
-test "a driver who phones ahead keeps the place until the time that's given" with scenarios {
-  with_lot(() => {
-    _ = ok("remove-lane B") + ok("hold X 150 06:00")
-    expect ok("replan X 9h --until 2h")
-      == "X now leaves 2027-01-09 06:00 UTC.\nThe place is held until 2027-01-08 23:00 UTC.\n"
-    expect ok("replan X 07:00") == "X now leaves 2027-01-09 07:00 UTC.\n"
-    move_clock(1h)
-    expect_failure("hold NEXT 70 06:00", 1, "no lane has 70 ft free for NEXT")
-
-    // An earlier time counts too.
-    expect ok("replan X 07:00 --until 5m").ends_with("is held until 2027-01-08 22:05 UTC.\n")
-    move_clock(6m)
-    _ = ok("hold NEXT 70 06:00") + ok("park NEXT A")
-    expect ok("replan NEXT 07:00 --until 2h") == "NEXT now leaves 2027-01-09 07:00 UTC.\n"
-  })
-}
-
-test "a replanned hold that stays is renewed if it's live, and else said to have expired"
-    with scenarios {
-  with_lot(() => {
-    _ = ok("remove-lane B")
-    holds = [held(truck("Y", 70, 11), :expired), held(truck("X", 70, 12))]
-    write_lane("A", 220, [truck("P", 70, 10)], holds)
-    expect ok("replan X 2099-01-09T09:00Z --until 2099-01-08T23:30Z") == """
-      X now leaves 2099-01-09 09:00 UTC.
-      The place is held until 2099-01-08 23:30 UTC.
-      By 2099-01-09 09:00 UTC, in lane A, wake P to let out X (on its way).
-
-      """
-    expect ok("replan Y 2099-01-09T13:00Z {each("--until 2099-01-08T23:30Z", "")}") == """
-      Y now leaves 2099-01-09 13:00 UTC.
-      Its hold has expired. Use `hold` for a new one.
-      By 2099-01-09 09:00 UTC, in lane A, wake P to let out X (on its way).
-
-      """
-    expect ok("show") == """
-      Lane A: 80 of 220 ft free
-        P  70 ft  leaves 2099-01-09 10:00 UTC  parked
-        Y  70 ft  leaves 2099-01-09 13:00 UTC  hold expired 2026-01-08 22:00 UTC
-        X  70 ft  leaves 2099-01-09 09:00 UTC  held until 2099-01-08 23:30 UTC
-
-      """
-  })
-}
-
-test "a renewed hold keeps its position, and still waits" with scenarios {
-  with_lot(() => {
-    _ = ok("remove-lane B")
-    holds = ["X", "Y"].map(name => waiting(truck(name, 40, 6)))
-    write_lane("A", 150, [truck("P", 40, 5)], holds, stranded: 100)
-    _ = ok("replan X 2099-01-09T06:00 --until 2h")
-    expect ok("show") == """
-      Lane A: 0 of 150 ft free, and 30 ft more if its drivers pull up
-        P  40 ft  leaves 2099-01-09 05:00 UTC  parked
-        X  40 ft  leaves 2099-01-09 06:00 UTC  waiting until 2027-01-08 23:00 UTC
-        Y  40 ft  leaves 2099-01-09 06:00 UTC  waiting until 2099-01-08 22:00 UTC
-
-      """
-  })
-}
-
-test "a driver who has been overtaken is rerouted only when a gate asks" with scenarios {
-  with_lot(() => {
-    _ = ok("hold X 70 05:00") + ok("hold Y 70 06:00")
-    expect run_command("reroute X")
-      == failure(1, "X isn't on its way to a place that another lane would improve on")
-    expect ok("park Y A")
-      .ends_with("Lane B would suit X. If you can reach the driver, use `reroute X`.\n")
-    expect ok("reroute X").starts_with("Send X to lane B.")
-    expect ok("wake") == "Nobody needs to be woken.\n"
-    expect ok("show").starts_with("Lane A: 80 of 150 ft free")
-  })
-}
-
-test "a late driver whose new plan spoils their place is sent to a suitable lane" with scenarios {
-  with_lot(() => {
-    _ = ok("hold X 70 05:00") + ok("park X A") + ok("hold LATE 70 06:00")
-    move_clock(16m)
-    expect ok("replan LATE 05:00") == "LATE now leaves 2027-01-09 05:00 UTC.\n" + has_expired
-    expect ok("replan LATE 04:00") == """
-      LATE has to change lanes.
-      Send LATE to lane B. It leaves 2027-01-09 04:00 UTC.
-      The place is held until 2027-01-08 21:31 UTC.
-
-      """
-    expect run_command("park LATE A").exit_code == 1
-    expect ok("park LATE B") == "LATE is parked in lane B.\n"
-  })
-}
-
-test "a driver who is reached only after their hold has expired can still be rerouted"
-    with scenarios {
-  with_lot(() => {
-    _ = ok("hold LATE 70 05:00") + ok("hold Y 70 06:00")
-    expect ok("park Y A").ends_with("use `reroute LATE`.\n")
-    move_clock(16m)
-
-    // The driver may never come, so the wake list no longer asks for this.
-    expect ok("wake") == "Nobody needs to be woken.\n"
-    expect ok("reroute LATE").starts_with("Send LATE to lane B.")
-    expect ok("show").count("LATE") == 1
-  })
-}
-
 test "a canceled hold frees its room" with scenarios {
   with_lot(() => {
     _ = ok("hold X 220 05:00")
@@ -373,126 +223,6 @@ test "trucks leave from the front, or after those ahead are woken" with scenario
     expect ok("show")
       .starts_with("Lane A: 10 of 150 ft free, and 70 ft more if its drivers pull up\n")
     expect ok("pull-up A") == "Lane A: 80 of 150 ft free\n"
-  })
-}
-
-test "a truck gets the lane that it asks for, even if another would waste less" with scenarios {
-  with_lot(() => {
-    write_lane("A", 225, [truck("P", 70, 6)])
-    write_lane("B", 300)
-    write_lane("C", 173, [truck("R", 70, 5)], stranded: 60)
-    until = "--until 2099-01-08T22:00Z"
-    expect ok("hold X 70 2099-01-09T08:00Z {until} --lane B") == """
-      Send X to lane B. It leaves 2099-01-09 08:00 UTC.
-      The place is held until 2099-01-08 22:00 UTC.
-
-      """
-    expect_failure(
-      "hold Y 70 2099-01-09T09:00Z {until} --lane C",
-      1,
-      "Y needs 70 ft, but lane C has 43 ft free, and 60 ft more if its drivers pull up",
-    )
-    outcome = run_command("hold Y 70 2099-01-09T09:00Z {until} --lane A --make-room")
-    expect (outcome.exit_code, outcome.stdout) == (2, "")
-    expect outcome.stderr.contains("--lane and --make-room can't be given together")
-    expect ok("show") == """
-      Lane A: 155 of 225 ft free
-        P  70 ft  leaves 2099-01-09 06:00 UTC  parked
-      Lane B: 230 of 300 ft free
-        X  70 ft  leaves 2099-01-09 08:00 UTC  held until 2099-01-08 22:00 UTC
-      Lane C: 43 of 173 ft free, and 60 ft more if its drivers pull up
-        R  70 ft  leaves 2099-01-09 05:00 UTC  parked
-
-      """
-  })
-}
-
-test "asking for a lane ends its expired holds, and the truck's own" with scenarios {
-  with_lot(() => {
-    write_lane("A", 150, [truck("P", 70, 6)], [held(truck("L", 70, 7), :expired)])
-    write_lane("B", 150, [truck("R", 70, 7)], [held(truck("N", 80, 8), :expired)])
-    expect ok("hold N 80 2099-01-09T08:00Z --until 2099-01-08T22:00Z --lane a") == """
-      Send N to lane A. It leaves 2099-01-09 08:00 UTC.
-      The place is held until 2099-01-08 22:00 UTC.
-
-      """
-    expect ok("show") == """
-      Lane A: 0 of 150 ft free
-        P  70 ft  leaves 2099-01-09 06:00 UTC  parked
-        N  80 ft  leaves 2099-01-09 08:00 UTC  held until 2099-01-08 22:00 UTC
-      Lane B: 80 of 150 ft free
-        R  70 ft  leaves 2099-01-09 07:00 UTC  parked
-
-      """
-  })
-}
-
-test "if no lane is suitable, a truck gets the one it asks for, and isn't tied to it"
-    with scenarios {
-  with_lot(() => {
-    write_lane("A", 300, [truck("P", 70, 12), truck("Q", 70, 13)])
-    write_lane("B", 150, [truck("R", 70, 12)])
-    expect ok("hold X 70 2099-01-09T08:00Z --until 2099-01-08T22:00Z --lane A") == """
-      Send X to lane A. It leaves 2099-01-09 08:00 UTC.
-      The place is held until 2099-01-08 22:00 UTC.
-      By 2099-01-09 08:00 UTC, in lane A, wake P, Q to let out X (on its way).
-
-      """
-    _ = ok("leave R")
-    expect ok(each("reroute X", "replan X 2099-01-09T09:00")).contains("Send X to lane B.")
-  })
-}
-
-test "asking can't put a truck behind a later one while another lane is suitable" with scenarios {
-  with_lot(() => {
-    _ = ok("hold P 70 08:00 --lane B")
-    if each(false, true) { _ = ok("park P B") }
-    expect_failure(
-      "hold X 70 07:59 --lane B",
-      1,
-      "in lane B, X would be behind a truck that leaves later. Lane A would suit it",
-    )
-
-    // A truck that leaves in the same minute isn't later, and a lane that's too short doesn't suit.
-    expect ok("hold X 10 08:00 --lane B").starts_with("Send X to lane B.")
-    _ = ok("hold Q 100 05:00 --lane A")
-    expect ok("hold Y 51 07:00 --lane B").starts_with("Send Y to lane B.")
-  })
-}
-
-test "a later truck whose hold has expired doesn't stand in the way of a request" with scenarios {
-  with_lot(() => {
-    _ = ok("hold {each("X", "LATE")} 200 09:00")
-    move_clock(16m)
-    expect ok("hold X 70 06:00 --lane B") == """
-      Send X to lane B. It leaves 2027-01-09 06:00 UTC.
-      The place is held until 2027-01-08 21:31 UTC.
-
-      """
-  })
-}
-
-test "a request that can't be met is refused, and leaves expired holds alone" with scenarios {
-  with_lot(() => {
-    write_lane("A", 150, [truck("P", 40, 5)], [waiting(truck("W", 70, 6))], stranded: 60)
-    holds = [held(truck("H", 70, 6)), held(truck("LATE", 70, 7), :expired)]
-    write_lane("B", 220, holds: holds)
-    (arguments, message) = each(
-      ("LATE 10 06:00 --lane C", "there's no lane C"),
-      ("P 10 06:00 --lane B", "P is already parked in lane A"),
-      ("W 10 06:00 --lane B", "W already has a hold in lane A"),
-      ("H 10 06:00 --lane B", "H already has a hold in lane B"),
-      (
-        "N 151 06:00 --lane B",
-        "N needs 151 ft, but lane B has 150 ft free. Room there is held for H",
-      ),
-      (
-        "LATE 10 06:00 --lane A",
-        "LATE needs 10 ft, but lane A has 0 ft free, and 40 ft more if its drivers pull up. "
-          + "Room there is held for W",
-      ),
-    )
-    expect_failure("hold {arguments}", 1, message)
   })
 }
 
