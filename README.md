@@ -1,75 +1,165 @@
 # Nose to Tail Overnight
 
-`nosetail` parks trucks in single-file lanes by departure time. Each gate of a truck stop runs it against one folder of lane files. It chooses a lane, holds the place while the driver gets there, and says who must be woken when things don't go to plan.
+At a crowded truck stop, rigs park nose to tail in single-file lanes, and can only leave from the front. `nosetail` tells each arriving driver which lane to take, so that nobody is boxed in by a truck that leaves later. It holds the place while the driver gets there, and says who must be woken when things don't go to plan.
 
-Build it with `stet release -o out/nosetail`, and put out/ on your PATH.
+Every gate runs it on one Linux machine, against one folder of lane files. Build it with `stet release -o out/nosetail`, and put out/ on your PATH.
+
+It's proved that no lane is promised more length than it has, that a place behind a truck that leaves later is never chosen while a suitable lane exists, and that a late driver can't be confirmed into a place that has gone to someone else. Reading what's typed, the messages, and what happens in a crash or with two gates at once are only tested. [What's proved](#whats-proved) has the details.
+
+## An ordinary night
+Set up the lanes once. Then `hold` a place for each truck as it arrives, `park` it when it gets there, and record it when it leaves. Lengths are in whole feet, so `70 8h` is a 70 ft truck that leaves in eight hours.
+
+Each example here makes a lot of its own. The comment beside a command shows part of what it prints.
 
 ```sh
-export NOSETAIL_LOT=lanes      # the same folder at every gate, or use --lot
-nosetail add-lane A 150        # lengths are in whole feet
+export NOSETAIL_LOT=lanes
+nosetail add-lane A 150
 nosetail add-lane B 220
 
-nosetail hold AB-123 70 8h     # Send AB123 to lane A.
-nosetail hold CD-456 70 10h    # Send CD456 to lane A.
-nosetail park CD-456 A         # It got there first, so it's in AB123's way.
-nosetail reroute AB-123        # Send AB123 to lane B.
-nosetail park AB-123 B
-nosetail hold EF-789 70 9h     # Send EF789 to lane B.
-nosetail park EF-789 B
-nosetail replan AB-123 11h     # By …, in lane B, wake AB123 to let out EF789.
-nosetail leave EF-789 --woken
-nosetail found CD-456 B        # It's really in lane B, behind AB123.
-nosetail show
+nosetail hold AB-123 70 8h    # Send AB123 to lane A.
+nosetail park AB-123 A        # AB123 is parked in lane A.
+nosetail hold CD-456 70 10h   # Send CD456 to lane A.
+nosetail park CD-456 A
+nosetail show                 # Lane A: 10 of 150 ft free
+nosetail wake                 # Nobody needs to be woken.
+
+nosetail leave AB-123         # AB123 has left lane A.
+nosetail leave CD-456
 ```
 
-| Command | What it does |
-|-|-|
-| `hold TRUCK FEET DEPARTURE` | Chooses a lane, and holds a place for 15 minutes, or `--until TIME`. Include in FEET any gap that the rig needs. With `--make-room`, a truck that no lane has the free feet for waits for a pull-up. With `--lane LANE`, it gets that lane or is refused. |
-| `park TRUCK LANE` | Confirms that the truck has parked. |
-| `found TRUCK LANE` | Records a truck where it really stands: behind the lane's parked trucks, or directly `--ahead-of OTHER`. A truck that isn't on record needs `--feet FEET --leaves TIME`, and one with only an expired hold may be given them. |
-| `replan TRUCK DEPARTURE` | Changes a departure. If that spoils the place of a truck that's still on its way, even a late one, or the truck has a live waiting hold, it's sent to a suitable lane, if there is one. A live hold that stays lasts `--until TIME`, if that's given, whether earlier or later. An expired one that stays isn't renewed, and the gate is told to use `hold`. |
-| `reroute TRUCK` | Sends a driver to a suitable lane if their place was spoiled by someone else, or they're waiting. The wake list says when it would help. |
-| `cancel TRUCK` | Gives up a hold. |
-| `leave TRUCK` | Records a departure. If the truck isn't at the front, it lists who to wake, and needs `--woken`. |
-| `pull-up LANE` | Records that the lane's drivers have closed up to its front, which frees the room that others left there, and lets in the trucks that wait for it. If there are any, it ends with the lane's wake list. |
-| `wake`, `show` | List the drivers who must be woken, and the lanes. |
-| `add-lane LANE FEET`, `remove-lane LANE` | Set up the lot. |
+Every gate has to name the same folder, by NOSETAIL_LOT or `--lot FOLDER`. The names of trucks and lanes are ASCII letters and digits. Case, spaces and hyphens are ignored, so ab-123 is AB123.
 
-A time is `06:30` (the next one), `10h`, `9h30m`, `now` or `2027-01-09T06:30`, in the gate's time zone unless it has an offset.
+A time is `06:30` (the next one), `10h`, `9h30m`, `now` or `2027-01-09T06:30`. It's in the gate's time zone, unless it has an offset.
 
-**The choice.** A lane is *suitable* if it has the free feet, and nobody in it or on the way to it leaves later. Of those, the truck gets the one that wastes least: the feet left behind it, times how much later the lane's last departure becomes. If none is suitable, it gets the lane with the fewest trucks that leave later. Trucks that are already due out don't count in the choice, though they're on the wake list.
-
-**Asking for a lane.** `hold X 70 8h --lane B` holds an ordinary place in lane B, even if another lane would waste less. It's refused if B hasn't the free feet, and the message gives them. It's also refused if X would be behind a truck that leaves later while another lane is suitable, and the message names that lane. The request isn't remembered, so `reroute` and `replan` may move the hold. `--lane` can't be given with `--make-room`.
-
-**When the lot only looks full.** Room that trucks have left ahead of sleeping drivers is *stranded* until those drivers pull up. If that's all the room there is, `hold` refuses, and says what `--make-room` would do. With the option, the truck gets a *waiting* hold for 30 minutes, or `--until TIME`, and stays at the gate.
+## When things don't go to plan
+Drivers overtake each other, change their plans and take the wrong lane. Tell `nosetail` what happened, and it says who has to be moved or woken.
 
 ```sh
-nosetail hold X 70 8h --make-room   # X waits for lane A. Now, in lane A, wake P to pull up and let in X.
+export NOSETAIL_LOT=mixed-up
+nosetail add-lane A 150
+nosetail add-lane B 220
+nosetail hold AB-123 70 8h      # Send AB123 to lane A.
+nosetail hold CD-456 70 10h     # Send CD456 to lane A.
+
+# CD456 gets there first, so it would be in AB123's way.
+nosetail park CD-456 A          # Lane B would suit AB123.
+nosetail reroute AB-123         # Send AB123 to lane B.
+nosetail park AB-123 B
+nosetail hold EF-789 70 9h      # Send EF789 to lane B.
+nosetail park EF-789 B
+
+# AB123's driver decides to sleep longer, and has to let EF789 out.
+nosetail replan AB-123 11h      # in lane B, wake AB123 to let out EF789.
+nosetail leave EF-789 --woken   # EF789 has left lane B.
+
+# CD456 turns out to be standing in lane B.
+nosetail found CD-456 B         # CD456 is parked in lane B.
+```
+
+## The commands
+| Command | What it does |
+|-|-|
+| `hold TRUCK FEET DEPARTURE` | Chooses a lane, and holds a place for 15 minutes, or `--until TIME`. Include in FEET any gap that the rig needs. It also takes `--lane LANE` or `--make-room`, which are described below. |
+| `park TRUCK LANE` | Confirms that the truck has parked. |
+| `leave TRUCK` | Records a departure. If the truck isn't at the front, it lists who to wake, and needs `--woken`. |
+| `wake` | Lists the drivers who must be woken, and when. |
+| `show` | Lists the lanes and their trucks. |
+| `replan TRUCK DEPARTURE` | Changes a departure, and may send a driver who is still on the way to a better lane. |
+| `reroute TRUCK` | Sends a driver who is still on the way to a better lane. The wake list says when it would help. |
+| `cancel TRUCK` | Gives up a hold. |
+| `found TRUCK LANE` | Records a truck where it really stands. |
+| `pull-up LANE` | Records that the lane's drivers have closed up to its front, which frees the room that others left there. |
+| `add-lane LANE FEET`, `remove-lane LANE` | Add or remove an empty lane. |
+
+The exit code is 1 if the command was refused and nothing changed, and 2 for a wrong command line or setting. It's 3 if the files are locked, damaged or can't be written, and 4 if the command was carried out but its output was lost.
+
+## The finer rules
+A hold is *live* until it expires. A truck only counts as on its way while its hold is live, so a late driver takes no free feet and is on no wake list.
+
+### How a lane is chosen
+A lane is *suitable* if it has the free feet, and nobody in it or on the way to it leaves later. Of those, the truck gets the one that wastes least. The waste is the feet left behind the truck, times how much later the lane's last departure becomes. If no lane is suitable, the truck gets the one with the fewest trucks that leave later.
+
+A truck that's still there at its departure time is *due out*, and is on the wake list for every truck behind it. It doesn't count in the choice, so a newcomer can be sent behind it while another lane is empty.
+
+### Changed plans and late drivers
+`replan` and `reroute` send a truck to a suitable lane, if there is one, when its hold is behind a truck that leaves later. They do that even for a late driver, and for any live waiting hold. The new hold lasts 15 minutes, or `--until TIME`.
+
+If `replan` leaves a live hold in its lane, `--until TIME` sets when it expires, whether that's earlier or later. An expired hold that stays isn't renewed, and the gate is told to use `hold`.
+
+### Asking for a lane
+With `--lane B`, `hold` gives a place in lane B, even if another lane would waste less. It's refused if B hasn't the free feet, and the message gives them. It's also refused if the truck would be behind one that leaves later while another lane is suitable, and the message names that lane. The request isn't remembered, so `reroute` and `replan` may move the hold. `--lane` can't be given with `--make-room`.
+
+### When the lot only looks full
+Sleeping drivers don't roll forward, so the room that a truck leaves ahead of them is *stranded* until they pull up. If that's all the room there is, `hold` refuses, and says what `--make-room` would do. With that option, the truck gets a *waiting* hold for 30 minutes, or `--until TIME`, and stays at the gate. Any other hold is *ordinary*.
+
+```sh
+export NOSETAIL_LOT=crowded
+nosetail add-lane A 150
+nosetail hold P 70 1h && nosetail park P A
+nosetail hold Q 70 6h && nosetail park Q A
+nosetail leave P
+nosetail show                       # 10 of 150 ft free, and 70 ft more if its drivers pull up
+
+nosetail hold X 70 8h --make-room   # X waits for lane A.
+nosetail wake                       # Now, in lane A, wake Q to pull up and let in X.
 nosetail pull-up A                  # Send X to lane A.
 nosetail park X A
 ```
 
-Of the lanes that would fit it after a pull-up, it gets the one with the fewest trucks that leave later, then the fewest drivers to wake, and then the least waste. Drivers count as none if a live hold waits for them already. While the hold is live, its lane has no free feet, so only `--make-room` can add a truck there. `park` and `found` won't confirm it in that lane until `pull-up`, even if everyone ahead has gone. A live hold then has at least 15 minutes left.
+Of the lanes that would fit it after a pull-up, the truck gets the one with the fewest trucks that leave later, then the fewest drivers to wake, and then the least waste. Drivers count as none if a live hold waits for them already.
 
-**A truck in the wrong place.** `found` chooses nothing, and moves nobody else. In the truck's own lane, it confirms its hold, or with `--ahead-of` corrects the order. In any other, the truck needs the free feet that `show` gives, and gives up its old place as by `cancel` or `leave --woken`. If it doesn't fit, the message names any stranded room and live holds, which `pull-up` and `cancel` can free.
+While the hold is live, its lane has no free feet, so only `--make-room` can add a truck there. `park` and `found` won't confirm it in that lane until `pull-up`, even if everyone ahead has gone. That lets in the trucks whose waiting holds are live, leaves each at least 15 minutes, and then prints the lane's wake list.
 
-Without `--ahead-of`, `found` refuses a truck that's parked in that lane with others parked behind it, and names them. To move a truck to the back, put it ahead of the last truck, and then put that one ahead of it. With P, Q, R and S parked in that order:
+### A truck in the wrong place
+`found` records a truck behind the lane's parked trucks, or directly `--ahead-of OTHER`. It chooses nothing, and moves nobody else. A truck that isn't on record needs `--feet FEET --leaves TIME`.
+
+In the truck's own lane, `found` confirms its hold, or with `--ahead-of` corrects the order. In any other, the truck needs the free feet that `show` gives, and gives up its old place as by `cancel` or `leave --woken`. If it doesn't fit, the message names any stranded room and live holds, which `pull-up` and `cancel` can free.
+
+Without `--ahead-of`, `found` refuses a truck that's parked in that lane with others parked behind it, and names them. To move a truck to the back, put it ahead of the last truck, and then put that one ahead of it.
 
 ```sh
-nosetail found Q A --ahead-of S   # P, R, Q, S. Skip this if Q is next to last already.
-nosetail found S A --ahead-of Q   # P, R, S, Q
+export NOSETAIL_LOT=reordered
+nosetail add-lane A 300
+for truck in P Q R S; do nosetail found $truck A --feet 70 --leaves 8h; done
+
+# This makes the order P, R, Q, S. Skip it if Q is next to last already.
+nosetail found Q A --ahead-of S
+# This makes it P, R, S, Q.
+nosetail found S A --ahead-of Q
 ```
 
 For a truck that has backed into stranded room, use `--ahead-of`, and don't type a `pull-up` that hasn't happened. A truck that's new to the lane then takes the free feet first, and the rest from the stranded feet. It's refused if both together are too few, or a live hold waits for the lane.
 
-An expired hold may be from an earlier visit. Given `--feet` and `--leaves`, its truck counts as not on record: the hold goes, and the truck needs room like any newcomer, even in that hold's lane. Without them, `found` and `park` take the hold's length and departure.
+An expired hold may be from an earlier visit, so its truck may be given `--feet` and `--leaves` too. It then counts as not on record: the hold goes, and the truck needs room like any newcomer, even in that hold's lane. Without them, `found` and `park` take the hold's length and departure.
 
-**Sharing.** The gates run on one Linux machine, and take turns by an flock on the folder, so `flock lanes cp -r lanes backup` makes a consistent copy. Gates with different accounts all need to be able to write the folder and its files. Upgrade all the gates together: an older `nosetail` reports a lane file with a waiting hold as damaged.
+## Looking after the files
+Each lane is a file, such as A.lane. The gates take turns by an flock on the folder, so a copy that's made under that lock is consistent. Stop using the gates while you restore one.
 
-**Exit codes.** 1: refused, and nothing changed. 2: a wrong command line or setting. 3: the files are locked, damaged or can't be written. 4: done, but the output was lost.
+```sh
+export NOSETAIL_LOT=stop
+nosetail add-lane A 150
+
+# Back up to a folder that doesn't exist yet.
+flock stop cp -r stop backup-1
+
+# Restore by replacing the whole folder.
+mv stop stop-before-restore
+cp -r backup-1 stop
+nosetail show   # Lane A: 150 of 150 ft free
+```
+
+Upgrade all the gates together, since an older `nosetail` reports a lane file with a waiting hold as damaged.
+
+## Limits
+- The backup command is only right for a new folder. If the folder exists, `cp` puts the copy inside it, and a restore would bring back the earlier backup.
+- A restore has to replace the whole folder, so that no pending.json is left over. A gate that dies while it moves a truck leaves that file, and it silently overrides the lane files that you copy back.
+- Gates with different accounts all have to be able to write the folder and its files. So they need a umask that shares new files, such as 002 with a common group. Otherwise a file that one gate makes can shut the others out.
+- A lane file mustn't be a link. One that leads out of the folder stops every command, and one that stays inside it can't be saved.
+- A lane file that has gone isn't noticed. Its trucks drop off the record, and can be given a second place. On a folder with no lanes, `wake` says that nobody needs to be woken, so check with `show` that you've named the right folder.
+- A truck that `found` refuses for lack of room isn't recorded in that lane, so nobody there is woken for it, and the ground that it stands on may still be promised to another. Free the room, and run `found` again.
 
 ## What's proved
-These hold for every lot and every reading of the clock. They're about the record: nothing can show that a truck is as long as the gate was told, or stands where it was confirmed. A hold is *live* until it expires, and *ordinary* unless it's waiting for a pull-up. A truck only counts as on its way while its hold is live, so a late driver takes no free feet and is on no wake list.
+These rules hold for every lot and every reading of the clock. They're about the record: nothing can show that a truck is as long as the gate was told, or stands where it was confirmed.
 
 - **Length.** A lane's parked trucks and all its holds never add up to more than its length. Nor do its parked trucks, its ordinary holds and its stranded room.
 - **Leaving.** Only `leave` takes a parked truck off the record, and only `found` moves one. When either takes a truck out of a lane, its room is stranded if another is parked behind it or has a hold there. That room only comes back by `pull-up`, or once the lane has no parked truck or live hold. Until then, only a newcomer that's found `--ahead-of` another truck can be parked in it.
@@ -98,9 +188,14 @@ Apart from saving, the proofs start once the command line and the files have bee
 Files can be edited or restored by hand, so each command checks as it reads them that no lane is overpromised and no truck has two places. If either fails, it stops before it writes anything.
 
 ## What's only tested
-- How ties between lanes are broken, the 15 and 30 minutes, when a refusal names `--make-room`, which reason and lane a refused `--lane` names, that those two options can't be combined, and which trucks a refused `found` names.
-- That each command passes on what was typed, and prints the right lane and wake list. Random nights are compared with a plain model, both in memory and through the real commands and their files. Some begin with a lot that only looks full, and in some every driver phones ahead. The model also tracks where each truck really stands.
-- That the lock lasts until the change is saved, that the saving step is given the right lots and writes or removes the right files, and that a lane file reads back as it was written. A change that a gate was told of survives a power cut, and so does what `show` lists after a failed save.
-- Two gates at once act as if they took turns, and a kill, a power cut or a failing disk leaves all of a change or none. Both are simulated at each file operation of a sample of commands, which includes `found`, `replan --until`, `hold --lane`, `hold --make-room` and `pull-up`. Twenty real processes also race for twelve places, twenty for six in stranded room, ten for three in a lane that they ask for, and sixteen to say where four trucks stand.
-- Reading names and times, including the nights when the clocks change, and all the messages. A time with an offset means that very moment, or is refused, though a departure is then rounded down to the minute.
-- Each command takes under 2 seconds of processor time on a lot of 1,000 lanes, with 7,000 parked trucks and 3,000 holds that are all behind later trucks. So do those that deal with waiting, when all 3,000 wait. `wake` is the slowest, at about 0.1 seconds.
+- Tests check how ties between lanes are broken, the 15 and 30 minutes, and that `--lane` and `--make-room` can't be combined. They also check when a refusal names `--make-room`, which reason and lane a refused `--lane` names, and which trucks a refused `found` names.
+- Random nights check that each command passes on what was typed, and prints the right lane and wake list. They're compared with a plain model, both in memory and through the real commands and their files. Some begin with a lot that only looks full, and in some every driver phones ahead. The model also tracks where each truck really stands.
+- Tests check that the lock lasts until the change is saved, that the right files are written or removed, and that a lane file reads back as it was written. A change that a gate was told of survives a simulated power cut, and so does what `show` lists after a failed save.
+- Simulations check that two gates at once act as if they took turns, and that a kill, a power cut or a failing disk leaves all of a change or none. They try each file operation of a sample of commands, which includes `found`, `replan --until`, `hold --lane`, `hold --make-room` and `pull-up`. Up to twenty real processes also race for places, for stranded room, for a lane that they ask for, and to say where trucks stand.
+- Tests check the messages, and how names and times are read, even on the nights when the clocks change. A time with an offset means that very moment, or is refused, though a departure is then rounded down to the minute.
+- A script checks that each command takes under 2 seconds of processor time on a lot of 1,000 lanes, with 7,000 parked trucks and 3,000 holds that are all behind later trucks. So do the commands that deal with waiting, when all 3,000 wait. Another script runs this page's examples.
+
+## Working on the code
+Run `stet prove --thorough` to prove the claims, and `stet test --thorough --scripts` for the tests. NOTES.md has the rules that must always hold, and the small ones that this page leaves out.
+
+Start with src/lots.stet, which has what a gate can do, and src/lanes.stet, which has what happens in one lane. `Rank` in src/choice.stet is the order of preference among lanes. Each of the three has a folder of its name, for the terms that its claims use and for its lemmas. The tests in src/end_to_end/ run the real commands on a simulated machine, and the scripts in test/ run the built program.
