@@ -59,8 +59,8 @@ pub spec fn Lot.lets_nobody_cut_in(self, was: Lot, now: Moment) -> Bool {
   }
 }
 
-// The harm that rule 2 forbids: `park` would take this truck's hold, and it would then stand behind
-// a truck that leaves later, though some lane suits it.
+// The harm that NOTES.md's rule 2 forbids: `park` would take this truck's hold, and it would then
+// stand behind a truck that leaves later, though some lane suits it.
 pub spec fn Lot.is_misdirected(self, name: Name, now: Moment) -> Bool {
   any lane in @lanes {
     any index, hold in lane.holds {
