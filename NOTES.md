@@ -28,7 +28,7 @@ These are the ones that neither SPEC.md nor README.md gives.
 - Rule 2 applies when a place is chosen. So `pull-up` lets a truck in even if another lane has since come to suit it, and the wake list advises `reroute`.
 
 ### Holds
-- A hold expires at its exact time. It stays on record until its truck gets a new hold, or any other truck is given a place in its lane, even if both would fit. Until then, `replan` and `reroute` move it as they would a live ordinary one, even if it was waiting.
+- A hold expires at its exact time. It then ends if its truck gets a new hold, or as soon as any other truck is given a place in its lane, even if both would fit. Until it ends, `replan` and `reroute` move it as they would a live ordinary one, even if it was waiting.
 - A driver who has been told a lane is only moved by their own `replan` or `reroute`, since they may be out of reach. So when a driver on the way puts off leaving, and blocks one who was sent after them, it's the blocked driver who moves, by `reroute`.
 - When `replan` leaves a hold in its lane, its second line gives the new expiry of one that it renewed, or says that the hold has expired. For a parked truck, `--until` is read but does nothing.
 - A truck that's found in the lane where it's parked or held needs no room, and ends nobody's hold.
